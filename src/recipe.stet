@@ -1,0 +1,48 @@
+// The maker's description of a stone. Lengths are in millimeters, and z points up.
+import colors { Color }
+import json { Json }
+import vectors
+
+pub type Vector = vectors.Vec3<F64>
+
+pub type Length = F64 where 0.01 <= it <= 10_000.0, "must be from 0.01 to 10000 mm"
+pub type Coordinate = F64 where -10_000.0 <= it <= 10_000.0, "must be from -10000 to 10000 mm"
+pub type Fraction = F64 where 0.0 <= it <= 1.0, "must be from 0 to 1"
+pub type Position = [Coordinate; 3]
+
+// One rounded part of the cavity.
+pub data Lobe { center: Position, radius: Length }
+
+// A straight channel through the rock. Water enters it at `from`.
+pub data Inlet { from: Position, to: Position, radius: Length }
+
+// Flowing water coats the walls, and quiet water settles into a level floor.
+pub type Water = flowing | quiet
+
+pub data Episode {
+  water: Water = :flowing,
+  thickness: Length,
+  color: Color,
+  cloudiness: Fraction = 0.3,
+} where color.alpha() == 255, "can't have a transparent color: lower its cloudiness instead"
+
+pub type Lobes = List<Lobe> where it.size > 0, "must have a lobe"
+pub type Inlets = List<Inlet> where it.size > 0, "must have an inlet"
+pub type History = List<Episode> where it.size > 0, "must have an episode"
+
+pub data Recipe {
+  seed: u32 = 1,
+  lobes: Lobes,
+  lumpiness: Fraction = 0.6,
+  inlets: Inlets,
+  history: History,
+  crystal_size: Length = 3.0,
+}
+
+Recipe is Json
+
+pub fn parse(source: [u8]) -> Recipe { json.decode_strict<Recipe>(source) }
+
+pub fn vector(position: Position) -> Vector {
+  vectors.vec3<F64>(position[0], position[1], position[2])
+}
