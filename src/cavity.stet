@@ -1,0 +1,211 @@
+// The shape of the empty cavity, and the grid of cells that's laid over it.
+//
+// The wall is studded with round knobs. Bands spread from each knob as spheres, and meet in the
+// sharp corners that give a fortification agate its name.
+import arrays
+import parallel
+import random
+import vectors { vec3 }
+import extra/space
+import extra/space/bvh
+import extra/space/shapes
+import ./grid { Grid, Side }
+import ./noise
+import ./recipe { Inlet, Recipe, Vector, vector }
+
+// How many cells span the cavity's longest side.
+pub type Detail = Int where 8 <= it <= 400
+
+// How far the lumpiest lobe's wall strays from a sphere, as a share of its radius.
+const most_swell = 0.3
+const knobs_per_lobe = 900
+
+// Depth in a lobe counts this many times over, so that away from the wall a knob is always nearer.
+const wall_steepness = 3.0
+
+// The cells of rock on each side of the cavity.
+const border = 2
+
+// How fast bands grow in the middle of an inlet's current, as a share of their usual pace.
+const scoured_pace = 0.08
+
+data Knob { center: Vector, radius: F64 }
+
+pub type Cavity {
+  pub readonly recipe: Recipe,
+  pub readonly grid: Grid,
+  pub readonly cell_size: F64,
+  first_center: Vector,
+  knobs: List<Knob>,
+  nearest_knobs: List<u32?>,  // for each cell that's in or near a lobe
+}
+
+pub data NarrowInlet { index: Int, cell_size: F64 }
+
+// How far a point is inside one lobe, roughly. It's negative outside.
+fn depth_in_lobe(design: Recipe, index: Int, at: Vector) -> F64 {
+  lobe = design.lobes[index]
+  offset = at - vector(lobe.center)
+  swell = 2.0 * noise.solid(noise.reseed(design.seed, index), offset * (1.4 / lobe.radius)) - 1.0
+  lobe.radius * (1.0 + most_swell * design.lumpiness * swell) - offset.length()
+}
+
+fn depth_in_lobes(design: Recipe, at: Vector) -> F64 {
+  var deepest = -F64.infinity()
+  for index, lobe in design.lobes {
+    at_most = lobe.radius * (1.0 + most_swell) - (at - vector(lobe.center)).length()
+    if at_most > deepest { deepest = max(deepest, depth_in_lobe(design, index, at)) }
+  }
+
+  deepest
+}
+
+fn distance_from_axis(inlet: Inlet, at: Vector) -> F64 {
+  (at - shapes.closest_point_on_segment(at, vector(inlet.from), vector(inlet.to))).length()
+}
+
+// Finds a lobe's wall in one direction from its center, by bisection.
+fn wall_point(design: Recipe, index: Int, direction: Vector) -> Vector {
+  lobe = design.lobes[index]
+  var inside = vector(lobe.center), outside = inside + direction * (2.0 * lobe.radius)
+  for _ in 0..14 {
+    middle = inside.mix(outside, 0.5)
+    if depth_in_lobe(design, index, middle) > 0.0 { inside = middle } else { outside = middle }
+  }
+
+  outside
+}
+
+// Scatters many small knobs and a few large ones over the wall, clear of the inlets.
+fn scatter_knobs(design: Recipe) -> List<Knob> {
+  var knobs = List<Knob>()
+  for index, lobe in design.lobes {
+    var rng = random.stream(design.seed, index)
+    for _ in 0..knobs_per_lobe {
+      direction = vec3(rng.normal(), rng.normal(), rng.normal()).normalize() else continue
+      foot = wall_point(design, index, direction)
+      radius = lobe.radius * design.lumpiness * (0.02 + 0.3 * rng.float().powi(24))
+      is_clear = design.inlets.all(inlet => distance_from_axis(inlet, foot) > inlet.radius + radius)
+      if is_clear and depth_in_lobes(design, foot) <= 0.0 {
+        knobs.push(Knob { center: foot + direction * (0.55 * radius), radius })
+      }
+    }
+  }
+
+  knobs
+}
+
+fn box_around(center: Vector, radius: F64) -> space.Bounds<F64> {
+  space.Bounds.from_points([center]).expand(radius)
+}
+
+fn outer_bounds(design: Recipe) -> space.Bounds<F64> {
+  var bounds = space.Bounds.empty<F64>()
+  for lobe in design.lobes {
+    reach = lobe.radius * (1.0 + most_swell * design.lumpiness)
+    bounds = bounds.union(box_around(vector(lobe.center), reach))
+  }
+
+  for inlet in design.inlets {
+    for end in [inlet.from, inlet.to] {
+      bounds = bounds.union(box_around(vector(end), inlet.radius))
+    }
+  }
+
+  bounds
+}
+
+fn Knob.closest_point(self, to: Vector) -> Vector {
+  distance = (to - @center).length()
+  if distance <= @radius { to } else { @center.mix(to, @radius / distance) }
+}
+
+// Fails if an inlet is so narrow that its cells might not form a passage.
+pub fn Cavity.new(design: Recipe, detail: Detail) -> Cavity {
+  bounds = outer_bounds(design)
+  cell_size = bounds.size().max_abs_component() / F64(detail)
+  if design.inlets.find_where(inlet => inlet.radius < cell_size) is some(index) {
+    fail NarrowInlet { index, cell_size }
+  }
+
+  counts = (bounds.size() / cell_size).map(count => count.round() + F64(2 * border))
+  var cavity = Cavity {
+    recipe: design,
+    grid: Grid { width: side(counts.x), depth: side(counts.y), height: side(counts.z) },
+    cell_size,
+    first_center: bounds.center() - (counts - 1.0) * (cell_size / 2.0),
+    knobs: scatter_knobs(design),
+    nearest_knobs: [],
+  }
+
+  cavity.nearest_knobs = cavity.find_nearest_knobs()
+  cavity
+}
+
+fn side(count: F64) -> Side { Side(count.to_int() else panic("a cavity has a size")) }
+
+fn Cavity.find_nearest_knobs(self) -> List<u32?> {
+  tree = bvh.new(@knobs.map(knob => box_around(knob.center, knob.radius)))
+  parallel.filled_by(@grid.cell_count(), cell => @nearest_knob(tree, @center(cell)))
+}
+
+fn Cavity.nearest_knob(self, tree: bvh.Tree, at: Vector) -> u32? {
+  if depth_in_lobes(@recipe, at) < -@cell_size { return none }
+  nearest = try tree.nearest(at, F64.infinity(), knob => @knobs[knob].closest_point(at))
+  u32(nearest.item)
+}
+
+pub fn Cavity.center(self, cell: Int) -> Vector {
+  (x, y, z) = @grid.coordinates(cell)
+  @first_center + vec3(F64(x), F64(y), F64(z)) * @cell_size
+}
+
+// The cell at which each inlet's water enters.
+pub fn Cavity.mouths(self) -> List<Size> {
+  @recipe.inlets.map(inlet => {
+    place = (vector(inlet.from) - @first_center) / @cell_size + 0.5
+    Size(@grid.cell(noise.split(place.x).0, noise.split(place.y).0, noise.split(place.z).0))
+  })
+}
+
+// The eight cells whose centers surround a point, or none if it's beyond the grid.
+pub fn Cavity.cells_around(self, at: Vector) -> [Int; 8]? {
+  place = (at - @first_center) / @cell_size
+  x = try place.x.floor().to_int(0, @grid.width - 2)
+  y = try place.y.floor().to_int(0, @grid.depth - 2)
+  z = try place.z.floor().to_int(0, @grid.height - 2)
+  arrays.map(
+    [0, 1, 2, 3, 4, 5, 6, 7],
+    corner => @grid.cell(x + corner % 2, y + corner / 2 % 2, z + corner / 4),
+  )
+}
+
+// How far a point is from the bare wall. It's 0 or less in the rock.
+pub fn Cavity.clearance(self, at: Vector) -> F64 {
+  around = @cells_around(at) else return -F64.infinity()
+  var clearance = wall_steepness * depth_in_lobes(@recipe, at)
+  for cell in around {
+    if @nearest_knobs[cell] is some(index) {
+      knob = @knobs[index]
+      clearance = min(clearance, (at - knob.center).length() - knob.radius)
+    }
+  }
+
+  for inlet in @recipe.inlets {
+    clearance = max(clearance, inlet.radius - distance_from_axis(inlet, at))
+  }
+
+  clearance
+}
+
+// How fast bands grow at a point, from just over 0 to 1. An inlet's current keeps them thin, so
+// they funnel toward it, and it stays open for much longer than a still passage of its width.
+pub fn Cavity.pace(self, at: Vector) -> F64 {
+  var calm = 1.0
+  for inlet in @recipe.inlets {
+    spread = (distance_from_axis(inlet, at) / inlet.radius).powi(2)
+    calm = min(calm, spread / (spread + 2.0))
+  }
+
+  noise.mix(scoured_pace, 1.0, calm)
+}

@@ -1,0 +1,35 @@
+import ./samples { Sketch, ball, flowing }
+
+test "in a smooth ball, clearance is the distance to the wall" {
+  cavity = Cavity(ball([flowing(1.0)]), 20)
+  for x in [0.0, 3.0, -6.0] {
+    expect (cavity.clearance(vec3(x, 0.0, 0.0)) - (10.0 - x.abs())).abs() < 0.1
+  }
+
+  expect cavity.clearance(vec3(9.9, 0.0, 0.0)) > 0.0
+  expect cavity.clearance(vec3(10.1, 0.0, 0.0)) < 0.0
+  expect cavity.clearance(vec3(500.0, 0.0, 0.0)) < 0.0
+}
+
+test "an inlet opens the rock, and slows the bands near it" {
+  cavity = Cavity(ball([flowing(1.0)]), 20)
+  expect cavity.clearance(vec3(0.0, 0.0, 11.0)) == 0.5
+  expect cavity.pace(vec3(0.0, 0.0, 8.0)) < 0.1
+  expect 0.95 < cavity.pace(vec3(0.0, 0.0, -8.0)) <= 1.0
+}
+
+test "an inlet that's narrower than the cells is refused" {
+  expect Cavity(ball([flowing(1.0)]), 8) fails NarrowInlet { index: 0, .. }
+}
+
+test "every mouth is open, and the sides of the grid are rock" (sketch: Sketch) {
+  cavity = Cavity(sketch.recipe(), 20)
+  expect cavity.mouths().all(mouth => cavity.clearance(cavity.center(mouth)) > 0.0)
+  for cell in 0..cavity.grid.cell_count() {
+    (x, y, z) = cavity.grid.coordinates(cell)
+    is_inner = 0 < x < cavity.grid.width - 1
+      and 0 < y < cavity.grid.depth - 1
+      and 0 < z < cavity.grid.height - 1
+    expect is_inner or cavity.clearance(cavity.center(cell)) <= 0.0
+  }
+}

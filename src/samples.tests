@@ -1,0 +1,60 @@
+// Recipes for the other tests.
+import colors
+import ./recipe { Episode, Inlet, Length, Lobe, Recipe, Water }
+
+pub fn flowing(thickness: Length) -> Episode {
+  Episode { thickness, color: colors.rgb(200, 40, 20) }
+}
+
+pub fn quiet(thickness: Length) -> Episode {
+  Episode { water: :quiet, thickness, color: colors.rgb(20, 40, 200) }
+}
+
+// A smooth ball, 10 mm in radius, that's fed from above.
+pub fn ball(history: [Episode]) -> Recipe {
+  Recipe {
+    lobes: [Lobe { center: [0.0, 0.0, 0.0], radius: 10.0 }],
+    lumpiness: 0.0,
+    inlets: [Inlet { from: [0.0, 0.0, 10.0], to: [0.0, 0.0, 5.0], radius: 1.5 }],
+    history: copy history,
+    crystal_size: 1.5,
+  }
+}
+
+// The same ball, and a second one that's only reached through a neck 3 mm in radius.
+pub fn dumbbell(history: [Episode]) -> Recipe {
+  first = ball(history)
+  Recipe { ..first, lobes: first.lobes + [Lobe { center: [19.0, 0.0, 0.0], radius: 10.0 }] }
+}
+
+pub type Small = Int where 0 <= it <= 9
+pub data Blob { x: Small, y: Small, z: Small, size: Small }
+
+// The plan of a small lumpy cavity, for a test to generate.
+pub data Sketch {
+  seed: u32,
+  lumpiness: Small,
+  lobes: [Blob; 3],
+  inlets: [Blob; 2],
+  history: [(Water, Small); 5],
+}
+
+fn Blob.position(self) -> recipe.Position { [F64(2 * @x), F64(@y), F64(2 * @z)] }
+
+pub fn Sketch.recipe(self) -> Recipe {
+  Recipe {
+    seed: @seed,
+    lobes: @lobes.map(blob => Lobe { center: blob.position(), radius: 4.0 + F64(blob.size) / 2.0 }),
+    lumpiness: F64(@lumpiness) / 9.0,
+    inlets: List.filled_by(2, index => Inlet {
+      from: @inlets[index].position(),
+      to: @lobes[index].position(),
+      radius: 2.2 + F64(@inlets[index].size) / 9.0,
+    }),
+    history: @history.map(((water, size)) => Episode {
+      ..flowing(0.13 + F64(size * size) / 5.0),
+      water,
+    }),
+    crystal_size: 1.0,
+  }
+}
