@@ -20,9 +20,6 @@ pub type Detail = Int where 8 <= it <= 400
 const most_swell = 0.3
 const knobs_per_lobe = 900
 
-// Depth in a lobe counts this many times over, so that away from the wall a knob is always nearer.
-const wall_steepness = 3.0
-
 // The cells of rock on each side of the cavity.
 const border = 2
 
@@ -50,14 +47,18 @@ fn depth_in_lobe(design: Recipe, index: Int, at: Vector) -> F64 {
   lobe.radius * (1.0 + most_swell * design.lumpiness * swell) - offset.length()
 }
 
+// How far a point is inside the lobes. It's exact for a lone, smooth lobe. Among lumps, and where
+// lobes overlap, it errs on the deep side, so that the distance to a knob takes its place.
 fn depth_in_lobes(design: Recipe, at: Vector) -> F64 {
-  var deepest = -F64.infinity()
+  var deepest = -F64.infinity(), second = deepest
   for index, lobe in design.lobes {
     at_most = lobe.radius * (1.0 + most_swell) - (at - vector(lobe.center)).length()
-    if at_most > deepest { deepest = max(deepest, depth_in_lobe(design, index, at)) }
+    if at_most <= max(second, -deepest.abs()) { continue }
+    depth = depth_in_lobe(design, index, at)
+    (deepest, second) = (max(deepest, depth), max(second, min(deepest, depth)))
   }
 
-  deepest
+  deepest * (1.0 + design.lumpiness) + 4.0 * max(deepest + second, 0.0)
 }
 
 fn distance_from_axis(inlet: Inlet, at: Vector) -> F64 {
@@ -150,7 +151,7 @@ fn Cavity.find_nearest_knobs(self) -> List<u32?> {
 }
 
 fn Cavity.nearest_knob(self, tree: bvh.Tree, at: Vector) -> u32? {
-  if depth_in_lobes(@recipe, at) < -@cell_size { return none }
+  if depth_in_lobes(@recipe, at) < -2.0 * @cell_size { return none }
   nearest = try tree.nearest(at, F64.infinity(), knob => @knobs[knob].closest_point(at))
   u32(nearest.item)
 }
@@ -183,7 +184,7 @@ pub fn Cavity.cells_around(self, at: Vector) -> [Int; 8]? {
 // How far a point is from the bare wall. It's 0 or less in the rock.
 pub fn Cavity.clearance(self, at: Vector) -> F64 {
   around = @cells_around(at) else return -F64.infinity()
-  var clearance = wall_steepness * depth_in_lobes(@recipe, at)
+  var clearance = depth_in_lobes(@recipe, at)
   for cell in around {
     if @nearest_knobs[cell] is some(index) {
       knob = @knobs[index]

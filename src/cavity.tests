@@ -1,14 +1,19 @@
-import ./samples { Sketch, ball, flowing }
+import ./samples { Sketch, ball, dumbbell, flowing }
 
 test "in a smooth ball, clearance is the distance to the wall" {
   cavity = Cavity(ball([flowing(1.0)]), 20)
-  for x in [0.0, 3.0, -6.0] {
+  for x in [0.0, 3.0, -6.0, 9.5] {
     expect (cavity.clearance(vec3(x, 0.0, 0.0)) - (10.0 - x.abs())).abs() < 0.1
   }
 
   expect cavity.clearance(vec3(9.9, 0.0, 0.0)) > 0.0
   expect cavity.clearance(vec3(10.1, 0.0, 0.0)) < 0.0
   expect cavity.clearance(vec3(500.0, 0.0, 0.0)) < 0.0
+}
+
+test "in a neck, clearance is the neck's radius" {
+  cavity = Cavity(dumbbell([flowing(1.0)]), 30)
+  expect (cavity.clearance(vec3(9.5, 0.0, 0.0)) - 3.12).abs() < 0.1
 }
 
 test "an inlet opens the rock, and slows the bands near it" {

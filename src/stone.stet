@@ -1,0 +1,125 @@
+// Runs a recipe's history in its cavity, one thin layer at a time.
+import parallel
+import ./cavity { Cavity }
+import ./cells { Cells, Layer }
+import ./flood { InletId }
+import ./recipe { Vector }
+
+// No layer is thicker than this share of a cell, so a passage is seen to close when it does.
+const cells_per_layer = 0.5
+
+// How an episode's deposit spreads. A floor rises from a height of its own in each inlet's
+// chamber, and an inlet that feeds no chamber has none.
+type Front = coat | floor(bases: List<F64?>)
+
+// An episode, as it ran.
+data Course { front: Front, thickness: F64, layer_count: u32 }
+
+// A point that's still open, and how far it is from the nearest wall.
+data Spot { height: F64, pace: F64, clearance: F64 }
+
+pub type Stone {
+  pub readonly cavity: Cavity,
+  pub readonly cells: Cells,
+  courses: List<Course>,  // This ends early if the water runs out before the history does.
+}
+
+// How much of the episode's thickness has been laid by the end of one of its layers.
+fn Course.growth(self, step: u32) -> F64 { @thickness * (F64(step + 1) / F64(@layer_count)) }
+
+// How much growth it takes for the deposit to get to a spot, if it ever does.
+fn Course.growth_to_reach(self, spot: Spot, inlet: InletId) -> F64? {
+  match @front {
+    :coat => spot.clearance / spot.pace
+    :floor(bases) => spot.height - (try bases[inlet])
+  }
+}
+
+fn Course.clearance_after(self, growth: F64, spot: Spot, inlet: InletId) -> F64 {
+  match @front {
+    :coat => spot.clearance - growth * spot.pace
+    :floor(bases) => {
+      base = bases[inlet] else return spot.clearance
+      min(spot.clearance, spot.height - base - growth)
+    }
+  }
+}
+
+fn bare_spot(cavity: Cavity, at: Vector) -> Spot {
+  Spot { height: at.z, pace: cavity.pace(at), clearance: cavity.clearance(at) }
+}
+
+pub fn grow(take cavity: Cavity) -> Stone {
+  var spots =
+    parallel.filled_by(cavity.grid.cell_count(), cell => bare_spot(cavity, cavity.center(cell)))
+  var cells = Cells(cavity.grid, spots.map(spot => spot.clearance > 0.0), cavity.mouths())
+  var courses = List<Course>()
+  for index, episode in cavity.recipe.history {
+    if not has_water(cells) { break }
+    layers = (episode.thickness / (cells_per_layer * cavity.cell_size)).ceil()
+    course = Course {
+      front: match episode.water {
+        :flowing => :coat
+        :quiet => :floor(chamber_bottoms(cells, spots))
+      },
+      thickness: episode.thickness,
+      layer_count: u32(layers.to_int() else panic("a cell has a size")),
+    }
+
+    run_episode(edit cells, u32(index), course, spots)
+    spots.parallel_each((cell, edit spot) => {
+      if cells.feeders[cell] is some(inlet) {
+        spot.clearance = course.clearance_after(course.thickness, spot, inlet)
+      }
+    })
+
+    courses.push(course)
+  }
+
+  Stone { cavity, cells, courses }
+}
+
+fn has_water(cells: Cells) -> Bool { cells.mouths.any(mouth => cells.contents[mouth] is :water) }
+
+// The height of the lowest point in each inlet's chamber, which lies between the cells' centers.
+fn chamber_bottoms(cells: Cells, spots: [Spot]) -> List<F64?> {
+  var bottoms = List<F64?>.filled(cells.mouths.size, none)
+  for cell, feeder in cells.feeders {
+    inlet = feeder else continue
+    below = spots[cell].height - spots[cell].clearance
+    bottoms[inlet] = min(below, bottoms[inlet] else below)
+  }
+
+  bottoms
+}
+
+fn run_episode(edit cells: Cells, episode: u32, course: Course, spots: [Spot]) {
+  for step in 0..course.layer_count {
+    if not has_water(cells) { return }
+    layer = Layer { episode, step }
+    growth = course.growth(step)
+    match course.front {
+      :coat => cells.lay(layer, reached_cells(cells, course, growth, spots))
+      :floor(_) => cells.lay_floor(layer, reached_tiers(cells, course, growth, spots))
+    }
+  }
+}
+
+fn Course.reaches(self, growth: F64, spot: Spot, inlet: InletId) -> Bool {
+  @growth_to_reach(spot, inlet) is some(needed) and needed <= growth
+}
+
+fn reached_cells(cells: Cells, course: Course, growth: F64, spots: [Spot]) -> List<Bool> {
+  parallel.filled_by(spots.size, cell => {
+    cells.feeders[cell] is some(inlet) and course.reaches(growth, spots[cell], inlet)
+  })
+}
+
+// How many tiers of cells the floor has covered in each inlet's chamber.
+fn reached_tiers(cells: Cells, course: Course, growth: F64, spots: [Spot]) -> List<Int> {
+  column = List.filled_by(cells.grid.height, tier => spots[cells.grid.cell(0, 0, tier)])
+  List.filled_by(
+    cells.mouths.size,
+    inlet => column.count(spot => course.reaches(growth, spot, InletId(inlet))),
+  )
+}

@@ -1,0 +1,101 @@
+import ./cells { Cell }
+import ./samples { Sketch, ball, dumbbell, flowing, quiet }
+
+// The center of each cell whose content passes the test.
+fn Stone.centers(self, is_wanted: fn(Cell) -> Bool) -> List<Vector> {
+  var centers = List<Vector>()
+  for cell, content in @cells.contents {
+    if is_wanted(content) { centers.push(@cavity.center(cell)) }
+  }
+
+  centers
+}
+
+fn Stone.band(self, episode: u32) -> List<Vector> {
+  @centers(content => content is :band(origin) and origin.layer.episode == episode)
+}
+
+test "flowing water coats a ball in shells of the given thicknesses" {
+  stone = grow(Cavity(ball([flowing(2.0), flowing(3.0)]), 20))
+  for cell, content in stone.cells.contents {
+    at = stone.cavity.center(cell)
+    if at.z > -3.0 { continue }  // The inlet thins the bands above here.
+    depth = 10.0 - at.length()
+    match content {
+      :band(origin) if origin.layer.episode == 0 => expect 0.0 < depth <= 2.0
+      :band(_) => expect 1.7 < depth <= 5.0
+      :water => expect depth > 4.6
+      else => expect content is :rock and depth <= 0.0
+    }
+  }
+}
+
+test "a chamber gets no bands after its neck closes, while the one with the inlet does" {
+  stone = grow(Cavity(dumbbell([flowing(2.0), flowing(3.0), flowing(2.0)]), 30))
+  expect stone.band(1).any(at => at.x > 20.0)
+  expect stone.band(2).size > 100 and stone.band(2).all(at => at.x < 9.0)
+
+  // The neck closes partway through an episode, when the coat is about 3 mm thick.
+  far_center = Vector { x: 19.0, y: 0.0, z: 0.0 }
+  expect stone.band(1).all(at => (at - far_center).length() > 6.5)
+}
+
+test "quiet water lays floors from the bottom up, each on top of the last" {
+  stone = grow(Cavity(ball([quiet(3.0), quiet(4.0)]), 20))
+  expect stone.band(0).size > 100 and stone.band(0).all(at => at.z < -6.9)
+  expect stone.band(1).size > 100 and stone.band(1).all(at => -7.3 < at.z < -2.9)
+  expect stone.centers(content => content is :water).all(at => at.z > -3.3)
+}
+
+test "floors that are thinner than a cell add up" {
+  thin = grow(Cavity(ball(List.filled(25, quiet(0.2))), 16))
+  thick = grow(Cavity(ball([quiet(5.0)]), 16))
+  expect thin.centers(content => content is :band(_)) == thick.band(0)
+}
+
+// A slow model of the spec: the cells that water could get to just before a layer was laid. It
+// goes only by what the finished stone records.
+fn reachable_before(cells: Cells, layer: Layer) -> Set<Int> {
+  var reached = Set<Int>(), pending = cells.mouths.map(mouth => cells.grid.coordinates(mouth))
+  while pending.pop() is some((x, y, z)) {
+    cell = cells.grid.cell(x, y, z)
+    was_open = match cells.contents[cell] {
+      :rock => false
+      :band(origin) => (origin.layer.episode, origin.layer.step) >= (layer.episode, layer.step)
+      else => true
+    }
+
+    if not was_open or reached.has(cell) { continue }
+    reached.add(cell)
+    for way in [-1, 1] {
+      pending.extend([(x + way, y, z), (x, y + way, z), (x, y, z + way)])
+    }
+  }
+
+  reached
+}
+
+test "every band could be reached from an inlet when it was laid, and no hollow can be now" (
+  sketch: Sketch,
+) {
+  cells = grow(Cavity(sketch.recipe(), 20)).cells
+  var reachable = Map<Layer, Set<Int>>()
+  at_the_end = reachable_before(cells, Layer { episode: 5, step: 0 })
+  for cell, content in cells.contents {
+    expect at_the_end.has(cell) == (content is :water)
+    if content is :band(origin) | :hollow(origin) | :crystal(origin) {
+      expect reachable
+        .get_or_insert_by(origin.layer, () => reachable_before(cells, origin.layer))
+        .has(cell)
+    }
+  }
+}
+
+test "later episodes change nothing but water" (sketch: Sketch) {
+  whole = sketch.recipe()
+  young = grow(Cavity(recipe.Recipe { ..whole, history: copy whole.history[..2] }, 20))
+  aged = grow(Cavity(whole, 20))
+  for cell, content in young.cells.contents {
+    expect content is :water or aged.cells.contents[cell] == content
+  }
+}
