@@ -1,7 +1,8 @@
 // Runs a recipe's history in its cavity, one thin layer at a time.
 import parallel
 import ./cavity { Cavity }
-import ./cells { Cells, Layer }
+import ./cells { Cells, Layer, Origin }
+import ./crystals
 import ./flood { InletId }
 import ./recipe { Vector }
 
@@ -76,7 +77,26 @@ pub fn grow(take cavity: Cavity) -> Stone {
     courses.push(course)
   }
 
-  Stone { cavity, cells, courses }
+  var stone = Stone { cavity, cells, courses }
+  stone.cells.crystallize(parallel.filled_by(spots.size, cell => stone.is_in_lining(cell)))
+  stone
+}
+
+fn Stone.is_in_lining(self, cell: Int) -> Bool {
+  :hollow(origin) = @cells.contents[cell] else return false
+  at = @cavity.center(cell)
+  crystals.height_above(@cavity.recipe, at, @clearance_after(origin, bare_spot(@cavity, at))) <= 0.0
+}
+
+// How far a spot in the bare cavity is from the wall, once the origin's layer has been laid.
+fn Stone.clearance_after(self, origin: Origin, bare: Spot) -> F64 {
+  var spot = bare
+  for course in @courses[..origin.layer.episode] {
+    spot.clearance = course.clearance_after(course.thickness, spot, origin.inlet)
+  }
+
+  last = @courses[origin.layer.episode]
+  last.clearance_after(last.growth(origin.layer.step), spot, origin.inlet)
 }
 
 fn has_water(cells: Cells) -> Bool { cells.mouths.any(mouth => cells.contents[mouth] is :water) }

@@ -40,6 +40,24 @@ test "a chamber gets no bands after its neck closes, while the one with the inle
   expect stone.band(1).all(at => (at - far_center).length() > 6.5)
 }
 
+test "a closed chamber is a hollow lined with crystals, which date from when it closed" {
+  stone = grow(Cavity(dumbbell([flowing(2.0), flowing(3.0), flowing(2.0)]), 30))
+  far_center = Vector { x: 19.0, y: 0.0, z: 0.0 }
+  lining = stone.centers(content => content is :crystal(_))
+  expect lining.size > 100 and lining.all(at => at.x > 9.0 and (at - far_center).length() > 5.0)
+  expect lining
+    == stone.centers(content => content is :crystal(origin) and origin.layer.episode == 1)
+  expect stone.centers(content => content is :hollow(_)).any(at => (at - far_center).length() < 2.0)
+}
+
+test "a lobe that no inlet reaches stays bare" {
+  fed = ball([flowing(30.0)])
+  apart = recipe.Lobe { center: [20.0, 0.0, 0.0], radius: 6.0 }
+  stone = grow(Cavity(recipe.Recipe { ..fed, lobes: fed.lobes + [apart] }, 30))
+  expect stone.centers(content => content is :dry).size > 100
+  expect stone.centers(content => content is not :dry | :rock).all(at => at.x < 10.0)
+}
+
 test "quiet water lays floors from the bottom up, each on top of the last" {
   stone = grow(Cavity(ball([quiet(3.0), quiet(4.0)]), 20))
   expect stone.band(0).size > 100 and stone.band(0).all(at => at.z < -6.9)
