@@ -164,20 +164,27 @@ pub fn Cavity.center(self, cell: Int) -> Vector {
 // The cell at which each inlet's water enters.
 pub fn Cavity.mouths(self) -> List<Size> {
   @recipe.inlets.map(inlet => {
-    place = (vector(inlet.from) - @first_center) / @cell_size + 0.5
-    Size(@grid.cell(noise.split(place.x).0, noise.split(place.y).0, noise.split(place.z).0))
+    around = @cells_around(vector(inlet.from)) else panic("the grid covers the inlets")
+    Size(around[0])
   })
 }
 
-// The eight cells whose centers surround a point, or none if it's beyond the grid.
+// Along one axis, the cell that's nearest to a place, and then the one on its other side.
+fn nearest_two(place: F64, count: Side) -> [Int; 2]? {
+  below = try place.floor().to_int(0, count - 2)
+  if place - F64(below) < 0.5 { [below, below + 1] } else { [below + 1, below] }
+}
+
+// The eight cells whose centers surround a point, or none if it's beyond the grid. The nearest
+// comes first, and then those that share a face with it, an edge, and a corner.
 pub fn Cavity.cells_around(self, at: Vector) -> [Int; 8]? {
   place = (at - @first_center) / @cell_size
-  x = try place.x.floor().to_int(0, @grid.width - 2)
-  y = try place.y.floor().to_int(0, @grid.depth - 2)
-  z = try place.z.floor().to_int(0, @grid.height - 2)
+  x = try nearest_two(place.x, @grid.width)
+  y = try nearest_two(place.y, @grid.depth)
+  z = try nearest_two(place.z, @grid.height)
   arrays.map(
-    [0, 1, 2, 3, 4, 5, 6, 7],
-    corner => @grid.cell(x + corner % 2, y + corner / 2 % 2, z + corner / 4),
+    [0, 1, 2, 4, 3, 5, 6, 7],
+    corner => @grid.cell(x[corner % 2], y[corner / 2 % 2], z[corner / 4]),
   )
 }
 

@@ -1,4 +1,6 @@
 // Runs a recipe's history in its cavity, one thin layer at a time.
+part matter
+
 import parallel
 import ./cavity { Cavity }
 import ./cells { Cells, Layer, Origin }
@@ -110,7 +112,8 @@ fn chamber_bottoms(cells: Cells, spots: [Spot]) -> List<F64?> {
     bottoms[inlet] = min(below, bottoms[inlet] else below)
   }
 
-  bottoms
+  // Every inlet of a chamber gets its level, since the chamber may later split between them.
+  cells.mouths.map(mouth => bottoms[try cells.feeders[mouth]])
 }
 
 fn run_episode(edit cells: Cells, episode: u32, course: Course, spots: [Spot]) {

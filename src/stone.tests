@@ -1,5 +1,5 @@
 import ./cells { Cell }
-import ./samples { Sketch, ball, dumbbell, flowing, quiet }
+import ./samples { Blob, Sketch, ball, dumbbell, flowing, quiet }
 
 // The center of each cell whose content passes the test.
 fn Stone.centers(self, is_wanted: fn(Cell) -> Bool) -> List<Vector> {
@@ -115,5 +115,42 @@ test "later episodes change nothing but water" (sketch: Sketch) {
   aged = grow(Cavity(whole, 20))
   for cell, content in young.cells.contents {
     expect content is :water or aged.cells.contents[cell] == content
+  }
+}
+
+fn expect_matter_to_match_cells(sketch: Sketch) {
+  stone = grow(Cavity(sketch.recipe(), 20))
+  for cell, content in stone.cells.contents {
+    matter = stone.matter_at(stone.cavity.center(cell))
+    match content {
+      :rock => expect matter is :rock(_)
+      :dry | :water | :hollow(_) => expect matter is :void(_)
+      :band(origin) => expect matter is :band(band) and band.episode == origin.layer.episode
+      :crystal(origin) =>
+        expect matter is :crystal(band, _) and band.episode == origin.layer.episode
+    }
+  }
+}
+
+test "at the center of each cell, the matter is what the cell records" (sketch: Sketch) {
+  expect_matter_to_match_cells(sketch)
+}
+
+test "a floor still counts after its chamber has split between two inlets" {
+  corner = Blob { x: 0, y: 0, z: 0, size: 0 }
+  expect_matter_to_match_cells(Sketch {
+    seed: 0,
+    lumpiness: 0,
+    lobes: [corner, Blob { ..corner, y: 6 }, Blob { x: 1, y: 0, z: 5, size: 3 }],
+    inlets: [corner, Blob { ..corner, z: 5 }],
+    history: [(:flowing, 0), (:flowing, 0), (:quiet, 2), (:flowing, 5), (:quiet, 0)],
+  })
+}
+
+test "a band that's much thinner than a cell is still found" {
+  stone = grow(Cavity(ball([flowing(1.0), flowing(0.1), flowing(1.0)]), 16))
+  for (depth, episode) in [(0.95, 0), (1.05, 1), (1.15, 2)] {
+    expect stone.matter_at(Vector { x: 0.0, y: 0.0, z: depth - 10.0 }) is :band(band)
+      and band.episode == episode
   }
 }
