@@ -1,0 +1,118 @@
+// Photographs a slice twice: on dark cloth with a lamp in front, and on a light table.
+import parallel
+import shading { Rgb, black, rgb, white }
+import vectors { vec3 }
+import ./minerals { Mineral, Palette }
+import ./noise
+import ./picture { Picture }
+import ./recipe { Vector }
+import ./saw { Slice }
+import ./stone { Stone }
+
+const cloth = rgb(0.008, 0.008, 0.01)
+const light_table = rgb(1, 0.98, 0.94)
+
+// Where a pixel's rays enter it. The grid is turned, so that it smooths level edges too.
+const ray_offsets = [(0.375, 0.125), (0.875, 0.375), (0.125, 0.625), (0.625, 0.875)]
+const samples_per_ray = 4
+
+pub data Photos { reflected: Picture, transmitted: Picture }
+
+data Lights { reflected: Rgb, transmitted: Rgb }
+type Scene { stone: read Stone, palette: Palette, slice: Slice }
+
+pub fn photograph(stone: Stone, slice: Slice) -> Photos {
+  scene = Scene { stone, palette: Palette(stone.cavity.recipe), slice }
+  (width, height) = (slice.width, slice.height)
+  pixels = parallel.filled_by(width * height, index => scene.pixel(index % width, index / width))
+  Photos {
+    reflected: Picture { width, height, pixels: pixels.map(pixel => pixel.reflected) },
+    transmitted: Picture { width, height, pixels: pixels.map(pixel => pixel.transmitted) },
+  }
+}
+
+fn Scene.pixel(self, x: Int, y: Int) -> Lights {
+  // Each ray samples different depths, so that together they cover the slice evenly.
+  jitter = noise.uniform(0, noise.lattice_index(x, y, 0))
+  var reflected = black, density = black
+  for ray, (right, down) in ray_offsets {
+    entry = @slice.point(F64(x) + right, F64(y) + down)
+    (glow, absorbed) = @look_through(entry, (F64(ray) + jitter) / F64(ray_offsets.size))
+    reflected += @surface(entry, glow)
+    density += absorbed
+  }
+
+  rays = F32(ray_offsets.size)
+  Lights {
+    reflected: reflected / rays,
+    transmitted: light_table * minerals.transmittance(density / rays),
+  }
+}
+
+fn Scene.mineral(self, at: Vector) -> Mineral? { @palette.mineral(@stone.matter_at(at), at) }
+
+// Follows a ray through the slice. Returns the lamplight that's scattered back along it, and its
+// optical density.
+fn Scene.look_through(self, entry: Vector, phase: F64) -> (Rgb, Rgb) {
+  stride = @slice.thickness / F64(samples_per_ray)
+  var glow = black, density = black
+  for sample in 0..samples_per_ray {
+    mineral = @mineral(entry + @slice.axes.inward * ((F64(sample) + phase) * stride)) else continue
+    glow += mineral.color * minerals.transmittance(density * 0.5)
+    density += mineral.absorption * F32(stride)
+  }
+
+  (glow / F32(samples_per_ray), density)
+}
+
+// The lamplight that leaves a point of the face, given what comes back from beneath it.
+fn Scene.surface(self, entry: Vector, glow: Rgb) -> Rgb {
+  matter = @stone.matter_at(entry)
+  if matter is :void(clearance) { return @look_into_hollow(entry, clearance) }
+  face = @palette.mineral(matter, entry) else return cloth
+  face.color.mix(glow * face.color.map(shading.sqrt), 0.45 * (1 - face.cloudiness))
+}
+
+// Steps down a hole in the slice until it meets the hole's wall, or the cloth.
+fn Scene.look_into_hollow(self, entry: Vector, first_clearance: F64) -> Rgb {
+  var depth = 0.0, clearance = first_clearance
+  while depth < @slice.thickness {
+    before = entry + @slice.axes.inward * depth
+    depth += max(0.5 * clearance, @slice.thickness / 100.0)
+    at = entry + @slice.axes.inward * depth
+    matter = @stone.matter_at(at)
+    if matter is :void(next) {
+      clearance = next
+      continue
+    }
+
+    wall = @palette.mineral(matter, at) else break
+    shadow = F32(1.0 - 0.5 * depth / @slice.thickness)
+    return lit(wall.color, @wall_normal(before, clearance)) * shadow
+  }
+
+  cloth
+}
+
+// Which way the wall near an open point faces, in the viewer's coordinates.
+fn Scene.wall_normal(self, at: Vector, clearance: F64) -> Vector {
+  axes = @slice.axes
+  vec3(
+    @slope(at, clearance, axes.right),
+    @slope(at, clearance, axes.down),
+    @slope(at, clearance, axes.inward),
+  ).normalize_or_zero()
+}
+
+fn Scene.slope(self, at: Vector, clearance: F64, direction: Vector) -> F64 {
+  nudged = @stone.matter_at(at + direction * (@slice.pixel_size / 1000.0))
+  if nudged is :void(next) { next - clearance } else { -clearance }
+}
+
+// Shades a wall under a lamp at the upper left, with a glint where it mirrors the lamp.
+fn lit(color: Rgb, normal: Vector) -> Rgb {
+  to_lamp = vec3(-0.48, -0.6, -0.64)
+  halfway = (to_lamp + vec3(0.0, 0.0, -1.0)).normalize_or_zero()
+  diffuse = 0.2 + 0.8 * max(normal.dot(to_lamp), 0.0)
+  color * F32(diffuse) + white * F32(max(normal.dot(halfway), 0.0).powi(40))
+}
