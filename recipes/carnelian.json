@@ -7,7 +7,7 @@
     { "center": [43, 1, 11], "radius": 17 }
   ],
   "lumpiness": 0.7,
-  "inlets": [{ "from": [-14, 0, 31], "to": [-2, 0, 6], "radius": 2 }],
+  "inlets": [{ "from": [-11, 0, 25], "to": [-7, 0, 16], "radius": 2.2 }],
   "crystal_size": 3,
   "history": [
     { "thickness": 0.8, "color": "#5a4636", "cloudiness": 0.6 },

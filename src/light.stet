@@ -14,7 +14,7 @@ const light_table = rgb(1, 0.98, 0.94)
 
 // Where a pixel's rays enter it. The grid is turned, so that it smooths level edges too.
 const ray_offsets = [(0.375, 0.125), (0.875, 0.375), (0.125, 0.625), (0.625, 0.875)]
-const samples_per_ray = 4
+const samples_per_ray = 8
 
 pub data Photos { reflected: Picture, transmitted: Picture }
 
@@ -32,7 +32,7 @@ pub fn photograph(stone: Stone, slice: Slice) -> Photos {
 }
 
 fn Scene.pixel(self, x: Int, y: Int) -> Lights {
-  // Each ray samples different depths, so that together they cover the slice evenly.
+  // Each ray samples different depths, so that together they leave no gaps.
   jitter = noise.uniform(0, noise.lattice_index(x, y, 0))
   var reflected = black, density = black
   for ray, (right, down) in ray_offsets {
@@ -52,12 +52,14 @@ fn Scene.pixel(self, x: Int, y: Int) -> Lights {
 fn Scene.mineral(self, at: Vector) -> Mineral? { @palette.mineral(@stone.matter_at(at), at) }
 
 // Follows a ray through the slice. Returns the lamplight that's scattered back along it, and its
-// optical density.
+// optical density. Agate diffuses light, so the eye mostly sees the bands near the face, and the
+// samples crowd toward it.
 fn Scene.look_through(self, entry: Vector, phase: F64) -> (Rgb, Rgb) {
   stride = @slice.thickness / F64(samples_per_ray)
   var glow = black, density = black
   for sample in 0..samples_per_ray {
-    mineral = @mineral(entry + @slice.axes.inward * ((F64(sample) + phase) * stride)) else continue
+    depth = @slice.thickness * ((F64(sample) + phase) / F64(samples_per_ray)).powi(3)
+    mineral = @mineral(entry + @slice.axes.inward * depth) else continue
     glow += mineral.color * minerals.transmittance(density * 0.5)
     density += mineral.absorption * F32(stride)
   }
@@ -70,7 +72,7 @@ fn Scene.surface(self, entry: Vector, glow: Rgb) -> Rgb {
   matter = @stone.matter_at(entry)
   if matter is :void(clearance) { return @look_into_hollow(entry, clearance) }
   face = @palette.mineral(matter, entry) else return cloth
-  face.color.mix(glow * face.color.map(shading.sqrt), 0.45 * (1 - face.cloudiness))
+  face.color.mix(glow * face.color.map(shading.sqrt), 0.6 * (1 - face.cloudiness))
 }
 
 // Steps down a hole in the slice until it meets the hole's wall, or the cloth.
@@ -87,7 +89,7 @@ fn Scene.look_into_hollow(self, entry: Vector, first_clearance: F64) -> Rgb {
     }
 
     wall = @palette.mineral(matter, at) else break
-    shadow = F32(1.0 - 0.5 * depth / @slice.thickness)
+    shadow = F32(1.0 - 0.4 * depth / @slice.thickness)
     return lit(wall.color, @wall_normal(before, clearance)) * shadow
   }
 
@@ -113,6 +115,6 @@ fn Scene.slope(self, at: Vector, clearance: F64, direction: Vector) -> F64 {
 fn lit(color: Rgb, normal: Vector) -> Rgb {
   to_lamp = vec3(-0.48, -0.6, -0.64)
   halfway = (to_lamp + vec3(0.0, 0.0, -1.0)).normalize_or_zero()
-  diffuse = 0.2 + 0.8 * max(normal.dot(to_lamp), 0.0)
+  diffuse = 0.25 + ((1.0 + normal.dot(to_lamp)) / 2.0).powi(3)
   color * F32(diffuse) + white * F32(max(normal.dot(halfway), 0.0).powi(40))
 }

@@ -1,5 +1,5 @@
 // How each kind of matter takes the light.
-import shading { Rgb, gray, rgb, white }
+import shading { Rgb, rgb, white }
 import ./crystals
 import ./noise
 import ./recipe { Recipe, Vector }
@@ -55,8 +55,8 @@ fn Palette.chalcedony(self, band: Band) -> Mineral {
   cloudiness = F32(@design.history[band.episode].cloudiness)
 
   // Cloudiness scatters blue the most, so a white band glows amber from behind.
-  haze = rgb(0.7, 0.9, 1.2) * (cloudiness * cloudiness * (0.4 + 0.6 * strength))
-  Mineral { color: transmittance(density), absorption: density * 0.5 + haze, cloudiness }
+  haze = rgb(0.55, 0.85, 1.3) * (cloudiness * cloudiness * (0.4 + 0.6 * strength))
+  Mineral { color: transmittance(density), absorption: density * 0.4 + haze, cloudiness }
 }
 
 // Quartz is stained by the trapped water at its roots, and clears toward its tips.
@@ -65,10 +65,10 @@ fn Palette.quartz(self, last_band: Band, clearance: F64, at: Vector) -> Mineral 
   tone = F32(noise.uniform(grain.seed, 2))
   seam = F32(1.0 - noise.ease(0.0, 0.035, grain.from_boundary))
   grown = clearance / @design.crystal_size
-  clear = rgb(0.9, 0.9, 0.95) * (0.42 + 0.4 * tone + 0.2 * F32(grain.from_heart))
-  absorption = gray(0.02 + 0.25 * tone * tone + 0.7 * seam)
+  clear = rgb(0.92, 0.92, 1) * (0.42 + 0.46 * tone + 0.2 * F32(grain.from_heart))
+  absorption = rgb(0.9, 1, 1.1) * (0.1 + 0.35 * tone * tone + 0.7 * seam)
   root = @chalcedony(last_band)
-  purity = F32(0.7 * noise.ease(0.0, 0.2, grown) + 0.3 * noise.ease(0.0, 0.6, grown))
+  purity = F32(0.7 * noise.ease(0.0, 0.12, grown) + 0.3 * noise.ease(0.0, 0.6, grown))
   Mineral {
     color: root.color.mix(clear.mix(white, 0.6 * seam), purity),
     absorption: root.absorption.mix(absorption, purity),
