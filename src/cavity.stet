@@ -65,6 +65,15 @@ fn distance_from_axis(inlet: Inlet, at: Vector) -> F64 {
   (at - shapes.closest_point_on_segment(at, vector(inlet.from), vector(inlet.to))).length()
 }
 
+fn depth_in_inlets(design: Recipe, at: Vector) -> F64 {
+  var deepest = -F64.infinity()
+  for inlet in design.inlets {
+    deepest = max(deepest, inlet.radius - distance_from_axis(inlet, at))
+  }
+
+  deepest
+}
+
 // Finds a lobe's wall in one direction from its center, by bisection.
 fn wall_point(design: Recipe, index: Int, direction: Vector) -> Vector {
   lobe = design.lobes[index]
@@ -199,11 +208,12 @@ pub fn Cavity.clearance(self, at: Vector) -> F64 {
     }
   }
 
-  for inlet in @recipe.inlets {
-    clearance = max(clearance, inlet.radius - distance_from_axis(inlet, at))
-  }
+  max(clearance, depth_in_inlets(@recipe, at))
+}
 
-  clearance
+// Roughly how far a point is outside the lobes and the inlets, whatever their knobs.
+pub fn Cavity.distance_outside(self, at: Vector) -> F64 {
+  -max(depth_in_lobes(@recipe, at), depth_in_inlets(@recipe, at))
 }
 
 // How fast bands grow at a point, from just over 0 to 1. An inlet's current keeps them thin, so

@@ -22,7 +22,7 @@ data Lights { reflected: Rgb, transmitted: Rgb }
 type Scene { stone: read Stone, palette: Palette, slice: Slice }
 
 pub fn photograph(stone: Stone, slice: Slice) -> Photos {
-  scene = Scene { stone, palette: Palette(stone.cavity.recipe), slice }
+  scene = Scene { stone, palette: Palette(stone.cavity), slice }
   (width, height) = (slice.width, slice.height)
   pixels = parallel.filled_by(width * height, index => scene.pixel(index % width, index / width))
   Photos {

@@ -3,7 +3,7 @@
 part of stone
 
 pub type Matter =
-  | rock(depth: F64)
+  | rock
   | band(Band)
   | crystal(last_band: Band, clearance: F64)  // how far it has grown from the chamber's wall
   | void(clearance: F64)                      // roughly how far it is from anything solid
@@ -48,9 +48,9 @@ pub fn Stone.matter_at(self, at: Vector) -> Matter {
     @cavity.cells_around(at) is some(around) and any cell in around { @had_water_for(cell, band) }
   }
 
-  around = @cavity.cells_around(at) else return :rock(F64.infinity())
+  around = @cavity.cells_around(at) else return :rock
   spot = bare_spot(@cavity, at)
-  if spot.clearance <= 0.0 { return :rock(-spot.clearance) }
+  if spot.clearance <= 0.0 { return :rock }
 
   // The nearest cell decides. If it was filled before this point was, the next one does.
   var latest: Origin? = none
@@ -77,7 +77,7 @@ pub fn Stone.matter_at(self, at: Vector) -> Matter {
   }
 
   // A crevice that's too thin to hold the center of any cell counts as rock.
-  @lining(latest else return :rock(0.0), at, spot)
+  @lining(latest else return :rock, at, spot)
 }
 
 fn Stone.lining(self, origin: Origin, at: Vector, bare: Spot) -> Matter {

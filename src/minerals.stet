@@ -1,9 +1,10 @@
 // How each kind of matter takes the light.
 import shading { Rgb, rgb, white }
+import ./cavity { Cavity }
 import ./crystals
 import ./noise
-import ./recipe { Recipe, Vector }
-import ./stone { Band, Matter, Stone }
+import ./recipe { Vector }
+import ./stone { Band, Matter }
 
 // The usual thickness of the fine stripes within an episode's band, in millimeters.
 const lamina_width = 0.3
@@ -18,19 +19,19 @@ pub data Mineral {
 }
 
 pub type Palette {
-  design: Recipe,
+  cavity: read Cavity,
   dyes: List<Rgb>,  // each episode's color as an optical density, which can be scaled
   rind: F64,
 }
 
-pub fn Palette.new(design: Recipe) -> Palette {
-  largest = design.lobes.max_by(lobe => lobe.radius) else panic("a recipe has a lobe")
-  dyes = design.history.map(episode => {
+pub fn Palette.new(cavity: Cavity) -> Palette {
+  largest = cavity.recipe.lobes.max_by(lobe => lobe.radius) else panic("a recipe has a lobe")
+  dyes = cavity.recipe.history.map(episode => {
     // Even black lets a little light through.
     shading.srgb(episode.color.rgba >> 8).map(light => -max(light, 0.002).ln())
   })
 
-  Palette { design, dyes, rind: rind_share * largest.radius }
+  Palette { cavity, dyes, rind: rind_share * largest.radius }
 }
 
 // The share of light that gets through this optical density.
@@ -39,7 +40,7 @@ pub fn transmittance(density: Rgb) -> Rgb { density.map(channel => (-channel).ex
 // How strongly a band is dyed, around 1. This goes by the place in the history and not the place in
 // the stone, so a stripe can be followed through every slice, and a floor's stripes are level.
 fn Palette.dye_strength(self, band: Band) -> F64 {
-  seed = noise.reseed(@design.seed, -1 - band.episode)
+  seed = noise.reseed(@cavity.recipe.seed, -1 - band.episode)
   steady = band.growth / lamina_width
   (lamina, within) = noise.split(steady + 1.3 * noise.along(seed +% 1, steady / 2.0))
   level = noise.uniform(seed, lamina)
@@ -52,7 +53,7 @@ fn Palette.dye_strength(self, band: Band) -> F64 {
 fn Palette.chalcedony(self, band: Band) -> Mineral {
   strength = F32(@dye_strength(band))
   density = @dyes[band.episode] * strength
-  cloudiness = F32(@design.history[band.episode].cloudiness)
+  cloudiness = F32(@cavity.recipe.history[band.episode].cloudiness)
 
   // Cloudiness scatters blue the most, so a white band glows amber from behind.
   haze = rgb(0.55, 0.85, 1.3) * (cloudiness * cloudiness * (0.4 + 0.6 * strength))
@@ -61,10 +62,10 @@ fn Palette.chalcedony(self, band: Band) -> Mineral {
 
 // Quartz is stained by the trapped water at its roots, and clears toward its tips.
 fn Palette.quartz(self, last_band: Band, clearance: F64, at: Vector) -> Mineral {
-  grain = crystals.grain_at(@design, at)
+  grain = crystals.grain_at(@cavity.recipe, at)
   tone = F32(noise.uniform(grain.seed, 2))
   seam = F32(1.0 - noise.ease(0.0, 0.035, grain.from_boundary))
-  grown = clearance / @design.crystal_size
+  grown = clearance / @cavity.recipe.crystal_size
   clear = rgb(0.92, 0.92, 1) * (0.42 + 0.46 * tone + 0.2 * F32(grain.from_heart))
   absorption = rgb(0.9, 1, 1.1) * (0.1 + 0.35 * tone * tone + 0.7 * seam)
   root = @chalcedony(last_band)
@@ -76,10 +77,11 @@ fn Palette.quartz(self, last_band: Band, clearance: F64, at: Vector) -> Mineral 
   }
 }
 
-fn Palette.crust(self, depth: F64, at: Vector) -> Mineral? {
+fn Palette.crust(self, at: Vector) -> Mineral? {
+  depth = @cavity.distance_outside(at)
   if depth > @rind { return none }
-  coarse = noise.solid(@design.seed, at / @rind)
-  grit = noise.solid(@design.seed, at * (5.0 / @rind))
+  coarse = noise.solid(@cavity.recipe.seed, at / @rind)
+  grit = noise.solid(@cavity.recipe.seed, at * (5.0 / @rind))
   if depth > @rind * (0.3 + 0.45 * coarse + 0.25 * grit) { return none }
   color = rgb(0.07, 0.05, 0.035).mix(rgb(0.42, 0.33, 0.22), F32(0.4 * coarse + 0.6 * grit))
   Mineral { color, absorption: rgb(2.6, 3.2, 4), cloudiness: 1 }
@@ -88,7 +90,7 @@ fn Palette.crust(self, depth: F64, at: Vector) -> Mineral? {
 // Returns none where a slice has nothing: in its hollows, and outside its rind.
 pub fn Palette.mineral(self, matter: Matter, at: Vector) -> Mineral? {
   match matter {
-    :rock(depth) => @crust(depth, at)
+    :rock => @crust(at)
     :band(band) => @chalcedony(band)
     :crystal(last_band, clearance) => @quartz(last_band, clearance, at)
     :void(_) => none

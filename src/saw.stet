@@ -1,6 +1,7 @@
 // Plans a series of parallel slices. They share one frame and one scale, so they line up.
 import vectors { vec3 }
 import extra/space
+import ./cavity { Cavity }
 import ./recipe { Length, Vector }
 import ./stone { Stone }
 
@@ -52,21 +53,20 @@ pub fn Slice.point(self, x: F64, y: F64) -> Vector {
 }
 
 // The box around the cavity, in the viewer's coordinates.
-fn extent(stone: Stone, axes: Axes) -> space.Bounds<F64> {
+fn extent(cavity: Cavity, axes: Axes) -> space.Bounds<F64> {
   var bounds = space.Bounds.empty<F64>()
-  for cell, content in stone.cells.contents {
-    if content is not :rock {
-      bounds = bounds.expand_to_point(axes.to_view(stone.cavity.center(cell)))
-    }
+  for cell in 0..cavity.grid.cell_count() {
+    at = cavity.center(cell)
+    if cavity.distance_outside(at) < 0.0 { bounds = bounds.expand_to_point(axes.to_view(at)) }
   }
 
-  bounds.expand(stone.cavity.cell_size / 2.0)
+  bounds.expand(cavity.cell_size / 2.0)
 }
 
 // Returns the slices from the nearest to the farthest, centered on the middle of the stone.
 pub fn cut(stone: Stone, cuts: Cuts) -> List<Slice> {
   axes = Axes(cuts.turn, cuts.tilt)
-  bounds = extent(stone, axes)
+  bounds = extent(stone.cavity, axes)
   frame = bounds.expand(margin_share * bounds.size().xy().max_abs_component())
   longer_side = frame.size().xy().max_abs_component()
   pixels = (frame.size().xy() / longer_side * F64(cuts.size)).map(F64.ceil)

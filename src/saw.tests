@@ -24,7 +24,7 @@ test "slices share a frame that holds the whole stone, and are evenly spaced" (
       < 1e-9
     for step in 0..=40 {
       for (x, y) in [(step, 0), (0, step), (step, Int(slice.height)), (Int(slice.width), step)] {
-        expect grown.matter_at(slice.point(F64(x), F64(y))) is :rock(_)
+        expect grown.matter_at(slice.point(F64(x), F64(y))) is :rock
       }
     }
   }

@@ -123,7 +123,7 @@ fn expect_matter_to_match_cells(sketch: Sketch) {
   for cell, content in stone.cells.contents {
     matter = stone.matter_at(stone.cavity.center(cell))
     match content {
-      :rock => expect matter is :rock(_)
+      :rock => expect matter is :rock
       :dry | :water | :hollow(_) => expect matter is :void(_)
       :band(origin) => expect matter is :band(band) and band.episode == origin.layer.episode
       :crystal(origin) =>
