@@ -6,7 +6,7 @@ import ./cavity { Cavity, Detail }
 import ./light
 import ./picture { Picture }
 import ./recipe { Length, Recipe }
-import ./saw { Cuts, Degrees, Pixels, SliceCount }
+import ./saw { Cuts, Degrees, Pixels, Slice, SliceCount }
 import ./stone { Stone }
 
 // Grows the agate that a JSON recipe describes, and saves pictures of its slices in a folder.
@@ -33,17 +33,17 @@ Options is cli.Cli {
 }
 
 // The ways that a run can fail. Each one holds the message for the user.
-type Failure = bad_recipe(Text) | write_failed(Text)
+type Failure = bad_input(Text) | write_failed(Text)
 
 fn read_recipe(options: Options) -> Recipe {
-  source = io.read(options.recipe.path()) catch e { fail Failure.bad_recipe("{e}") }
-  recipe.parse(source) catch e { fail Failure.bad_recipe("{options.recipe.text()}: {e}") }
+  source = io.read(options.recipe.path()) catch e { fail Failure.bad_input("{e}") }
+  recipe.parse(source) catch e { fail Failure.bad_input("{options.recipe.text()}: {e}") }
 }
 
 fn grow_stone(options: Options) -> Stone {
   design = read_recipe(options)
   empty = Cavity(design, options.cells) catch narrow {
-    fail Failure.bad_recipe(
+    fail Failure.bad_input(
       "inlets[{narrow.index}] has a radius of less than one cell ({narrow.cell_size.to_fixed(2)} mm): "
         + "widen it, or raise --cells"
     )
@@ -52,17 +52,23 @@ fn grow_stone(options: Options) -> Stone {
   stone.grow(empty)
 }
 
+fn cut_stone(grown: Stone, options: Options) -> List<Slice> {
+  Options { turn, tilt, spacing, thickness, size, .. } = options
+  saw.cut(grown, Cuts { count: options.slices, turn, tilt, spacing, thickness, size }) catch e {
+    fail Failure.bad_input(
+      "the stone is only {e.stone_depth.to_fixed(1)} mm deep: lower --slices or --spacing"
+    )
+  }
+}
+
 fn save(folder: Path, name: Str, picture: Picture) {
   io.save("{folder}/{name}", picture.ppm())
   Console.print(name)
 }
 
-fn save_slices(grown: Stone, options: Options) {
-  Options { turn, tilt, spacing, thickness, size, .. } = options
-  cuts = Cuts { count: options.slices, turn, tilt, spacing, thickness, size }
-  folder = options.folder.path()
+fn save_slices(grown: Stone, slices: [Slice], folder: Path) {
   io.make_folders(folder)
-  for index, slice in saw.cut(grown, cuts) {
+  for index, slice in slices {
     photos = light.photograph(grown, slice)
     number = (index + 1).zero_pad(3)
     save(folder, "slice-{number}-reflected.ppm", photos.reflected)
@@ -72,7 +78,8 @@ fn save_slices(grown: Stone, options: Options) {
 
 fn run(options: Options) {
   grown = grow_stone(options)
-  save_slices(grown, options) catch e { fail Failure.write_failed("{e}") }
+  slices = cut_stone(grown, options)
+  save_slices(grown, slices, options.folder.path()) catch e { fail Failure.write_failed("{e}") }
 }
 
 // Prints the message on standard error, with any control characters escaped, and returns the code.
@@ -84,7 +91,7 @@ fn main() -> u8 {
   options = cli.read<Options>("agate") catch e { return cli.report(e) }
   run(options) catch failure {
     return match failure {
-      :bad_recipe(message) => report_error(2, message)
+      :bad_input(message) => report_error(2, message)
       :write_failed(message) => report_error(3, message)
     }
   }

@@ -65,6 +65,8 @@ test "each failure has a message and an exit code" with scenarios {
       2,
       "inlets[0] has a radius of less than one cell (3.04 mm): widen it, or raise --cells",
     )
+    expect run_command("pebble.json out --spacing 9 {small}")
+      == refusal(2, "the stone is only 18.2 mm deep: lower --slices or --spacing")
     expect run_command("pebble.json out --tilt 400").exit_code == 2
     expect run_command("pebble.json bad.json {small}").exit_code == 3
   })

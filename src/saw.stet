@@ -21,6 +21,9 @@ pub data Cuts {
   size: Pixels,  // of a picture's longer side
 }
 
+// The outer slices would miss the stone.
+pub data TooFarApart { stone_depth: F64 }
+
 // Unit vectors along a picture's rows, down its columns, and away from the viewer.
 pub data Axes { right: Vector, down: Vector, inward: Vector }
 
@@ -71,6 +74,10 @@ pub fn cut(stone: Stone, cuts: Cuts) -> List<Slice> {
   longer_side = frame.size().xy().max_abs_component()
   pixels = (frame.size().xy() / longer_side * F64(cuts.size)).map(F64.ceil)
   spacing = cuts.spacing else (bounds.size().z / F64(cuts.count + 1))
+  if spacing * F64(cuts.count - 1) > bounds.size().z {
+    fail TooFarApart { stone_depth: bounds.size().z }
+  }
+
   List.filled_by(cuts.count, index => {
     depth = bounds.center().z + spacing * (F64(index) - F64(cuts.count - 1) / 2.0)
     Slice {
