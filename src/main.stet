@@ -8,6 +8,7 @@ import ./picture { Picture }
 import ./recipe { Length, Recipe }
 import ./saw { Cuts, Degrees, Pixels, Slice, SliceCount }
 import ./stone { Stone }
+import ./summary
 
 // Grows the agate that a JSON recipe describes, and saves pictures of its slices in a folder.
 data Options {
@@ -79,6 +80,7 @@ fn save_slices(grown: Stone, slices: [Slice], folder: Path) {
 fn run(options: Options) {
   grown = grow_stone(options)
   slices = cut_stone(grown, options)
+  Console.print(summary.describe(grown.cells.contents, grown.cavity.recipe.history.size))
   save_slices(grown, slices, options.folder.path()) catch e { fail Failure.write_failed("{e}") }
 }
 

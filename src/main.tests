@@ -26,8 +26,9 @@ test "each slice is saved in both lights" with scenarios {
       "slice-001-reflected.ppm", "slice-001-transmitted.ppm", "slice-002-reflected.ppm",
       "slice-002-transmitted.ppm",
     ]
-    expect run_command("pebble.json out --slices 2 {small}")
-      == CommandResult { stdout: names.join("\n") + "\n" }
+    grown = stone.grow(Cavity(recipe.parse(pebble), 12))
+    printed = "{summary.describe(grown.cells.contents, 2)}\n{names.join("\n")}\n"
+    expect run_command("pebble.json out --slices 2 {small}") == CommandResult { stdout: printed }
     for name in names {
       file = saved("out/{name}")
       expect file.starts_with("P6\n")
