@@ -3,7 +3,7 @@ part matter
 
 import parallel
 import ./cavity { Cavity }
-import ./cells { Cells, Layer, Origin }
+import ./cells { Cell, Cells, Layer, Origin }
 import ./crystals
 import ./flood { InletId }
 import ./recipe { Vector }
@@ -116,8 +116,22 @@ fn chamber_bottoms(cells: Cells, spots: [Spot]) -> List<F64?> {
   cells.mouths.map(mouth => bottoms[try cells.feeders[mouth]])
 }
 
+// Whatever isn't as it was had been water, and now records this episode.
+spec fn only_water_changed(before: [Cell], after: [Cell], episode: u32) -> Bool {
+  after.size == before.size and every cell, content in after {
+    content == before[cell]
+      or (before[cell] is :water
+        and content is :band(origin) | :hollow(origin)
+        and origin.layer.episode == episode)
+  }
+}
+
 fn run_episode(edit cells: Cells, episode: u32, course: Course, spots: [Spot]) {
+  claim only_water_changed(old cells.contents, cells.contents, episode)
+
   for step in 0..course.layer_count {
+    invariant only_water_changed(old cells.contents, cells.contents, episode)
+
     if not has_water(cells) { return }
     layer = Layer { episode, step }
     growth = course.growth(step)

@@ -1,4 +1,3 @@
-import ./cells { Cell }
 import ./samples { Blob, Sketch, ball, dumbbell, flowing, quiet }
 
 // The center of each cell whose content passes the test.
@@ -152,5 +151,28 @@ test "a band that's much thinner than a cell is still found" {
   for (depth, episode) in [(0.95, 0), (1.05, 1), (1.15, 2)] {
     expect stone.matter_at(Vector { x: 0.0, y: 0.0, z: depth - 10.0 }) is :band(band)
       and band.episode == episode
+  }
+}
+
+// Whether a cell has rock, or a band from an earlier layer, within two cells of it.
+fn has_support(cells: Cells, cell: Int, layer: Layer) -> Bool {
+  (x, y, z) = cells.grid.coordinates(cell)
+  for near in 0..125 {
+    other =
+      cells.contents[cells.grid.cell(x + near % 5 - 2, y + near / 5 % 5 - 2, z + near / 25 - 2)]
+    if other is :rock { return true }
+    if other is :band(origin)
+        and (origin.layer.episode, origin.layer.step) < (layer.episode, layer.step) {
+      return true
+    }
+  }
+
+  false
+}
+
+test "no band starts in open water" (sketch: Sketch) {
+  cells = grow(Cavity(sketch.recipe(), 28)).cells
+  for cell, content in cells.contents {
+    if content is :band(origin) { expect has_support(cells, cell, origin.layer) }
   }
 }
