@@ -12,4 +12,19 @@
 3. Each filled cell records exactly one episode, and is never overwritten.
 4. Level bands lie square to gravity, whichever way the stone is sliced.
 5. Crystals grow only in chambers that were cut off.
-6. All the slices come from one stone: the same recipe gives the same stone, however it's cut.
+6. All the slices come from one stone: the same recipe and `--cells` give the same stone, however
+   it's cut.
+
+## Other rules
+- Water passes only between cells that share a face. A layer is at most half a cell thick, is laid
+  everywhere at once, and connections are found again after each one.
+- Coats are thinner near an inlet's channel, and a floor can bury an inlet.
+- Separate chambers each get a floor at their own level.
+- A lobe that water never reached stays bare, and a chamber that's still open when the history ends
+  has no crystals. A small closed chamber may fill with crystals completely.
+- An inlet whose radius is less than one cell is refused, and so is a spacing that would put a slice
+  outside the stone, and a color with transparency.
+- Slices may be thicker than their spacing, since the saw removes nothing.
+- A run replaces pictures of the same name, and leaves any others in the folder.
+- The summary counts cells, so a band that's much thinner than a cell may be listed as "none" and
+  still be drawn.
