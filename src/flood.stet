@@ -57,16 +57,6 @@ pub fn find_feeders(grid: Grid, is_open: [Bool], mouths: [Size]) -> List<InletId
   var feeders = List<InletId?>.filled(is_open.size, none)
   spec var trail = Trail { sources: is_open.map(_ => 0), steps: is_open.map(_ => 0) }
   for index, mouth in mouths {
-    invariant feeders.size == is_open.size
-    invariant every cell in 0..feeders.size {
-      if feeders[cell] is some(feeder) { is_open[cell] and feeder < index }
-    }
-
-    invariant leads_back(grid, mouths, feeders, trail)
-    invariant every done in 0..index {
-      if is_open[mouths[done]] { feeders[mouths[done]] is not none }
-    }
-
     invariant every cell in 0..feeders.size { has_spread(grid, is_open, feeders, cell) }
 
     if not is_open[mouth] or feeders[mouth] is not none { continue }
@@ -74,17 +64,15 @@ pub fn find_feeders(grid: Grid, is_open: [Bool], mouths: [Size]) -> List<InletId
     feeders[mouth] = inlet
     var pending: List<Size> = [mouth]
     while pending.pop() is some(from) {
-      invariant feeders.size == is_open.size
       invariant every cell in 0..feeders.size {
         if feeders[cell] is some(feeder) { is_open[cell] and feeder <= index }
       }
 
       invariant leads_back(grid, mouths, feeders, trail)
-      invariant every done in 0..=index {
-        if is_open[mouths[done]] { feeders[mouths[done]] is not none }
-      }
 
       invariant every cell in pending { cell < feeders.size and feeders[cell] == inlet }
+
+      // Water has spread from every cell but the pending ones, so none is missed when they run out.
       invariant every cell in 0..feeders.size {
         pending.has(cell) or has_spread(grid, is_open, feeders, cell)
       }
@@ -92,16 +80,7 @@ pub fn find_feeders(grid: Grid, is_open: [Bool], mouths: [Size]) -> List<InletId
       neighbors = grid.neighbors(from)
       for side, next in neighbors {
         invariant feeders.size == is_open.size and feeders[from] == inlet
-        invariant every cell in 0..feeders.size {
-          if feeders[cell] is some(feeder) { is_open[cell] and feeder <= index }
-        }
 
-        invariant leads_back(grid, mouths, feeders, trail)
-        invariant every done in 0..=index {
-          if is_open[mouths[done]] { feeders[mouths[done]] is not none }
-        }
-
-        invariant every cell in pending { cell < feeders.size and feeders[cell] == inlet }
         invariant every cell in 0..feeders.size {
           cell == from or pending.has(cell) or has_spread(grid, is_open, feeders, cell)
         }

@@ -130,8 +130,6 @@ fn run_episode(edit cells: Cells, episode: u32, course: Course, spots: [Spot]) {
   claim only_water_changed(old cells.contents, cells.contents, episode)
 
   for step in 0..course.layer_count {
-    invariant only_water_changed(old cells.contents, cells.contents, episode)
-
     if not has_water(cells) { return }
     layer = Layer { episode, step }
     growth = course.growth(step)
