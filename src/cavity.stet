@@ -2,7 +2,6 @@
 //
 // The wall is studded with round knobs. Bands spread from each knob as spheres, and meet in the
 // sharp corners that give a fortification agate its name.
-import arrays
 import parallel
 import random
 import vectors { vec3 }
@@ -191,10 +190,12 @@ pub fn Cavity.cells_around(self, at: Vector) -> [Int; 8]? {
   x = try nearest_two(place.x, @grid.width)
   y = try nearest_two(place.y, @grid.depth)
   z = try nearest_two(place.z, @grid.height)
-  arrays.map(
-    [0, 1, 2, 4, 3, 5, 6, 7],
-    corner => @grid.cell(x[corner % 2], y[corner / 2 % 2], z[corner / 4]),
-  )
+  var around = [0; 8]
+  for rank, corner in [0, 1, 2, 4, 3, 5, 6, 7] {
+    around[rank] = @grid.cell(x[corner % 2], y[corner / 2 % 2], z[corner / 4])
+  }
+
+  around
 }
 
 // How far a point is from the bare wall. It's 0 or less in the rock.

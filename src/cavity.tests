@@ -38,3 +38,12 @@ test "every mouth is open, and the sides of the grid are rock" (sketch: Sketch) 
     expect is_inner or cavity.clearance(cavity.center(cell)) <= 0.0
   }
 }
+
+test "eight different cells surround a point, and the nearest is first" (x: i8, y: i8, z: i8) {
+  cavity = Cavity(ball([flowing(1.0)]), 16)
+  at = vec3(F64(x), F64(y), F64(z)) / 13.0
+  around = cavity.cells_around(at) else panic("the grid covers the ball")
+  offsets = around.map(cell => (cavity.center(cell) - at).max_abs_component() / cavity.cell_size)
+  expect Set.of(around).size == 8
+  expect offsets[0] < 0.5001 and offsets.all(offset => offset < 1.0001)
+}
