@@ -1,3 +1,4 @@
+import colors
 import ./cavity { Cavity }
 import ./recipe { Episode, Length }
 import ./samples { ball, flowing, quiet }
@@ -40,4 +41,10 @@ test "a floor's stripes run along the rows of an upright slice" {
   for down in 5..12 {
     for right in -6..6 { expect picture.at(right, down) == picture.at(0, down) }
   }
+}
+
+test "a pure white floor still shows its stripes" {
+  milk = Episode { ..quiet(9.0), color: colors.rgb(255, 255, 255), cloudiness: 1.0 }
+  picture = middle_slice([milk]).reflected
+  expect picture.at(0, 6) != picture.at(0, 7)
 }

@@ -27,8 +27,8 @@ pub type Palette {
 pub fn Palette.new(cavity: Cavity) -> Palette {
   largest = cavity.recipe.lobes.max_by(lobe => lobe.radius) else panic("a recipe has a lobe")
   dyes = cavity.recipe.history.map(episode => {
-    // Even black lets a little light through.
-    shading.srgb(episode.color.rgba >> 8).map(light => -max(light, 0.002).ln())
+    // Even black lets a little light through, and even white stops enough to show its stripes.
+    shading.srgb(episode.color.rgba >> 8).map(light => -shading.mix(0.002, 0.86, light).ln())
   })
 
   Palette { cavity, dyes, rind: rind_share * largest.radius }
