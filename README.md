@@ -67,7 +67,8 @@ Proved of the stone's cells, for each step that changes them (src/cells.stet, sr
 Pictures are finer than the cells. It's proved that a point is given a band only if one of the
 eight cells around it still had water in that episode.
 
-Only tested: the cavity's shape and the border of rock around it, how thick a coat or a lining is,
-which height a floor reaches, that each cell's center is drawn as what the cell records, that floors
-stay level between the cells and in slices at any angle, that slices repeat from run to run, the
-lighting, and the files. The ranges of a recipe and of the options are checked as they're read.
+Only tested: where each cell lies and which ones surround a point, the cavity's shape and its border
+of rock, how thick a coat or a lining is, which height a floor reaches, that each cell's center is
+drawn as what the cell records, that floors stay level between the cells and in slices at any
+angle, that slices repeat from run to run, the lighting, and the files. The ranges of a recipe and
+of the options are checked as they're read.
