@@ -1,5 +1,7 @@
 // These tests run the real main on a simulated machine.
 import server/scenarios { CommandResult, read_file_bytes, run_command, write_file }
+import ./recipe { Episode, Inlet, Lobe }
+import ./samples { flowing, quiet }
 
 const pebble = `
   {
@@ -71,4 +73,47 @@ test "each failure has a message and an exit code" with scenarios {
     expect run_command("pebble.json out --tilt 400").exit_code == 2
     expect run_command("pebble.json bad.json {small}").exit_code == 3
   })
+}
+
+// The summary's rows for a smooth cavity, with one space between the columns.
+fn summary_rows(lobes: [Lobe], inlets: [Inlet], history: [Episode], cells: Detail) -> List<Text> {
+  design = Recipe { lobes: copy lobes, lumpiness: 0.0, inlets: copy inlets, history: copy history }
+  grown = stone.grow(Cavity(design, cells))
+  printed = summary.describe(grown.cells.contents, history.size)
+  printed.lines()[1..].map(row => row.words().list().join(" "))
+}
+
+const wide_lobe = Lobe { center: [0.0, 0.0, 0.0], radius: 25.0 }
+const top_inlet = Inlet { from: [0.0, 0.0, 25.0], to: [0.0, 0.0, 0.0], radius: 2.0 }
+const side_inlet = Inlet { ..top_inlet, from: [-25.0, 0.0, 0.0] }
+
+test "a floor fills its share, however far the inlet runs into the lobe" {
+  history = [flowing(6.0), quiet(5.0)]
+  expect summary_rows([wide_lobe], [top_inlet], history, 52)
+    == ["1 54.7% none", "2 2.2% none", "still open: 43.1%, never reached: none"]
+  expect summary_rows([wide_lobe], [Inlet { ..top_inlet, to: [0.0, 0.0, 12.0] }], history, 52)
+    == ["1 55.0% none", "2 2.1% none", "still open: 42.9%, never reached: none"]
+}
+
+test "floors fill their shares below a side inlet" {
+  expect summary_rows([wide_lobe], [side_inlet], [flowing(6.0), quiet(2.1), quiet(3.0)], 52)
+    == ["1 54.7% none", "2 0.4% none", "3 1.8% none", "still open: 43.1%, never reached: none"]
+}
+
+test "a floor fills its share below a wide inlet" {
+  inlet = Inlet { ..top_inlet, to: [0.0, 0.0, 8.0], radius: 5.0 }
+  expect summary_rows([wide_lobe], [inlet], [flowing(10.0), quiet(2.7)], 55)
+    == ["1 70.5% none", "2 0.5% none", "still open: 29.0%, never reached: none"]
+}
+
+test "a floor fills its share of two separate chambers" {
+  lobes = [wide_lobe, Lobe { center: [45.0, 0.0, 5.0], radius: 15.0 }]
+  inlets = [top_inlet, Inlet { from: [45.0, 0.0, 20.0], to: [45.0, 0.0, 14.0], radius: 2.0 }]
+  expect summary_rows(lobes, inlets, [flowing(5.0), quiet(4.1)], 85)
+    == ["1 51.2% none", "2 1.8% none", "still open: 47.0%, never reached: none"]
+}
+
+test "a floor ends where it buries the inlet" {
+  expect summary_rows([wide_lobe], [side_inlet], [flowing(6.0), quiet(22.0), flowing(2.0)], 52)
+    == ["1 54.7% none", "2 24.5% 20.8%", "3 none none", "still open: none, never reached: none"]
 }

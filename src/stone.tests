@@ -176,3 +176,34 @@ test "no band starts in open water" (sketch: Sketch) {
     if content is :band(origin) { expect has_support(cells, cell, origin.layer) }
   }
 }
+
+// Expects an episode's band to be drawn between two heights on the z axis, to a third of a cell.
+fn Stone.expect_band_on_axis(self, episode: Int, bottom: F64, top: F64) {
+  heights = List.filled_by(5000, step => F64(step) / 100.0 - 25.0).filter(z => {
+    @matter_at(Vector { x: 0.0, y: 0.0, z }) is :band(band) and band.episode == episode
+  })
+
+  expect heights.first() is some(lowest) and (lowest - bottom).abs() <= @cavity.cell_size / 3.0
+  expect heights.last() is some(highest) and (highest - top).abs() <= @cavity.cell_size / 3.0
+}
+
+// A smooth ball, 25 mm in radius, whose inlet runs from its top down to a height.
+fn grow_wide_ball(inlet_end: recipe.Coordinate, history: [recipe.Episode]) -> Stone {
+  design = recipe.Recipe {
+    ..ball(history),
+    lobes: [recipe.Lobe { center: [0.0, 0.0, 0.0], radius: 25.0 }],
+    inlets: [recipe.Inlet { from: [0.0, 0.0, 25.0], to: [0.0, 0.0, inlet_end], radius: 2.0 }],
+  }
+
+  grow(Cavity(design, 52))
+}
+
+test "a floor is drawn on the coat at its full depth, wherever the inlet ends" {
+  stone = grow_wide_ball(each(0.0, 3.0, 12.0), [flowing(6.0), quiet(5.0)])
+  stone.expect_band_on_axis(1, -19.1, -14.1)
+}
+
+test "a floor is drawn at its full depth late in a history" {
+  stone = grow_wide_ball(12.0, [quiet(26.0), flowing(4.0), quiet(3.0)])
+  stone.expect_band_on_axis(2, 4.6, 7.6)
+}
