@@ -1,4 +1,4 @@
-import ./samples { Blob, Sketch, ball, dumbbell, flowing, quiet }
+import ./samples { Blob, Sketch, Small, ball, dumbbell, flowing, quiet }
 
 // The center of each cell whose content passes the test.
 fn Stone.centers(self, is_wanted: fn(Cell) -> Bool) -> List<Vector> {
@@ -206,4 +206,100 @@ test "a floor is drawn on the coat at its full depth, wherever the inlet ends" {
 test "a floor is drawn at its full depth late in a history" {
   stone = grow_wide_ball(12.0, [quiet(26.0), flowing(4.0), quiet(3.0)])
   stone.expect_band_on_axis(2, 4.6, 7.6)
+}
+
+// The cells as they were when an episode began.
+fn Stone.cells_before(self, episode: Int, detail: cavity.Detail) -> Cells {
+  if episode == 0 {
+    return Cells(@cells.grid, @cells.contents.map(content => content is not :rock), @cells.mouths)
+  }
+
+  history = copy @cavity.recipe.history[..episode]
+  grow(Cavity(recipe.Recipe { ..@cavity.recipe, history }, detail)).cells
+}
+
+fn expect_floors_to_rise_from_lowest_cells(sketch: Sketch) {
+  stone = grow(Cavity(sketch.recipe(), 20))
+  rounding = 1e-9
+  for index, episode in stone.cavity.recipe.history {
+    if episode.water is :flowing { continue }
+    var lowest_centers = Map<InletId, F64>()
+    for cell, feeder in stone.cells_before(index, 20).feeders {
+      inlet = feeder else continue
+      at = stone.cavity.center(cell)
+
+      // Cells are numbered from the bottom up, so a chamber's first is its lowest.
+      rise = at.z - lowest_centers.get_or_insert(inlet, at.z)
+      (least, most) = (rise - rounding, rise + stone.cavity.cell_size + rounding)
+      match stone.cells.contents[cell] {
+        :band(origin) if origin.layer.episode == index => expect stone.matter_at(at) is :band(band)
+          and band.episode == index
+          and least <= band.growth <= min(most, episode.thickness)
+        :hollow(origin) | :crystal(origin) if origin.layer.episode == index => {}
+        else => expect episode.thickness < most
+      }
+    }
+  }
+}
+
+test "in any chamber, a floor rises by its thickness from within a cell below the lowest water" (
+  sketch: Sketch,
+) {
+  expect_floors_to_rise_from_lowest_cells(sketch)
+}
+
+// The lowest point that's drawn as open in a ball whose center is, to 0.005 mm.
+fn Stone.lowest_void(self) -> Vector {
+  var lowest = Vector { x: 0.0, y: 0.0, z: 0.0 }
+  for column in 0..41 * 41 {
+    var at = Vector { x: F64(column % 41 - 20) / 2.0, y: F64(column / 41 - 20) / 2.0, z: lowest.z }
+    while @matter_at(at) is :void(_) {
+      lowest = at
+      at.z -= 0.005
+    }
+  }
+
+  lowest
+}
+
+test "on a smooth, wide bottom, a floor is drawn at its level to a third of a cell" (
+  from: Blob,
+  to: Blob,
+  earlier: [(recipe.Water, Small); 3],
+  size: Small,
+) {
+  // The inlet stays above the bottom, where it would leave a crevice, and so does its mouth.
+  inlet = recipe.Inlet {
+    from: [F64(from.x), F64(from.y), 5.0 + F64(from.z) / 2.0],
+    to: [F64(to.x - 4), F64(to.y - 4), F64(to.z) / 2.0],
+    radius: 1.5 + F64(from.size) / 9.0,
+  }
+
+  history = earlier.map(((water, depth)) => {
+    recipe.Episode { ..flowing(1.85 - F64(depth) / 5.0), water }
+  })
+
+  floor = quiet(0.05 + F64(size) / 2.0)
+  design = recipe.Recipe { ..ball(history), inlets: [inlet] }
+  bottom = grow(Cavity(design, 20)).lowest_void()
+  stone = grow(Cavity(recipe.Recipe { ..design, history: history + [floor] }, 20))
+  expect stone.matter_at(bottom) is :band(band) and band.episode == history.size
+  expect (stone.lowest_void().z - bottom.z - floor.thickness).abs() <= stone.cavity.cell_size / 3.0
+}
+
+fn expect_thin_floors_to_add_up(sketch: Sketch) {
+  design = sketch.recipe()
+  earlier = copy design.history[..1]
+  thin = recipe.Recipe { ..design, history: earlier + List.filled(12, quiet(0.23)) }
+  stone = grow(Cavity(thin, 20))
+  thick = grow(Cavity(recipe.Recipe { ..design, history: earlier + [quiet(12.0 * 0.23)] }, 20))
+  for at in thick.band(1) {
+    expect stone.matter_at(at) is :band(part)
+      and thick.matter_at(at) is :band(whole)
+      and (F64(part.episode - 1) * 0.23 + part.growth - whole.growth).abs() < 1e-6
+  }
+}
+
+test "in any chamber, thin floors rise as one thick floor does" (sketch: Sketch) {
+  expect_thin_floors_to_add_up(sketch)
 }
