@@ -14,11 +14,16 @@
 5. Crystals grow only in chambers that were cut off.
 6. All the slices come from one stone: the same recipe and `--cells` give the same stone, however
    it's cut.
+7. While its chamber stays connected, a floor is as deep as its episode says, measured from the
+   chamber's lowest open point, wherever the inlets run and whatever came before. On a smooth, wide
+   bottom its level is right to a third of a cell. Among lumps and in crevices it starts no higher
+   than the center of the chamber's lowest open cell, and at most one cell lower.
 
 ## Other rules
 - Water passes only between cells that share a face. A layer is at most half a cell thick, is laid
   everywhere at once, and connections are found again after each one.
 - Coats are thinner near an inlet's channel, and a floor can bury an inlet.
+- A floor that follows a floor starts at exactly that one's level, so thin floors add up.
 - Separate chambers each get a floor at their own level.
 - A lobe that water never reached stays bare, and a chamber that's still open when the history ends
   has no crystals. A small closed chamber may fill with crystals completely.

@@ -51,7 +51,8 @@ Lengths are in millimeters, from 0.01 to 10000, and z points up.
   `to`, inside a lobe. A wider inlet stays open for longer.
 - `history` lists the episodes in order. `water` is `flowing` (the default) or `quiet`, `thickness`
   is that of the coat or the floor, `color` is as in CSS, and `cloudiness` (0 to 1, default 0.3)
-  makes a band milky and dims it when backlit.
+  makes a band milky and dims it when backlit. A floor rises by its thickness from the lowest point
+  that's still open in its chamber, and ends early only where it cuts the chamber off.
 - `crystal_size` (default 3) is the height of the tallest crystals.
 
 ## What's proved, and what's tested

@@ -12,9 +12,9 @@ pub type Matter =
 pub data Band { episode: Int, growth: F64 }
 
 // The first deposit that would get to a spot, if the inlet's water never left it.
-fn Stone.replay(self, bare: Spot, inlet: InletId) -> Matter {
+fn replay(courses: [Course], bare: Spot, inlet: InletId) -> Matter {
   var spot = bare
-  for episode, course in @courses {
+  for episode, course in courses {
     if course.growth_to_reach(spot, inlet) is some(growth) and growth <= course.thickness {
       return :band(Band { episode, growth })
     }
@@ -59,14 +59,15 @@ pub fn Stone.matter_at(self, at: Vector) -> Matter {
     match content {
       :rock => {}
       :dry => return :void(spot.clearance)
-      :water => return @replay(spot, @cells.feeders[cell] else panic("all water has an inlet"))
+      :water =>
+        return replay(@courses, spot, @cells.feeders[cell] else panic("all water has an inlet"))
       :band(origin) | :hollow(origin) | :crystal(origin) => {
         end = @end_of(origin.layer)
         if content is :band(_) and latest is some(seen) and not end.is_after(@end_of(seen.layer)) {
           continue
         }
 
-        if @replay(spot, origin.inlet) is :band(band) and not band.is_after(end) {
+        if replay(@courses, spot, origin.inlet) is :band(band) and not band.is_after(end) {
           return :band(band)
         }
 

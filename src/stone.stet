@@ -18,7 +18,7 @@ type Front = coat | floor(bases: List<F64?>)
 // An episode, as it ran.
 data Course { front: Front, thickness: F64, layer_count: u32 }
 
-// A point that's still open, and how far it is from the nearest wall.
+// A point that's still open, and roughly how far it is from the nearest wall.
 data Spot { height: F64, pace: F64, clearance: F64 }
 
 pub type Stone {
@@ -63,7 +63,7 @@ pub fn grow(take cavity: Cavity) -> Stone {
     course = Course {
       front: match episode.water {
         :flowing => :coat
-        :quiet => :floor(chamber_bottoms(cells, spots))
+        :quiet => :floor(floor_bases(cavity, cells, courses))
       },
       thickness: episode.thickness,
       layer_count: u32(layers.to_int() else panic("a cell has a size")),
@@ -103,17 +103,54 @@ fn Stone.clearance_after(self, origin: Origin, bare: Spot) -> F64 {
 
 fn has_water(cells: Cells) -> Bool { cells.mouths.any(mouth => cells.contents[mouth] is :water) }
 
-// The height of the lowest point in each inlet's chamber, which lies between the cells' centers.
-fn chamber_bottoms(cells: Cells, spots: [Spot]) -> List<F64?> {
-  var bottoms = List<F64?>.filled(cells.mouths.size, none)
-  for cell, feeder in cells.feeders {
-    inlet = feeder else continue
-    below = spots[cell].height - spots[cell].clearance
-    bottoms[inlet] = min(below, bottoms[inlet] else below)
+// The height from which the next floor rises, for each inlet.
+fn floor_bases(cavity: Cavity, cells: Cells, courses: [Course]) -> List<F64?> {
+  // A floor that's laid on a floor starts at its exact level, so that thin ones add up.
+  bottoms = if courses.last() is some(last) and last.front is :floor(bases) {
+    bases.map(base => base.map(height => height + last.thickness))
+  } else {
+    chamber_bottoms(cavity, cells, courses)
   }
 
   // Every inlet of a chamber gets its level, since the chamber may later split between them.
   cells.mouths.map(mouth => bottoms[try cells.feeders[mouth]])
+}
+
+// The height of each chamber's lowest open point, listed by the inlet that feeds it. That lies
+// between the center of one of its lowest cells and the solid cell below. Clearance can't say
+// where, since it's far more than the distance to the wall among lumps and near an inlet.
+fn chamber_bottoms(cavity: Cavity, cells: Cells, courses: [Course]) -> List<F64?> {
+  var bottoms = List<F64?>.filled(cells.mouths.size, none)
+  for cell, feeder in cells.feeders {
+    inlet = feeder else continue
+    center = cavity.center(cell)
+
+    // Search only the heights that would be lower than the bottom so far.
+    (low, high) = (center.z - cavity.cell_size, min(center.z, bottoms[inlet] else center.z))
+    if low >= high { continue }
+    surface = find_surface(low, high, z => is_open(cavity, courses, Vector { ..center, z }, inlet))
+    bottoms[inlet] = surface else bottoms[inlet]
+  }
+
+  bottoms
+}
+
+// Finds where the solid at `low` ends, by bisection, or returns none if it's solid at `high` too.
+fn find_surface(low: F64, high: F64, is_open_at: fn(F64) -> Bool) -> F64? {
+  if not is_open_at(high) { return none }
+  var solid = low, open = high
+  for _ in 0..30 {
+    middle = (solid + open) / 2.0
+    if is_open_at(middle) { open = middle } else { solid = middle }
+  }
+
+  solid
+}
+
+// Whether a point beside an inlet's water is clear of the rock and of every deposit so far.
+fn is_open(cavity: Cavity, courses: [Course], at: Vector, inlet: InletId) -> Bool {
+  spot = bare_spot(cavity, at)
+  spot.clearance > 0.0 and replay(courses, spot, inlet) is :void(_)
 }
 
 // Whatever isn't as it was had been water, and now records this episode.

@@ -218,7 +218,9 @@ fn Stone.cells_before(self, episode: Int, detail: cavity.Detail) -> Cells {
   grow(Cavity(recipe.Recipe { ..@cavity.recipe, history }, detail)).cells
 }
 
-fn expect_floors_to_rise_from_lowest_cells(sketch: Sketch) {
+test "in any chamber, a floor rises by its thickness from within a cell below the lowest water" (
+  sketch: Sketch,
+) {
   stone = grow(Cavity(sketch.recipe(), 20))
   rounding = 1e-9
   for index, episode in stone.cavity.recipe.history {
@@ -240,12 +242,6 @@ fn expect_floors_to_rise_from_lowest_cells(sketch: Sketch) {
       }
     }
   }
-}
-
-test "in any chamber, a floor rises by its thickness from within a cell below the lowest water" (
-  sketch: Sketch,
-) {
-  expect_floors_to_rise_from_lowest_cells(sketch)
 }
 
 // The lowest point that's drawn as open in a ball whose center is, to 0.005 mm.
@@ -281,8 +277,16 @@ test "on a smooth, wide bottom, a floor is drawn at its level to a third of a ce
 
   floor = quiet(0.05 + F64(size) / 2.0)
   design = recipe.Recipe { ..ball(history), inlets: [inlet] }
-  bottom = grow(Cavity(design, 20)).lowest_void()
+  before = grow(Cavity(design, 20))
   stone = grow(Cavity(recipe.Recipe { ..design, history: history + [floor] }, 20))
+  bottom = before.lowest_void()
+
+  // If a coat has cut the ball off, its hollow gets no floor.
+  if not before.centers(content => content is :water).any(at => at.length() < 2.0) {
+    expect stone.lowest_void() == bottom
+    return
+  }
+
   expect stone.matter_at(bottom) is :band(band) and band.episode == history.size
   expect (stone.lowest_void().z - bottom.z - floor.thickness).abs() <= stone.cavity.cell_size / 3.0
 }
@@ -302,4 +306,19 @@ fn expect_thin_floors_to_add_up(sketch: Sketch) {
 
 test "in any chamber, thin floors rise as one thick floor does" (sketch: Sketch) {
   expect_thin_floors_to_add_up(sketch)
+}
+
+test "thin floors add up as they rise past the rim between two lobes" {
+  corner = Blob { x: 0, y: 0, z: 0, size: 0 }
+  expect_thin_floors_to_add_up(Sketch {
+    seed: 0,
+    lumpiness: 0,
+    lobes: [
+      Blob { ..corner, z: 4, size: 1 },
+      Blob { ..corner, x: 3, size: 2 },
+      Blob { ..corner, z: 6, size: 4 },
+    ],
+    inlets: [Blob { ..corner, z: 3 }, Blob { ..corner, size: 4 }],
+    history: [(:quiet, 6), (:quiet, 0), (:flowing, 0), (:flowing, 0), (:flowing, 0)],
+  })
 }
