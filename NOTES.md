@@ -1,11 +1,5 @@
 # Notes
 
-## Open questions
-- The spec doesn't say how a cavity, its inlets or a history are given. They're one JSON file.
-- Does each dip in a chamber get a floor of its own? Here a chamber has one level, which rises from
-  its lowest point, so a higher dip gets no floor until the level reaches it.
-- Which episode does a crystal belong to? Here it's the one during which its chamber was cut off.
-
 ## Rules that must always hold
 1. A chamber gets no new bands once it has lost its connection to an inlet.
 2. A chamber that still has such a connection is never cut off.
@@ -24,7 +18,8 @@
   everywhere at once, and connections are found again after each one.
 - Coats are thinner near an inlet's channel, and a floor can bury an inlet.
 - A floor that follows a floor starts at exactly that one's level, so thin floors add up.
-- Separate chambers each get a floor at their own level.
+- A chamber has one floor level, so a higher dip gets no floor until the level reaches it. Separate
+  chambers each get a floor at their own level.
 - A lobe that water never reached stays bare, and a chamber that's still open when the history ends
   has no crystals. A small closed chamber may fill with crystals completely.
 - An inlet whose radius is less than one cell is refused, and so is a spacing that would put a slice
