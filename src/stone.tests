@@ -170,11 +170,41 @@ fn has_support(cells: Cells, cell: Int, layer: Layer) -> Bool {
   false
 }
 
-test "no band starts in open water" (sketch: Sketch) {
-  cells = grow(Cavity(sketch.recipe(), 28)).cells
-  for cell, content in cells.contents {
-    if content is :band(origin) { expect has_support(cells, cell, origin.layer) }
+// Whether there's rock within half a cell, even if it's too thin to hold any cell's center.
+fn has_thin_rock(cavity: Cavity, cell: Int) -> Bool {
+  for near in 0..21 * 21 * 21 {
+    steps = Vector { x: F64(near % 21), y: F64(near / 21 % 21), z: F64(near / 21 / 21) } - 10.0
+    if cavity.clearance(cavity.center(cell) + steps * (cavity.cell_size / 20.0)) <= 0.0 {
+      return true
+    }
   }
+
+  false
+}
+
+fn expect_bands_to_have_support(sketch: Sketch) {
+  stone = grow(Cavity(sketch.recipe(), 28))
+  for cell, content in stone.cells.contents {
+    if content is :band(origin) {
+      expect has_support(stone.cells, cell, origin.layer) or has_thin_rock(stone.cavity, cell)
+    }
+  }
+}
+
+test "no band starts in open water" (sketch: Sketch) { expect_bands_to_have_support(sketch) }
+
+test "a band may start on rock that's thinner than a cell" {
+  expect_bands_to_have_support(Sketch {
+    seed: 3,
+    lumpiness: 5,
+    lobes: [
+      Blob { x: 7, y: 7, z: 2, size: 9 },
+      Blob { x: 1, y: 4, z: 2, size: 0 },
+      Blob { x: 2, y: 3, z: 6, size: 8 },
+    ],
+    inlets: [Blob { x: 2, y: 0, z: 0, size: 9 }, Blob { x: 0, y: 0, z: 0, size: 0 }],
+    history: [(:flowing, 5), (:flowing, 0), (:flowing, 0), (:flowing, 0), (:flowing, 0)],
+  })
 }
 
 // Expects an episode's band to be drawn between two heights on the z axis, to a third of a cell.
