@@ -6,6 +6,10 @@ import ./grid { Grid }
 // One thin step of growth: an episode's position in the history, and the step's within it.
 pub data Layer { episode: u32, step: u32 }
 
+pub fn Layer.is_before(self, other: Layer) -> Bool {
+  @episode < other.episode or (@episode == other.episode and @step < other.step)
+}
+
 // The last water that a cell saw.
 pub data Origin { layer: Layer, inlet: InletId }
 
@@ -16,6 +20,15 @@ pub type Cell =
   | hollow(Origin)  // open, and cut off by that layer
   | band(Origin)
   | crystal(Origin)
+
+// Whether the cell was still under water when a layer began.
+pub fn Cell.had_water_in(self, layer: Layer) -> Bool {
+  match self {
+    :rock | :dry => false
+    :water => true
+    :band(origin) | :hollow(origin) | :crystal(origin) => not origin.layer.is_before(layer)
+  }
+}
 
 pub type Cells {
   pub readonly grid: Grid,
@@ -140,4 +153,34 @@ pub fn Cells.crystallize(edit self, is_due: [Bool]) {
   for cell, due in is_due {
     if due and @contents[cell] is :hollow(origin) { @contents[cell] = :crystal(origin) }
   }
+}
+
+// One cell holds a band, and the other touches it and was still under water when that was laid.
+pub spec fn Cells.water_retreated(self, from: Int, to: Int) -> Bool {
+  0 <= from < @contents.size
+    and 0 <= to < @contents.size
+    and @grid.touches(from, to)
+    and @contents[from] is :band(origin)
+    and @contents[to].had_water_in(origin.layer)
+}
+
+// The unseen cells that the water drew back into as the rim's were filled. They're then seen.
+pub fn Cells.follow_retreat(self, rim: [Int], edit seen: Set<Int>) -> List<Int> {
+  claim every to in result {
+    any from in rim { @water_retreated(from, to) }
+  }
+
+  var next = List<Int>()
+  for from in rim {
+    :band(origin) = @contents[from] else continue
+    for to in @grid.neighbors(Size(from)) {
+      content = @contents.get(to) else continue
+      if content.had_water_in(origin.layer) and not seen.has(to) {
+        seen.add(to)
+        next.push(to)
+      }
+    }
+  }
+
+  next
 }

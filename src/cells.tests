@@ -47,3 +47,13 @@ test "each chamber's floor has its own level" {
   cells.lay_floor(layer_of(1), [1, 2])
   expect cells.drawing() == "11#11# ~~#11# ~~#~~#"
 }
+
+test "water is followed to cells that were filled no earlier, and never through rock" {
+  var cells = cavity(["#.....#.#"], [5, 7])
+  cells.lay(layer_of(1), due(" x       "))
+  cells.lay(layer_of(2), due("  xx     "))
+  cells.lay(layer_of(3), due("    xx   "))
+  expect cells.drawing() == "#12233#~#"
+  var seen = Set.of([2])
+  expect [2, 3, 4, 5].map(cell => cells.follow_retreat([cell], edit seen)) == [[3], [4], [5], []]
+}

@@ -2,6 +2,9 @@
 // history is replayed at the point itself, for as long as a cell beside it had water.
 part of stone
 
+// How many cells a corner may run from the chamber that it belongs to.
+const longest_corner = 8
+
 pub type Matter =
   | rock
   | band(Band)
@@ -42,10 +45,57 @@ spec fn Stone.had_water_for(self, cell: Int, band: Band) -> Bool {
   }
 }
 
+// The cell is in a chamber that this episode cut off.
+spec fn Stone.was_cut_off_in(self, cell: Int, episode: Int) -> Bool {
+  0 <= cell < @cells.contents.size
+    and @cells.contents[cell] is :hollow(origin) | :crystal(origin)
+    and origin.layer.episode == episode
+}
+
+// A band needs a cell that still had water, and a crystal one that was cut off.
+spec fn Stone.allows(self, cell: Int, matter: Matter) -> Bool {
+  match matter {
+    :band(band) => @had_water_for(cell, band)
+    :crystal(last_band, _) => @was_cut_off_in(cell, last_band.episode)
+    :rock | :void(_) => true
+  }
+}
+
+// None of these cells is open or was cut off, so any gap between them is a narrow corner.
+spec fn Stone.are_solid(self, around: [Int]) -> Bool {
+  every cell in around { @cells.contents.get(cell) is some(:rock | :band(_)) }
+}
+
+// As the cells around a corner were filled, their water drew back to this one in so many steps.
+spec fn Stone.opens_into(self, around: [Int], cell: Int, steps: Int) -> Bool {
+  decreases steps
+
+  if steps <= 0 { return around.has(cell) }
+  any from in 0..@cells.contents.size {
+    @cells.water_retreated(from, cell) and @opens_into(around, from, steps - 1)
+  }
+}
+
+spec fn Stone.corner_allows(self, around: [Int], matter: Matter) -> Bool {
+  any steps in 1..=longest_corner {
+    any cell in 0..@cells.contents.size {
+      @opens_into(around, cell, steps) and @allows(cell, matter)
+    }
+  }
+}
+
 pub fn Stone.matter_at(self, at: Vector) -> Matter {
-  // A band only appears beside a cell that still had water in its episode.
-  claim if result is :band(band) {
-    @cavity.cells_around(at) is some(around) and any cell in around { @had_water_for(cell, band) }
+  // A band only appears in a chamber that still had water in its episode, and a crystal in one that
+  // was cut off. That goes by a cell beside the point, or by one that its corner opens into.
+  claim if result is :band(_) | :crystal(_, _) {
+    @cavity.cells_around(at) is some(around)
+      and ((any cell in around { @allows(cell, result) })
+        or (@are_solid(around) and @corner_allows(around, result)))
+  }
+
+  // Nothing shows through a wall: where the nearest cell isn't solid, no other cell has a say.
+  claim if @cavity.cells_around(at) is some(around) and not @are_solid([around[0]]) {
+    @allows(around[0], result)
   }
 
   around = @cavity.cells_around(at) else return :rock
@@ -53,32 +103,66 @@ pub fn Stone.matter_at(self, at: Vector) -> Matter {
   if spot.clearance <= 0.0 { return :rock }
 
   // The nearest cell decides. If it was filled before this point was, the next one does.
-  var latest: Origin? = none
+  var latest: Layer? = none
   for cell in around {
-    content = @cells.contents[cell]
-    match content {
-      :rock => {}
-      :dry => return :void(spot.clearance)
-      :water =>
-        return replay(@courses, spot, @cells.feeders[cell] else panic("all water has an inlet"))
-      :band(origin) | :hollow(origin) | :crystal(origin) => {
-        end = @end_of(origin.layer)
-        if content is :band(_) and latest is some(seen) and not end.is_after(@end_of(seen.layer)) {
-          continue
-        }
-
-        if replay(@courses, spot, origin.inlet) is :band(band) and not band.is_after(end) {
-          return :band(band)
-        }
-
-        latest = origin
-        if content is not :band(_) { break }
-      }
+    if @cells.contents[cell] is :band(origin) {
+      if latest is some(seen) and not seen.is_before(origin.layer) { continue }
+      latest = origin.layer
     }
+
+    if @matter_beside(cell, at, spot) is some(matter) { return matter }
   }
 
   // A crevice that's too thin to hold the center of any cell counts as rock.
-  @lining(latest else return :rock, at, spot)
+  closing = latest else return :rock
+  @matter_in_corner(around, at, spot) else @matter_in_seam(closing)
+}
+
+// What a point holds if it shared a cell's water, or none if the cell was solid before the point.
+fn Stone.matter_beside(self, cell: Int, at: Vector, bare: Spot) -> Matter? {
+  claim if result is some(matter) { @allows(cell, matter) } else { @are_solid([cell]) }
+
+  content = @cells.contents[cell]
+  match content {
+    :rock => none
+    :dry => :void(bare.clearance)
+    :water => replay(@courses, bare, @cells.feeders[cell] else panic("all water has an inlet"))
+    :band(origin) | :hollow(origin) | :crystal(origin) => {
+      end = @end_of(origin.layer)
+      if replay(@courses, bare, origin.inlet) is :band(band) and not band.is_after(end) {
+        return :band(band)
+      }
+
+      if content is :band(_) { none } else { @lining(origin, at, bare) }
+    }
+  }
+}
+
+// A point that outlasted the cells around it is in a corner that's narrower than a cell. It belongs
+// to the chamber that the water drew back into, so the nearest cell on that way decides.
+fn Stone.matter_in_corner(self, around: [Int], at: Vector, bare: Spot) -> Matter? {
+  claim if result is some(matter) { @corner_allows(around, matter) }
+
+  var seen = Set.of(around), rim = copy around
+  for steps in 0..longest_corner {
+    invariant every cell in rim { @opens_into(around, cell, steps) }
+
+    rim = @cells.follow_retreat(rim, edit seen)
+    for cell in rim {
+      if @matter_beside(cell, at, bare) is some(matter) { return matter }
+    }
+  }
+
+  none
+}
+
+// A gap that opens into no chamber is sealed by the coat that closed it. A floor leaves it empty,
+// since it can't stand above its level.
+fn Stone.matter_in_seam(self, closing: Layer) -> Matter {
+  match @courses[closing.episode].front {
+    :coat => :band(@end_of(closing))
+    :floor(_) => :void(0.0)
+  }
 }
 
 fn Stone.lining(self, origin: Origin, at: Vector, bare: Spot) -> Matter {

@@ -218,14 +218,18 @@ fn Stone.expect_band_on_axis(self, episode: Int, bottom: F64, top: F64) {
 }
 
 // A smooth ball, 25 mm in radius, whose inlet runs from its top down to a height.
-fn grow_wide_ball(inlet_end: recipe.Coordinate, history: [recipe.Episode]) -> Stone {
+fn grow_wide_ball(
+  inlet_end: recipe.Coordinate,
+  history: [recipe.Episode],
+  detail: cavity.Detail = 52,
+) -> Stone {
   design = recipe.Recipe {
     ..ball(history),
     lobes: [recipe.Lobe { center: [0.0, 0.0, 0.0], radius: 25.0 }],
     inlets: [recipe.Inlet { from: [0.0, 0.0, 25.0], to: [0.0, 0.0, inlet_end], radius: 2.0 }],
   }
 
-  grow(Cavity(design, 52))
+  grow(Cavity(design, detail))
 }
 
 test "a floor is drawn on the coat at its full depth, wherever the inlet ends" {
@@ -351,4 +355,103 @@ test "thin floors add up as they rise past the rim between two lobes" {
     inlets: [Blob { ..corner, z: 3 }, Blob { ..corner, size: 4 }],
     history: [(:quiet, 6), (:quiet, 0), (:flowing, 0), (:flowing, 0), (:flowing, 0)],
   })
+}
+
+// Points 0.1 mm apart in the corner where a wide ball's wall leans over a floor at 7.6 mm.
+fn points_above_floor_rim() -> List<Vector> {
+  List.filled_by(36 * 40 * 10, index => {
+    (angle, radius) = (F64(index % 36 * 10).to_radians(), 17.0 + F64(index / 36 % 40) / 10.0)
+    Vector {
+      x: radius * angle.cos(),
+      y: radius * angle.sin(),
+      z: 7.7 + F64(index / 36 / 40) / 10.0,
+    }
+  })
+}
+
+test "the corner above a floor stays empty while its chamber is open" {
+  stone = grow_wide_ball(12.0, [quiet(26.0), flowing(4.0), quiet(3.0)], each(52, 100))
+  for at in points_above_floor_rim() {
+    if at.length() < 21.0 { expect stone.matter_at(at) is :void(_) }
+  }
+}
+
+test "the corner above a floor is filled by the next coat" {
+  stone = grow_wide_ball(12.0, [quiet(26.0), flowing(4.0), quiet(3.0), flowing(2.0)])
+  for at in points_above_floor_rim() {
+    if at.length() < 21.0 {
+      expect stone.matter_at(at) is :band(band) and band.episode == 3
+    }
+  }
+}
+
+// For each cell that isn't rock, a point that's about as far as can be from any cell's center.
+fn Stone.points_between_cells(self) -> List<Vector> {
+  offset = Vector { x: 0.45, y: -0.48, z: 0.42 } * @cavity.cell_size
+  @centers(content => content is not :rock).map(center => center + offset)
+}
+
+test "a crystal is only drawn if its episode cut a chamber off" (sketch: Sketch) {
+  stone = grow(Cavity(sketch.recipe(), 20))
+  closings = Set.of(stone.cells.contents.filter_map(content => {
+    if content is :hollow(origin) | :crystal(origin) { Int(origin.layer.episode) } else { none }
+  }))
+
+  for at in stone.points_between_cells() {
+    if stone.matter_at(at) is :crystal(last_band, _) { expect closings.has(last_band.episode) }
+  }
+}
+
+test "a lumpy chamber that stays open has no crystals, and no gaps between its coats" (seed: u32) {
+  design = recipe.Recipe { ..ball([flowing(0.8), quiet(3.0), flowing(1.0)]), seed, lumpiness: 0.5 }
+  stone = grow(Cavity(design, 24))
+  pockets = stone.centers(content => content is :hollow(_) | :crystal(_))
+  for at in stone.points_between_cells() {
+    if pockets.any(pocket => (pocket - at).length() < 3.0 * stone.cavity.cell_size) { continue }
+    matter = stone.matter_at(at)
+    expect matter is not :crystal(_, _)
+    if stone.cavity.clearance(at) < 1.8 * stone.cavity.pace(at) { expect matter is not :void(_) }
+  }
+}
+
+// Whether a point was still open after all the cells around it were solid.
+fn Stone.is_in_corner(self, at: Vector) -> Bool {
+  around = @cavity.cells_around(at) else return false
+  spot = bare_spot(@cavity, at)
+  spot.clearance > 0.0 and around.all(cell => @matter_beside(cell, at, spot) is none)
+}
+
+test "the corners of a closed chamber get crystals, and none of the later bands" {
+  // The floor buries the neck at about -2.2 mm, and leaves a low dome in the second ball.
+  first = ball([quiet(22.0), flowing(2.0)])
+  lower = recipe.Lobe { center: [16.0, 0.0, -10.0], radius: 10.0 }
+  stone = grow(Cavity(recipe.Recipe { ..first, lobes: first.lobes + [lower] }, each(30, 40, 50)))
+  dome = List.filled_by(40 * 40 * 30, index => Vector {
+    x: 16.0 + F64(index % 40) / 5.0,
+    y: F64(index / 40 % 40) / 5.0,
+    z: -F64(index / 40 / 40) / 10.0,
+  })
+
+  lining = stone.centers(content => content is :crystal(_))[0]
+  :crystal(last_band, _) =
+    stone.matter_at(lining) else panic("a cell's center is drawn as the cell")
+  corners = dome.filter(at => at.z > last_band.growth - 19.99 and stone.is_in_corner(at))
+  expect corners.size > 0
+  for at in corners {
+    expect stone.matter_at(at) is :crystal(root, _) and root == last_band
+  }
+}
+
+test "a gap between the last cells to be coated is sealed by that coat" {
+  inlet = recipe.Inlet { from: [0.0, 0.0, 0.0], to: [0.0, 0.0, 0.0], radius: 1.5 }
+  stone = grow(Cavity(recipe.Recipe { ..ball([flowing(200.0), quiet(9.0)]), inlets: [inlet] }, 20))
+  at = Vector { x: 0.0, y: 0.0, z: 0.0 }
+  expect stone.is_in_corner(at) and stone.matter_at(at) is :band(band) and band.episode == 0
+}
+
+test "a gap above a floor that filled the last cells stays empty" {
+  stone = grow(Cavity(dumbbell([quiet(30.0), flowing(1.0)]), 26))
+  at = Vector { x: 0.0, y: 0.0, z: 11.45 }
+  expect stone.is_in_corner(at)
+  expect stone.matter_at(at) is :void(_)
 }
