@@ -141,7 +141,7 @@ pub fn Cells.lay_floor(edit self, layer: Layer, tops: [Int]) {
 // Grows crystals in the due cells that are in chambers that were cut off.
 pub fn Cells.crystallize(edit self, is_due: [Bool]) {
   require is_due.size == @contents.size
-  claim @contents.size == (old @contents).size
+  claim @contents.size == (old @contents).size and @mouths == old @mouths and @grid == old @grid
   claim every cell, before in old @contents {
     if before is :hollow(origin) and is_due[cell] {
       @contents[cell] == :crystal(origin)

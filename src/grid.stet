@@ -1,5 +1,6 @@
 // A box of cells, numbered along x, then y, then z. Gravity points down the z axis, so the cells of
 // one tier are all at the same height.
+part proofs/grid
 
 pub type Side = Int where 1 <= it <= 1024
 pub data Grid { width: Side, depth: Side, height: Side }
@@ -15,7 +16,7 @@ pub fn Grid.coordinates(self, cell: Int) -> (Int, Int, Int) {
 }
 
 // The cells that share a face with this one. At the sides of the box the numbers wrap to the next
-// row or leave the grid, so a cavity keeps a border of rock around itself.
+// row or leave the grid, so a stone only opens the inner cells.
 pub fn Grid.neighbors(self, cell: Size) -> [Int; 6] {
   tier_size = @width * @depth
   [cell - tier_size, cell + tier_size, cell - @width, cell + @width, cell - 1, cell + 1]
@@ -24,6 +25,40 @@ pub fn Grid.neighbors(self, cell: Size) -> [Int; 6] {
 pub spec fn Grid.touches(self, a: Int, b: Int) -> Bool {
   apart = if a < b { b - a } else { a - b }
   apart == 1 or apart == @width or apart == @width * @depth
+}
+
+// Whether a cell is in the grid, and on none of its six sides.
+pub fn Grid.is_inner(self, cell: Int) -> Bool {
+  (x, y, z) = @coordinates(cell)
+  0 < x < @width - 1 and 0 < y < @depth - 1 and 0 < z < @height - 1
+}
+
+// The cells are one step apart along one axis.
+pub spec fn Grid.share_a_face(self, a: Size, b: Size) -> Bool {
+  (ax, ay, az) = @coordinates(a)
+  (bx, by, bz) = @coordinates(b)
+  (ax - bx).abs() + (ay - by).abs() + (az - bz).abs() == 1
+}
+
+// Nothing wraps around at an inner cell.
+pub proof fn inner_cells_touch_by_faces(grid: Grid, inner: Size, other: Size) {
+  require grid.is_inner(inner)
+  claim grid.touches(inner, other) == grid.share_a_face(inner, other)
+
+  (x, y, z) = grid.coordinates(inner)
+  coordinates_give_cell(grid, inner)
+  coordinates_give_cell(grid, other)
+  coordinates_are_unique(grid, other, x - 1, y, z)
+  coordinates_are_unique(grid, other, x + 1, y, z)
+  coordinates_are_unique(grid, other, x, y - 1, z)
+  coordinates_are_unique(grid, other, x, y + 1, z)
+  coordinates_are_unique(grid, other, x, y, z - 1)
+  coordinates_are_unique(grid, other, x, y, z + 1)
+}
+
+test "only the cells on no side of the grid are inner" {
+  grid = Grid { width: 4, depth: 3, height: 3 }
+  expect List.filled_by(50, cell => cell - 5).filter(cell => grid.is_inner(cell)) == [17, 18]
 }
 
 test "a cell's neighbors are one step away along each axis" {

@@ -6,7 +6,8 @@ import ./cavity { Cavity }
 import ./cells { Cell, Cells, Layer, Origin }
 import ./crystals
 import ./flood { InletId }
-import ./recipe { Vector }
+import ./grid { Grid }
+import ./recipe { Episode, Vector }
 
 // No layer is thicker than this share of a cell, so a passage is seen to close when it does.
 const cells_per_layer = 0.5
@@ -53,22 +54,41 @@ fn bare_spot(cavity: Cavity, at: Vector) -> Spot {
 }
 
 pub fn grow(take cavity: Cavity) -> Stone {
+  claim identical(result.cavity, cavity) and result.cells.grid == cavity.grid
+  claim result.cells.mouths == cavity.mouths()
+  claim result.cells.contents.size == cavity.grid.cell_count()
+
+  // The grid's sides are rock, so no water wraps around them (grid.inner_cells_touch_by_faces).
+  claim every cell, content in result.cells.contents {
+    content is :rock or cavity.grid.is_inner(cell)
+  }
+
+  // Elsewhere, a cell is rock just if its center is outside the cavity.
+  claim every cell, content in result.cells.contents {
+    if cavity.grid.is_inner(cell) and bare_spot(cavity, cavity.center(cell)) returns spot {
+      (content is not :rock) == (spot.clearance > 0.0)
+    }
+  }
+
   var spots =
     parallel.filled_by(cavity.grid.cell_count(), cell => bare_spot(cavity, cavity.center(cell)))
-  var cells = Cells(cavity.grid, spots.map(spot => spot.clearance > 0.0), cavity.mouths())
+  var cells = Cells(cavity.grid, open_cells(cavity.grid, spots), cavity.mouths())
+  courses = run_history(cavity, edit cells, edit spots)
+  var stone = Stone { cavity, cells, courses }
+  stone.cells.crystallize(parallel.filled_by(spots.size, cell => stone.is_in_lining(cell)))
+  stone
+}
+
+fn run_history(cavity: Cavity, edit cells: Cells, edit spots: List<Spot>) -> List<Course> {
+  claim cells.grid == old cells.grid and cells.mouths == old cells.mouths
+  claim has_same_rock(old cells.contents, cells.contents)
+
   var courses = List<Course>()
   for index, episode in cavity.recipe.history {
-    if not has_water(cells) { break }
-    layers = (episode.thickness / (cells_per_layer * cavity.cell_size)).ceil()
-    course = Course {
-      front: match episode.water {
-        :flowing => :coat
-        :quiet => :floor(floor_bases(cavity, cells, courses))
-      },
-      thickness: episode.thickness,
-      layer_count: u32(layers.to_int() else panic("a cell has a size")),
-    }
+    invariant has_same_rock(old cells.contents, cells.contents)
 
+    if not has_water(cells) { break }
+    course = plan_course(cavity, cells, courses, episode)
     run_episode(edit cells, u32(index), course, spots)
     spots.parallel_each((cell, edit spot) => {
       if cells.feeders[cell] is some(inlet) {
@@ -79,9 +99,28 @@ pub fn grow(take cavity: Cavity) -> Stone {
     courses.push(course)
   }
 
-  var stone = Stone { cavity, cells, courses }
-  stone.cells.crystallize(parallel.filled_by(spots.size, cell => stone.is_in_lining(cell)))
-  stone
+  courses
+}
+
+fn plan_course(cavity: Cavity, cells: Cells, earlier: [Course], episode: Episode) -> Course {
+  layers = (episode.thickness / (cells_per_layer * cavity.cell_size)).ceil()
+  Course {
+    front: match episode.water {
+      :flowing => :coat
+      :quiet => :floor(floor_bases(cavity, cells, earlier))
+    },
+    thickness: episode.thickness,
+    layer_count: u32(layers.to_int() else panic("a cell has a size")),
+  }
+}
+
+spec fn has_same_rock(before: [Cell], after: [Cell]) -> Bool {
+  after.size == before.size
+    and every cell, content in after { (content is :rock) == (before[cell] is :rock) }
+}
+
+fn open_cells(grid: Grid, spots: [Spot]) -> List<Bool> {
+  parallel.filled_by(spots.size, cell => spots[cell].clearance > 0.0 and grid.is_inner(cell))
 }
 
 fn Stone.is_in_lining(self, cell: Int) -> Bool {
@@ -165,6 +204,7 @@ spec fn only_water_changed(before: [Cell], after: [Cell], episode: u32) -> Bool 
 
 fn run_episode(edit cells: Cells, episode: u32, course: Course, spots: [Spot]) {
   claim only_water_changed(old cells.contents, cells.contents, episode)
+  claim cells.grid == old cells.grid and cells.mouths == old cells.mouths
 
   for step in 0..course.layer_count {
     if not has_water(cells) { return }
