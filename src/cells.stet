@@ -1,5 +1,7 @@
 // What each cell of the stone holds. Only this module changes a cell, so the rules about bands,
 // floors and crystals are claimed here.
+part past, proofs/cells
+
 import ./flood { InletId }
 import ./grid { Grid }
 
@@ -51,6 +53,17 @@ pub type Cells {
     }
   }
 
+  // No band was laid in a chamber that had been cut off, and none was cut off while it had water.
+  claim all_were_fed(@grid, @mouths, @contents)
+  claim closed_cells_are_sealed(@grid, @mouths, @contents)
+
+  // Nothing solid is ever overwritten.
+  claim every method {
+    @contents.size == (old @contents).size and every cell, before in old @contents {
+      if before is :rock | :band(_) | :crystal(_) { @contents[cell] == before }
+    }
+  }
+
 // The cell isn't an inlet's mouth, and touches no water.
 pub spec fn Cells.is_out_of_reach(self, cell: Int) -> Bool {
   (every mouth in @mouths { mouth != cell }) and every other, content in @contents {
@@ -80,6 +93,8 @@ pub fn Cells.new(grid: Grid, is_open: [Bool], mouths: [Size]) -> Cells {
 // Lays a band in the due cells that are under water, and cuts off the chambers that this closes.
 pub fn Cells.lay(edit self, layer: Layer, is_due: [Bool]) {
   require is_due.size == @contents.size
+  proved require all_date_before(@contents, layer.episode, layer.step)
+  claim all_date_before(@contents, layer.episode, layer.step + 1)
   claim @contents.size == (old @contents).size and @mouths == old @mouths and @grid == old @grid
 
   // Only water changes, so no filled cell is overwritten, and no closed chamber gets a band.
@@ -109,11 +124,14 @@ pub fn Cells.lay(edit self, layer: Layer, is_due: [Bool]) {
   }
 
   @feeders = feeders
+  proof laying_keeps_all_fed(old self, @contents, layer)
 }
 
 // Fills the water of each inlet's chamber, up to that inlet's tier in `tops` but not including it.
 pub fn Cells.lay_floor(edit self, layer: Layer, tops: [Int]) {
   require tops.size == @mouths.size
+  proved require all_date_before(@contents, layer.episode, layer.step)
+  claim all_date_before(@contents, layer.episode, layer.step + 1)
   claim @contents.size == (old @contents).size and @mouths == old @mouths and @grid == old @grid
   claim every cell, before in old @contents {
     if before is not :water { @contents[cell] == before }
@@ -153,6 +171,8 @@ pub fn Cells.crystallize(edit self, is_due: [Bool]) {
   for cell, due in is_due {
     if due and @contents[cell] is :hollow(origin) { @contents[cell] = :crystal(origin) }
   }
+
+  proof crystals_keep_the_past(old self, @contents)
 }
 
 // One cell holds a band, and the other touches it and was still under water when that was laid.

@@ -3,7 +3,9 @@ part matter
 
 import parallel
 import ./cavity { Cavity }
-import ./cells { Cell, Cells, Layer, Origin }
+import ./cells {
+  Cell, Cells, Layer, Origin, all_date_before, all_were_fed, closed_cells_are_sealed,
+}
 import ./crystals
 import ./flood { InletId }
 import ./grid { Grid }
@@ -70,6 +72,13 @@ pub fn grow(take cavity: Cavity) -> Stone {
     }
   }
 
+  // Each band had a waterway from an inlet as it was laid, and each closed chamber is sealed.
+  claim all_were_fed(cavity.grid, result.cells.mouths, result.cells.contents)
+  claim closed_cells_are_sealed(cavity.grid, result.cells.mouths, result.cells.contents)
+
+  // Each cell that's filled or cut off records an episode of the history.
+  claim all_date_before(result.cells.contents, cavity.recipe.history.size, 0)
+
   var spots =
     parallel.filled_by(cavity.grid.cell_count(), cell => bare_spot(cavity, cavity.center(cell)))
   var cells = Cells(cavity.grid, open_cells(cavity.grid, spots), cavity.mouths())
@@ -80,11 +89,15 @@ pub fn grow(take cavity: Cavity) -> Stone {
 }
 
 fn run_history(cavity: Cavity, edit cells: Cells, edit spots: List<Spot>) -> List<Course> {
+  proved require all_date_before(cells.contents, 0, 0)
+  claim result.size <= cavity.recipe.history.size
+    and all_date_before(cells.contents, result.size, 0)
   claim cells.grid == old cells.grid and cells.mouths == old cells.mouths
   claim has_same_rock(old cells.contents, cells.contents)
 
   var courses = List<Course>()
   for index, episode in cavity.recipe.history {
+    invariant courses.size == index and all_date_before(cells.contents, index, 0)
     invariant has_same_rock(old cells.contents, cells.contents)
 
     if not has_water(cells) { break }
@@ -203,10 +216,14 @@ spec fn only_water_changed(before: [Cell], after: [Cell], episode: u32) -> Bool 
 }
 
 fn run_episode(edit cells: Cells, episode: u32, course: Course, spots: [Spot]) {
+  proved require all_date_before(cells.contents, episode, 0)
   claim only_water_changed(old cells.contents, cells.contents, episode)
   claim cells.grid == old cells.grid and cells.mouths == old cells.mouths
 
   for step in 0..course.layer_count {
+    invariant all_date_before(cells.contents, episode, step)
+    invariant only_water_changed(old cells.contents, cells.contents, episode)
+
     if not has_water(cells) { return }
     layer = Layer { episode, step }
     growth = course.growth(step)
