@@ -39,6 +39,7 @@ pub type Cells {
   pub readonly feeders: List<InletId?>,
 }
   claim @feeders.size == @contents.size
+  claim every mouth in @mouths { mouth < @contents.size }
   claim every cell, content in @contents { (content is :water) == (@feeders[cell] is not none) }
 
   // All water is connected to an inlet, through water.

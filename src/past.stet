@@ -75,3 +75,29 @@ pub spec fn Cell.seals(self, closed: Cell) -> Bool {
     self is :rock | :dry
   }
 }
+
+// The cell held a band once the layer was laid, or had been cut off before it.
+pub spec fn Cell.was_settled_by(self, layer: Layer) -> Bool {
+  match self {
+    :rock | :dry | :water => false
+    :band(origin) => not layer.is_before(origin.layer)
+    :hollow(origin) | :crystal(origin) => origin.layer.is_before(layer)
+  }
+}
+
+// Whenever this episode filled a cell, it had filled all the water that's no higher, throughout
+// what was one chamber when it began. So a chamber that splits on the way keeps one level.
+pub spec fn is_level(grid: Grid, contents: [Cell], episode: u32) -> Bool {
+  opaque
+
+  every high, content in contents {
+    every low in 0..contents.size {
+      if content is :band(origin)
+          and origin.layer.episode == episode
+          and grid.tier(low) <= grid.tier(high)
+          and were_joined(grid, contents, Layer { episode, step: 0 }, high, low) {
+        contents[low].was_settled_by(origin.layer)
+      }
+    }
+  }
+}

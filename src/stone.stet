@@ -1,10 +1,11 @@
 // Runs a recipe's history in its cavity, one thin layer at a time.
-part matter
+part matter, proofs/stone
 
 import parallel
 import ./cavity { Cavity }
 import ./cells {
   Cell, Cells, Layer, Origin, all_date_before, all_were_fed, closed_cells_are_sealed,
+  is_crystallized, is_level, stay_joined, was_waterway, were_joined,
 }
 import ./crystals
 import ./flood { InletId }
@@ -33,6 +34,10 @@ pub type Stone {
 // How much of the episode's thickness has been laid by the end of one of its layers.
 fn Course.growth(self, step: u32) -> F64 { @thickness * (F64(step + 1) / F64(@layer_count)) }
 
+spec fn Course.follows(self, episode: Episode) -> Bool {
+  (@front is :floor(_)) == (episode.water is :quiet) and identical(@thickness, episode.thickness)
+}
+
 // How much growth it takes for the deposit to get to a spot, if it ever does.
 fn Course.growth_to_reach(self, spot: Spot, inlet: InletId) -> F64? {
   match @front {
@@ -53,6 +58,14 @@ fn Course.clearance_after(self, growth: F64, spot: Spot, inlet: InletId) -> F64 
 
 fn bare_spot(cavity: Cavity, at: Vector) -> Spot {
   Spot { height: at.z, pace: cavity.pace(at), clearance: cavity.clearance(at) }
+}
+
+spec fn floors_are_level(grid: Grid, contents: [Cell], history: [Episode]) -> Bool {
+  every episode: u32 {
+    if episode < history.size and history[episode].water is :quiet {
+      is_level(grid, contents, episode)
+    }
+  }
 }
 
 pub fn grow(take cavity: Cavity) -> Stone {
@@ -79,12 +92,17 @@ pub fn grow(take cavity: Cavity) -> Stone {
   // Each cell that's filled or cut off records an episode of the history.
   claim all_date_before(result.cells.contents, cavity.recipe.history.size, 0)
 
+  // What each quiet episode laid is square to gravity.
+  claim floors_are_level(cavity.grid, result.cells.contents, cavity.recipe.history)
+
   var spots =
     parallel.filled_by(cavity.grid.cell_count(), cell => bare_spot(cavity, cavity.center(cell)))
   var cells = Cells(cavity.grid, open_cells(cavity.grid, spots), cavity.mouths())
   courses = run_history(cavity, edit cells, edit spots)
+  spec unlined = cells.contents
   var stone = Stone { cavity, cells, courses }
   stone.cells.crystallize(parallel.filled_by(spots.size, cell => stone.is_in_lining(cell)))
+  proof crystals_keep_floors_level(unlined, stone)
   stone
 }
 
@@ -94,15 +112,25 @@ fn run_history(cavity: Cavity, edit cells: Cells, edit spots: List<Spot>) -> Lis
     and all_date_before(cells.contents, result.size, 0)
   claim cells.grid == old cells.grid and cells.mouths == old cells.mouths
   claim has_same_rock(old cells.contents, cells.contents)
+  claim floors_are_level(cells.grid, cells.contents, cavity.recipe.history)
 
   var courses = List<Course>()
   for index, episode in cavity.recipe.history {
     invariant courses.size == index and all_date_before(cells.contents, index, 0)
+    invariant floors_are_level(cells.grid, cells.contents, cavity.recipe.history)
     invariant has_same_rock(old cells.contents, cells.contents)
 
     if not has_water(cells) { break }
     course = plan_course(cavity, cells, courses, episode)
+    spec before = cells.contents
     run_episode(edit cells, u32(index), course, spots)
+    proof episode_keeps_floors_level(
+      cells.grid,
+      before,
+      cells.contents,
+      cavity.recipe.history,
+      u32(index),
+    )
     spots.parallel_each((cell, edit spot) => {
       if cells.feeders[cell] is some(inlet) {
         spot.clearance = course.clearance_after(course.thickness, spot, inlet)
@@ -116,6 +144,9 @@ fn run_history(cavity: Cavity, edit cells: Cells, edit spots: List<Spot>) -> Lis
 }
 
 fn plan_course(cavity: Cavity, cells: Cells, earlier: [Course], episode: Episode) -> Course {
+  claim result.follows(episode)
+  claim if result.front is :floor(bases) { has_one_base_per_chamber(cells, bases) }
+
   layers = (episode.thickness / (cells_per_layer * cavity.cell_size)).ceil()
   Course {
     front: match episode.water {
@@ -155,8 +186,18 @@ fn Stone.clearance_after(self, origin: Origin, bare: Spot) -> F64 {
 
 fn has_water(cells: Cells) -> Bool { cells.mouths.any(mouth => cells.contents[mouth] is :water) }
 
+spec fn has_one_base_per_chamber(cells: Cells, bases: [F64?]) -> Bool {
+  bases.size == cells.mouths.size and every a, first in cells.mouths {
+    every b, second in cells.mouths {
+      if cells.feeders[first] == cells.feeders[second] { identical(bases[a], bases[b]) }
+    }
+  }
+}
+
 // The height from which the next floor rises, for each inlet.
 fn floor_bases(cavity: Cavity, cells: Cells, courses: [Course]) -> List<F64?> {
+  claim has_one_base_per_chamber(cells, result)
+
   // A floor that's laid on a floor starts at its exact level, so that thin ones add up.
   bottoms = if courses.last() is some(last) and last.front is :floor(bases) {
     bases.map(base => base.map(height => height + last.thickness))
@@ -217,14 +258,21 @@ spec fn only_water_changed(before: [Cell], after: [Cell], episode: u32) -> Bool 
 
 fn run_episode(edit cells: Cells, episode: u32, course: Course, spots: [Spot]) {
   proved require all_date_before(cells.contents, episode, 0)
+  proved require if course.front is :floor(bases) { has_one_base_per_chamber(cells, bases) }
   claim only_water_changed(old cells.contents, cells.contents, episode)
+  claim if course.front is :floor(_) { is_level(cells.grid, cells.contents, episode) } by {
+    floor_ends_level(old cells, cells.contents, episode)
+  }
+
   claim cells.grid == old cells.grid and cells.mouths == old cells.mouths
 
   for step in 0..course.layer_count {
     invariant all_date_before(cells.contents, episode, step)
     invariant only_water_changed(old cells.contents, cells.contents, episode)
+    invariant if course.front is :floor(_) { has_risen_level(old cells, cells.contents) }
 
     if not has_water(cells) { return }
+    proof inlets_were_in_their_chambers(old cells, cells)
     layer = Layer { episode, step }
     growth = course.growth(step)
     match course.front {
@@ -246,6 +294,15 @@ fn reached_cells(cells: Cells, course: Course, growth: F64, spots: [Spot]) -> Li
 
 // How many tiers of cells the floor has covered in each inlet's chamber.
 fn reached_tiers(cells: Cells, course: Course, growth: F64, spots: [Spot]) -> List<Int> {
+  claim result.size == cells.mouths.size
+  claim if course.front is :floor(bases) and bases.size == result.size {
+    every a, first in bases {
+      every b, second in bases {
+        if identical(first, second) { result[a] == result[b] }
+      }
+    }
+  }
+
   column = List.filled_by(cells.grid.height, tier => spots[cells.grid.cell(0, 0, tier)])
   List.filled_by(
     cells.mouths.size,

@@ -455,3 +455,26 @@ test "a gap above a floor that filled the last cells stays empty" {
   expect stone.is_in_corner(at)
   expect stone.matter_at(at) is :void(_)
 }
+
+test "a floor that buries the neck between two fed balls goes on at one level in both" {
+  first = ball([quiet(16.0), quiet(1.0)])
+  stone = grow(
+    Cavity(
+      recipe.Recipe {
+        ..first,
+        lobes: first.lobes + [recipe.Lobe { center: [16.5, 0.0, 2.0], radius: 7.5 }],
+        inlets: first.inlets
+          + [recipe.Inlet { from: [16.5, 0.0, 9.5], to: [16.5, 0.0, 5.0], radius: 1.5 }],
+      },
+      30,
+    )
+  )
+
+  expect stone.cells.mouths.map(mouth => stone.cells.feeders[mouth]) == [0, 1]
+  levels = [0.0, 16.5].map(x => {
+    heights = List.filled_by(900, step => F64(step) / 100.0)
+    heights.first_where(z => stone.matter_at(Vector { x, y: 0.0, z }) is :void(_)) else 9.0
+  })
+
+  expect levels[0] == levels[1] and (levels[0] - 7.0).abs() <= stone.cavity.cell_size / 3.0
+}
