@@ -14,10 +14,26 @@ pub type Matter =
 // A place in the history: an episode, and how much of its thickness had been laid.
 pub data Band { episode: Int, growth: F64 }
 
+// A place in a floor is just the height above the floor's base, and is within its thickness.
+spec fn lies_level(courses: [Course], band: Band, height: F64, inlet: InletId) -> Bool {
+  0 <= band.episode < courses.size
+    and if courses[band.episode].front is :floor(bases) {
+      inlet < bases.size
+        and bases[inlet] is some(base)
+        and identical(band.growth, height - base)
+        and band.growth <= courses[band.episode].thickness
+    }
+}
+
 // The first deposit that would get to a spot, if the inlet's water never left it.
 fn replay(courses: [Course], bare: Spot, inlet: InletId) -> Matter {
+  claim result is :void(_)
+    or (result is :band(band) and lies_level(courses, band, bare.height, inlet))
+
   var spot = bare
   for episode, course in courses {
+    invariant identical(spot.height, bare.height)
+
     if course.growth_to_reach(spot, inlet) is some(growth) and growth <= course.thickness {
       return :band(Band { episode, growth })
     }
@@ -84,6 +100,12 @@ spec fn Stone.corner_allows(self, around: [Int], matter: Matter) -> Bool {
   }
 }
 
+spec fn Stone.is_drawn_level(self, matter: Matter, height: F64) -> Bool {
+  if matter is :band(band) {
+    any inlet: InletId { lies_level(@courses, band, height, inlet) }
+  }
+}
+
 pub fn Stone.matter_at(self, at: Vector) -> Matter {
   // A band only appears in a chamber that still had water in its episode, and a crystal in one that
   // was cut off. That goes by a cell beside the point, or by one that its corner opens into.
@@ -97,6 +119,9 @@ pub fn Stone.matter_at(self, at: Vector) -> Matter {
   claim if @cavity.cells_around(at) is some(around) and not @are_solid([around[0]]) {
     @allows(around[0], result)
   }
+
+  // A floor and its stripes are drawn square to gravity, and never above its level.
+  claim @is_drawn_level(result, at.z)
 
   around = @cavity.cells_around(at) else return :rock
   spot = bare_spot(@cavity, at)
@@ -121,6 +146,7 @@ pub fn Stone.matter_at(self, at: Vector) -> Matter {
 // What a point holds if it shared a cell's water, or none if the cell was solid before the point.
 fn Stone.matter_beside(self, cell: Int, at: Vector, bare: Spot) -> Matter? {
   claim if result is some(matter) { @allows(cell, matter) } else { @are_solid([cell]) }
+  claim if result is some(matter) { @is_drawn_level(matter, bare.height) }
 
   content = @cells.contents[cell]
   match content {
@@ -142,6 +168,7 @@ fn Stone.matter_beside(self, cell: Int, at: Vector, bare: Spot) -> Matter? {
 // to the chamber that the water drew back into, so the nearest cell on that way decides.
 fn Stone.matter_in_corner(self, around: [Int], at: Vector, bare: Spot) -> Matter? {
   claim if result is some(matter) { @corner_allows(around, matter) }
+  claim if result is some(matter) { @is_drawn_level(matter, bare.height) }
 
   var seen = Set.of(around), rim = copy around
   for steps in 0..longest_corner {

@@ -30,12 +30,17 @@ pub type Stone {
   pub readonly cells: Cells,
   courses: List<Course>,  // This ends early if the water runs out before the history does.
 }
+  claim follow_history(@courses, @cavity.recipe.history)
 
 // How much of the episode's thickness has been laid by the end of one of its layers.
 fn Course.growth(self, step: u32) -> F64 { @thickness * (F64(step + 1) / F64(@layer_count)) }
 
 spec fn Course.follows(self, episode: Episode) -> Bool {
   (@front is :floor(_)) == (episode.water is :quiet) and identical(@thickness, episode.thickness)
+}
+
+spec fn follow_history(courses: [Course], history: [Episode]) -> Bool {
+  courses.size <= history.size and every index, course in courses { course.follows(history[index]) }
 }
 
 // How much growth it takes for the deposit to get to a spot, if it ever does.
@@ -92,6 +97,9 @@ pub fn grow(take cavity: Cavity) -> Stone {
   // Each cell that's filled or cut off records an episode of the history.
   claim all_date_before(result.cells.contents, cavity.recipe.history.size, 0)
 
+  // Every episode is run, unless no water is left.
+  claim result.courses.size == cavity.recipe.history.size or not has_water(result.cells)
+
   // What each quiet episode laid is square to gravity.
   claim floors_are_level(cavity.grid, result.cells.contents, cavity.recipe.history)
 
@@ -108,8 +116,9 @@ pub fn grow(take cavity: Cavity) -> Stone {
 
 fn run_history(cavity: Cavity, edit cells: Cells, edit spots: List<Spot>) -> List<Course> {
   proved require all_date_before(cells.contents, 0, 0)
-  claim result.size <= cavity.recipe.history.size
-    and all_date_before(cells.contents, result.size, 0)
+  claim follow_history(result, cavity.recipe.history)
+  claim result.size == cavity.recipe.history.size or not has_water(cells)
+  claim all_date_before(cells.contents, result.size, 0)
   claim cells.grid == old cells.grid and cells.mouths == old cells.mouths
   claim has_same_rock(old cells.contents, cells.contents)
   claim floors_are_level(cells.grid, cells.contents, cavity.recipe.history)
@@ -118,6 +127,7 @@ fn run_history(cavity: Cavity, edit cells: Cells, edit spots: List<Spot>) -> Lis
   for index, episode in cavity.recipe.history {
     invariant courses.size == index and all_date_before(cells.contents, index, 0)
     invariant floors_are_level(cells.grid, cells.contents, cavity.recipe.history)
+    invariant follow_history(courses, cavity.recipe.history)
     invariant has_same_rock(old cells.contents, cells.contents)
 
     if not has_water(cells) { break }
@@ -184,7 +194,11 @@ fn Stone.clearance_after(self, origin: Origin, bare: Spot) -> F64 {
   last.clearance_after(last.growth(origin.layer.step), spot, origin.inlet)
 }
 
-fn has_water(cells: Cells) -> Bool { cells.mouths.any(mouth => cells.contents[mouth] is :water) }
+fn has_water(cells: Cells) -> Bool {
+  claim result == any content in cells.contents { content is :water }
+
+  cells.mouths.any(mouth => cells.contents[mouth] is :water)
+}
 
 spec fn has_one_base_per_chamber(cells: Cells, bases: [F64?]) -> Bool {
   bases.size == cells.mouths.size and every a, first in cells.mouths {
