@@ -36,12 +36,24 @@ Options is cli.Cli {
 // The ways that a run can fail. Each one holds the message for the user.
 type Failure = bad_input(Text) | write_failed(Text)
 
+// A run grows one stone, and every picture is of that stone.
+claim before stone.grow(_) { not stone.grow called }
+
+claim before light.photograph(shown, _) {
+  last stone.grow returned grown and identical(shown, grown)
+}
+
 fn read_recipe(options: Options) -> Recipe {
   source = io.read(options.recipe.path()) catch e { fail Failure.bad_input("{e}") }
   recipe.parse(source) catch e { fail Failure.bad_input("{options.recipe.text()}: {e}") }
 }
 
 fn grow_stone(options: Options) -> Stone {
+  // The stone comes from the recipe and --cells alone, so no way of cutting it can change it.
+  claim before stone.grow(given) {
+    last recipe.parse returned parsed and identical(given, Cavity(parsed, options.cells))
+  }
+
   design = read_recipe(options)
   empty = Cavity(design, options.cells) catch narrow {
     fail Failure.bad_input(

@@ -54,6 +54,34 @@ test "the middle slice is the same in every series, and another seed changes it"
   })
 }
 
+test "at any angle, every picture of a series is of the recipe's one stone" with scenarios {
+  (turn, tilt) = each((0.0, 0.0), (37.0, 25.0), (200.0, 90.0), (-75.0, -130.0))
+  grown = stone.grow(Cavity(recipe.parse(pebble), 12))
+  cuts = Cuts { count: 4, turn, tilt, spacing: 2.5, thickness: 0.7, size: 16 }
+  with_tool(() => {
+    options = "--slices 4 --turn {turn} --tilt {tilt} --spacing 2.5 --thickness 0.7"
+    expect run_command("pebble.json out {options} {small}").exit_code == 0
+    for index, slice in saw.cut(grown, cuts) {
+      photos = light.photograph(grown, slice)
+      expect saved("out/slice-00{index + 1}-reflected.ppm") == photos.reflected.ppm()
+      expect saved("out/slice-00{index + 1}-transmitted.ppm") == photos.transmitted.ppm()
+    }
+  })
+}
+
+test "two series show the same pictures wherever their slices coincide" with scenarios {
+  angles = each("--turn 0", "--turn 37 --tilt 25", "--tilt 90")
+  with_tool(() => {
+    expect run_command("pebble.json wide --slices 3 --spacing 4 {angles} {small}").exit_code == 0
+    expect run_command("pebble.json close --slices 5 --spacing 2 {angles} {small}").exit_code == 0
+    for kind in ["reflected", "transmitted"] {
+      wide = [1, 2, 3].map(number => saved("wide/slice-00{number}-{kind}.ppm"))
+      expect wide == [1, 3, 5].map(number => saved("close/slice-00{number}-{kind}.ppm"))
+      expect Set.of(wide).size == 3
+    }
+  })
+}
+
 fn refusal(exit_code: u8, message: Str) -> CommandResult {
   CommandResult { exit_code, stderr: "agate: {message}\n" }
 }

@@ -11,6 +11,23 @@ test "an upright slice has z up, and a flat one is seen from above" {
   expect Axes(0.0, 90.0).to_stone(vec3(1.0, 2.0, 3.0)) == vec3(1.0, -2.0, -3.0)
 }
 
+test "at any angle, a slice shows the stone turned, and never stretched or mirrored" (
+  turn: Angle,
+  tilt: Angle,
+) {
+  (around, over) = (F64(turn).to_radians(), F64(tilt).to_radians())
+  axes = Axes(F64(turn), F64(tilt))
+  for seen in [vec3(1.0, 0.0, 0.0), vec3(0.0, 1.0, 0.0), vec3(0.0, 0.0, 1.0)] {
+    // Tip the upright view forward, and then turn it about the vertical.
+    y = seen.z * over.cos() - seen.y * over.sin()
+    z = -seen.y * over.cos() - seen.z * over.sin()
+    turned =
+      vec3(seen.x * around.cos() - y * around.sin(), seen.x * around.sin() + y * around.cos(), z)
+    expect (axes.to_stone(seen) - turned).length() < 1e-12
+    expect (axes.to_view(turned) - seen).length() < 1e-12
+  }
+}
+
 test "slices share a frame that holds the whole stone, and are evenly spaced" (
   turn: Angle,
   tilt: Angle,
