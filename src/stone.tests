@@ -478,3 +478,110 @@ test "a floor that buries the neck between two fed balls goes on at one level in
 
   expect levels[0] == levels[1] and (levels[0] - 7.0).abs() <= stone.cavity.cell_size / 3.0
 }
+
+// One of `count` directions that are spread evenly over a sphere, from the lowest to the highest.
+fn direction(index: Int, count: Int) -> Vector {
+  z = F64(2 * index + 1) / F64(count) - 1.0
+  (angle, ring) = ((F64(index) * 137.508).to_radians(), (1.0 - z * z).sqrt())
+  Vector { x: ring * angle.cos(), y: ring * angle.sin(), z }
+}
+
+// The first point that's drawn as this episode's band on a ray from the origin, to 0.01 mm.
+fn Stone.band_surface(self, episode: Int, way: Vector) -> Vector? {
+  for step in 0..2000 {
+    at = way * (F64(step) / 100.0)
+    if @matter_at(at) is :band(band) and band.episode == episode { return at }
+  }
+
+  none
+}
+
+// This goes by where rock is drawn, and not by the clearance that coats are grown from.
+fn Stone.has_rock_at(self, distance: F64, from: Vector) -> Bool {
+  for ray in 0..1000 {
+    if @matter_at(from + direction(ray, 1000) * distance) is :rock { return true }
+  }
+
+  false
+}
+
+// Coats grow by a rough distance from the wall, so among lumps they're thinner in places, and
+// rarely thicker (NOTES.md).
+fn expect_coats_to_have_their_thickness(design: recipe.Recipe) {
+  stone = grow(Cavity(design, 24))
+  pockets = stone.centers(content => content is :hollow(_) | :crystal(_))
+  var depth = 0.0
+  for index, episode in design.history {
+    depth += episode.thickness
+
+    // These rays point downward, away from the inlet, which thins the coats near it.
+    var surface = List<Vector>()
+    for ray in 0..50 {
+      way = direction(ray, 100)
+      if stone.band_surface(index, way) is some(at) {
+        surface.push(at)
+      } else {
+        // Only a pocket that was cut off goes without the coat.
+        expect pockets.any(
+          at => at.dot(way) > 0.0 and at.cross(way).length() < 2.0 * stone.cavity.cell_size
+        )
+      }
+    }
+
+    expect surface.count(at => not stone.has_rock_at(1.1 * depth, at)) <= 2
+
+    // A coat is full on the knobs. Between them, it's divided by about 1 + lumpiness.
+    expect surface.count(at => not stone.has_rock_at(0.8 * depth, at)) >= 15
+    expect surface.count(at => not stone.has_rock_at(0.7 * depth / (1.0 + design.lumpiness), at))
+      >= 40
+  }
+}
+
+const second_lobe = recipe.Lobe { center: [9.0, 0.0, -2.0], radius: 8.0 }
+
+test "on lumpy walls, coats leave no gap, and keep close to their thickness" (
+  seed: u32,
+  smoothness: Small,
+  size: Small,
+  has_second_lobe: Bool,
+) {
+  smooth = ball([flowing(1.0), flowing(0.5 + F64(size) / 6.0)])
+  expect_coats_to_have_their_thickness(recipe.Recipe {
+    ..smooth,
+    seed,
+    lumpiness: 1.0 - F64(smoothness) / 9.0,
+    lobes: if has_second_lobe { smooth.lobes + [second_lobe] } else { smooth.lobes },
+  })
+}
+
+test "on the lumpiest walls, a coat that bulges does so only in a spot" {
+  smooth = ball([flowing(1.0), flowing(0.5)])
+  seed: u32 = each(551, 3156540405)
+  expect_coats_to_have_their_thickness(recipe.Recipe { ..smooth, seed, lumpiness: 1.0 })
+}
+
+test "coats keep close to their thickness around a closed pocket, and on a wall with few knobs" {
+  (seed, lumpiness) = each((u32(17), 1.0), (u32(32), 1.0 - 6.0 / 9.0))
+  smooth = ball([flowing(1.0), flowing(0.5)])
+  lobes = smooth.lobes + [second_lobe]
+  expect_coats_to_have_their_thickness(recipe.Recipe { ..smooth, lobes, seed, lumpiness })
+}
+
+test "in a lumpy stone, a coat on a floor has its thickness" (seed: u32, size: Small) {
+  thickness = 0.1 + F64(size) / 6.0
+
+  // The floor half fills the lobe, so the origin is well above it, and far from the inlet.
+  design = recipe.Recipe {
+    ..ball([quiet(14.0), flowing(thickness)]),
+    seed,
+    lumpiness: 0.6,
+    lobes: [recipe.Lobe { center: [0.0, 0.0, -5.0], radius: 16.0 }],
+    inlets: [recipe.Inlet { from: [0.0, 0.0, 12.0], to: [0.0, 0.0, 7.0], radius: 1.5 }],
+  }
+
+  stone = grow(Cavity(design, 28))
+  down = Vector { x: 0.0, y: 0.0, z: -1.0 }
+  expect stone.band_surface(0, down) is some(floor)
+    and stone.band_surface(1, down) is some(coat)
+    and 0.95 * thickness - 0.01 <= coat.z - floor.z <= thickness + 0.01
+}
