@@ -43,6 +43,74 @@ test "a floor's stripes run along the rows of an upright slice" {
   }
 }
 
+type Angle = Int where -360 <= it <= 360
+
+// Three slices of a ball with a blue floor up to -2 mm, and a red one from there to 6 mm.
+fn slice_two_floors(turn: Angle, tilt: Angle, thickness: Length) -> List<(Slice, Photos)> {
+  red_floor = Episode { ..flowing(8.0), water: :quiet }
+  grown = stone.grow(Cavity(ball([quiet(8.0), red_floor]), 16))
+  cuts = Cuts { count: 3, turn: F64(turn), tilt: F64(tilt), spacing: 6.0, thickness, size: 32 }
+  saw.cut(grown, cuts).map(slice => (slice, photograph(grown, slice)))
+}
+
+test "at any angle, two floors meet at one height in both lights" (
+  turn: Angle,
+  tilt: Angle,
+  is_thick: Bool,
+) {
+  var blue = 0, red = 0
+  for (slice, photos) in slice_two_floors(turn, tilt, if is_thick { 2.0 } else { 0.3 }) {
+    for index in 0..slice.width * slice.height {
+      front = slice.point(F64(index % slice.width) + 0.5, F64(index / slice.width) + 0.5)
+      back = front + slice.axes.inward * slice.thickness
+      if max(front.length(), back.length()) > 9.0 { continue }
+      low = min(front.z, back.z) - slice.pixel_size / 2.0
+      high = max(front.z, back.z) + slice.pixel_size / 2.0
+      for pixel in [photos.reflected.pixels[index], photos.transmitted.pixels[index]] {
+        if high < -2.0 {
+          expect pixel.b > pixel.r
+          blue += 1
+        } else if -2.0 < low and high < 6.0 {
+          expect pixel.r > pixel.b and pixel != light_table
+          red += 1
+        } else if low > 6.0 {
+          expect pixel == cloth or pixel == light_table
+        }
+      }
+    }
+  }
+
+  expect blue > 20 and red > 20  // Every series shows some of each floor.
+}
+
+test "a floor's stripes run along the rows of a thin slice at any angle" (
+  turn: Angle,
+  tilt: Angle,
+) {
+  var compared = 0
+  for (slice, photos) in slice_two_floors(turn, tilt, 0.01) {
+    for row in 0..slice.height {
+      inside = List.filled_by(slice.width, column => column).filter(column => {
+        slice.point(F64(column) + 0.5, F64(row) + 0.5).length() < 9.0
+      })
+
+      // Pixels sample slightly different depths, and so heights, in a tilted slice.
+      for (picture, tolerance) in [
+        (photos.reflected, F32(0.02)),
+        (photos.transmitted, F32(0.002)),
+      ] {
+        pixels = inside.map(column => picture.pixels[row * slice.width + column])
+        for pixel in pixels {
+          expect (pixel.r - pixels[0].r).abs() + (pixel.b - pixels[0].b).abs() <= tolerance
+          compared += 1
+        }
+      }
+    }
+  }
+
+  expect compared > 1000
+}
+
 test "a pure white floor still shows its stripes" {
   milk = Episode { ..quiet(9.0), color: colors.rgb(255, 255, 255), cloudiness: 1.0 }
   picture = middle_slice([milk]).reflected
