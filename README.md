@@ -57,19 +57,37 @@ Lengths are in millimeters, from 0.01 to 10000, and z points up.
 
 ## What's proved, and what's tested
 
-Proved of the stone's cells, for each step that changes them (src/cells.stet, src/flood.stet):
+Proved of the finished stone's cells (`grow` in src/stone.stet, and src/cells.stet):
 
-- A band is laid only in a cell that has an open path to an inlet as that layer begins. A chamber
-  that has been cut off never gets another, and nothing that water still touches is cut off.
-- A filled cell is never overwritten, and a band's cell records the episode that laid it.
-- A floor fills all of a chamber's water below one height, and none above it.
+- Each band's cell had an open path to an inlet as its layer began, so a chamber that has been cut
+  off never gets another. Nothing is cut off while water still touches it.
+- Each filled cell records one episode of the history, and no step overwrites it.
+- A quiet episode is level. Whenever it filled a cell, it had filled all the water that's no higher
+  in that chamber, even if the chamber split during the episode.
 - Crystals grow only in chambers that were cut off, and record the episode that closed them.
+- The sides of the grid are rock, and water passes only between cells that share a face.
+- The episodes run in order, each as a coat or a floor as the recipe says, until no water is left.
 
-Pictures are finer than the cells. It's proved that a point is given a band only if one of the
-eight cells around it still had water in that episode.
+Pictures are finer than the cells. A point goes by the eight cells around it. If those are all rock
+or bands, it may go by a cell that their water drew back into, up to eight cells on. Proved of what
+each point is made of (src/matter.stet):
 
-Only tested: where each cell lies and which ones surround a point, the cavity's shape and its border
-of rock, how thick a coat or a lining is, which height a floor reaches, that each cell's center is
-drawn as what the cell records, that floors stay level between the cells and in slices at any
-angle, that slices repeat from run to run, the lighting, and the files. The ranges of a recipe and
-of the options are checked as they're read.
+- It's a band only if such a cell still had water in that episode, and a crystal only if such a cell
+  was cut off. If the nearest cell is open or holds a crystal, it has to be that one.
+- Its place in a floor, which chooses its stripe, is its height above one of that episode's starting
+  levels, and is never more than the floor's thickness.
+
+It's also proved that a run grows one stone, from the recipe and `--cells` alone, and that every
+picture is taken of it (src/main.stet). The proofs don't rule out a crash.
+
+Only tested:
+
+- Where each cell lies, which ones surround a point and which is nearest, the cavity's shape, and
+  that it fits inside the grid.
+- How much each episode lays: which heights a floor starts from and reaches, and how thick a coat
+  or a lining is. Among lumps, a coat's thickness is only approximate (see NOTES.md).
+- That each cell's center is drawn as what the cell records, and that coats leave no holes.
+- Where the slices lie, that floors are level in the lit pictures at any angle, that slices repeat
+  from run to run and from series to series, the lighting, the summary, and the files.
+
+The ranges of a recipe and of the options are checked as they're read.

@@ -1,5 +1,5 @@
 // What the stone is made of at any point, for pictures that are much finer than the cells. The
-// history is replayed at the point itself, for as long as a cell beside it had water.
+// history is replayed at the point itself, for as long as its chamber had water.
 part of stone
 
 // How many cells a corner may run from the chamber that it belongs to.
