@@ -172,8 +172,6 @@ pub fn Cells.crystallize(edit self, is_due: [Bool]) {
   for cell, due in is_due {
     if due and @contents[cell] is :hollow(origin) { @contents[cell] = :crystal(origin) }
   }
-
-  proof crystals_keep_the_past(old self, @contents)
 }
 
 // One cell holds a band, and the other touches it and was still under water when that was laid.

@@ -48,6 +48,8 @@ pub proof fn inner_cells_touch_by_faces(grid: Grid, inner: Size, other: Size) {
   (x, y, z) = grid.coordinates(inner)
   coordinates_give_cell(grid, inner)
   coordinates_give_cell(grid, other)
+
+  // Each of the six numbers that touch it belongs to the cell across one face.
   coordinates_are_unique(grid, other, x - 1, y, z)
   coordinates_are_unique(grid, other, x + 1, y, z)
   coordinates_are_unique(grid, other, x, y - 1, z)

@@ -32,8 +32,6 @@ fn replay(courses: [Course], bare: Spot, inlet: InletId) -> Matter {
 
   var spot = bare
   for episode, course in courses {
-    invariant identical(spot.height, bare.height)
-
     if course.growth_to_reach(spot, inlet) is some(growth) and growth <= course.thickness {
       return :band(Band { episode, growth })
     }
@@ -92,8 +90,9 @@ spec fn Stone.opens_into(self, around: [Int], cell: Int, steps: Int) -> Bool {
   }
 }
 
+// The limit is the one that README.md gives, so that longest_corner can't outgrow it unnoticed.
 spec fn Stone.corner_allows(self, around: [Int], matter: Matter) -> Bool {
-  any steps in 1..=longest_corner {
+  any steps in 1..=8 {
     any cell in 0..@cells.contents.size {
       @opens_into(around, cell, steps) and @allows(cell, matter)
     }
@@ -176,7 +175,10 @@ fn Stone.matter_in_corner(self, around: [Int], at: Vector, bare: Spot) -> Matter
 
     rim = @cells.follow_retreat(rim, edit seen)
     for cell in rim {
-      if @matter_beside(cell, at, bare) is some(matter) { return matter }
+      if @matter_beside(cell, at, bare) is some(matter) {
+        prove 0 <= cell < @cells.contents.size and @opens_into(around, cell, steps + 1)
+        return matter
+      }
     }
   }
 

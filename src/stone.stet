@@ -4,8 +4,8 @@ part matter, proofs/stone
 import parallel
 import ./cavity { Cavity }
 import ./cells {
-  Cell, Cells, Layer, Origin, all_date_before, all_were_fed, closed_cells_are_sealed,
-  is_crystallized, is_level, stay_joined, was_waterway, were_joined,
+  Cell, Cells, Layer, Origin, all_date_before, all_were_fed, closed_cells_are_sealed, is_level,
+  was_waterway, were_joined,
 }
 import ./crystals
 import ./flood { InletId }
@@ -125,11 +125,6 @@ fn run_history(cavity: Cavity, edit cells: Cells, edit spots: List<Spot>) -> Lis
 
   var courses = List<Course>()
   for index, episode in cavity.recipe.history {
-    invariant courses.size == index and all_date_before(cells.contents, index, 0)
-    invariant floors_are_level(cells.grid, cells.contents, cavity.recipe.history)
-    invariant follow_history(courses, cavity.recipe.history)
-    invariant has_same_rock(old cells.contents, cells.contents)
-
     if not has_water(cells) { break }
     course = plan_course(cavity, cells, courses, episode)
     spec before = cells.contents

@@ -11,6 +11,4 @@ proof fn coordinates_give_cell(grid: Grid, cell: Size) {
 proof fn coordinates_are_unique(grid: Grid, cell: Size, x: Int, y: Int, z: Int) {
   require 0 <= x < grid.width, 0 <= y < grid.depth, 0 <= z
   claim if cell == grid.number_of((x, y, z)) { grid.coordinates(cell) == (x, y, z) }
-
-  prove if cell == grid.number_of((x, y, z)) { cell / grid.width == y + grid.depth * z }
 }

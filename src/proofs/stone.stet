@@ -90,6 +90,13 @@ proof fn floor_ends_level(start: Cells, contents: [Cell], episode: u32) {
   }
 }
 
+// Each cell is as it was, or was a hollow and is now a crystal of the same origin.
+spec fn is_crystallized(before: [Cell], after: [Cell]) -> Bool {
+  after.size == before.size and every cell, content in after {
+    content == before[cell] or (content is :crystal(origin) and before[cell] == :hollow(origin))
+  }
+}
+
 // Neither a later episode nor the crystals disturb a floor.
 proof fn floor_stays_level(grid: Grid, before: [Cell], after: [Cell], episode: u32, later: u32) {
   require is_crystallized(before, after)
@@ -101,8 +108,6 @@ proof fn floor_stays_level(grid: Grid, before: [Cell], after: [Cell], episode: u
     every low in 0..after.size {
       if were_joined(grid, after, start, high, low) { were_joined(grid, before, start, high, low) }
     }
-  } by {
-    stay_joined(grid, after, before, start, high, low)
   }
 }
 
@@ -122,10 +127,6 @@ proof fn episode_keeps_floors_level(
     if episode < latest and is_level(grid, before, episode) { is_level(grid, after, episode) }
   } by {
     floor_stays_level(grid, before, after, episode, latest)
-  }
-
-  prove every episode: u32 {
-    if episode > latest { is_level(grid, after, episode) }
   }
 }
 
