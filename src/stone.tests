@@ -585,3 +585,27 @@ test "in a lumpy stone, a coat on a floor has its thickness" (seed: u32, size: S
     and stone.band_surface(1, down) is some(coat)
     and 0.95 * thickness - 0.01 <= coat.z - floor.z <= thickness + 0.01
 }
+
+test "a coat has its thickness on the smooth wall of two lobes that mostly overlap" {
+  first = ball([flowing(0.5)])
+  second = recipe.Lobe { center: [each(0.0, 2.0), 0.0, 0.0], radius: 10.0 }
+  stone = grow(Cavity(recipe.Recipe { ..first, lobes: first.lobes + [second] }, 24))
+  for ray in 0..50 {
+    way = direction(ray, 100)
+    if way.x > 0.0 { continue }  // That wall is the second lobe's.
+    expect stone.band_surface(0, way) is some(at) and (at.length() - 9.5).abs() < 0.04
+  }
+}
+
+test "a narrow neck between large lobes stays open until the coat is as thick as its radius" {
+  (thickness, is_closed) = each((1.6, false), (2.2, true))
+  design = recipe.Recipe {
+    ..ball([flowing(thickness)]),
+    lobes: [0.0, 49.84].map(x => recipe.Lobe { center: [x, 0.0, 0.0], radius: 25.0 }),
+    inlets: [recipe.Inlet { from: [0.0, 0.0, 23.0], to: [0.0, 0.0, 12.0], radius: 2.0 }],
+  }
+
+  // The neck's radius is 2 mm, and a row of cells runs along its middle.
+  stone = grow(Cavity(design, 61))
+  expect stone.cells.contents.any(content => content is :hollow(_)) == is_closed
+}
