@@ -1,4 +1,5 @@
-import ./samples { Sketch, ball, dumbbell, flowing }
+import ./recipe { Lobe }
+import ./samples { Blob, Sketch, ball, direction, dumbbell, flowing }
 
 test "in a smooth ball, clearance is the distance to the wall" {
   cavity = Cavity(ball([flowing(1.0)]), 20)
@@ -46,4 +47,57 @@ test "eight different cells surround a point, and the nearest is first" (x: i8, 
   offsets = around.map(cell => (cavity.center(cell) - at).max_abs_component() / cavity.cell_size)
   expect Set.of(around).size == 8
   expect offsets[0] < 0.5001 and offsets.all(offset => offset < 1.0001)
+}
+
+// Points 0.02 mm apart or closer, on the circle where two lobes' spheres cross.
+fn rim_points(first: Lobe, second: Lobe) -> List<Vector> {
+  span = vector(second.center) - vector(first.center)
+  axis = span.normalize() else return []
+  cosine = (first.radius.powi(2) + span.length_squared() - second.radius.powi(2))
+    / (2.0 * first.radius * span.length())
+  if cosine.abs() >= 1.0 { return [] }
+  across = axis.unit_perpendicular() else panic("the axis has a length")
+  List.filled_by(3000, step => {
+    angle = (F64(step) * 0.12).to_radians()
+    outward = across * angle.cos() + axis.cross(across) * angle.sin()
+    vector(first.center) + (axis * cosine + outward * (1.0 - cosine * cosine).sqrt()) * first.radius
+  })
+}
+
+// A slow model of a smooth cavity's wall: points all over it, and along its edges.
+fn wall_points(lobes: [Lobe]) -> List<Vector> {
+  var points = List<Vector>()
+  for index, lobe in lobes {
+    for ray in 0..5000 {
+      points.push(vector(lobe.center) + direction(ray, 5000) * lobe.radius)
+    }
+
+    for other in lobes[..index] { points.append(rim_points(lobe, other)) }
+  }
+
+  points.filter(at => lobes.all(lobe => (at - vector(lobe.center)).length() > lobe.radius - 1e-9))
+}
+
+test "however smooth lobes overlap, clearance is the distance to the nearest wall" (
+  blobs: [Blob; 6],
+) {
+  // The odd radii keep the spheres from meeting in a lone point, which the model would miss.
+  lobes = List.filled_by(6, index => Lobe {
+    center: [F64(blobs[index].x), F64(blobs[index].y), 2.0 * F64(blobs[index].z)],
+    radius: 4.0 + F64(blobs[index].size) / 2.0 + F64(index + 2).sqrt() / 17.0,
+  })
+
+  inlet = Inlet { from: [0.0, 0.0, -12.0], to: [0.0, 0.0, -12.0], radius: 3.0 }
+  cavity = Cavity(Recipe { ..ball([flowing(1.0)]), lobes, inlets: [inlet] }, 16)
+  wall = wall_points(lobes)
+  for lobe in lobes {
+    for ray in 0..20 {
+      at = vector(lobe.center) + direction(ray, 20) * (lobe.radius * F64(ray * 7 % 20) / 20.0)
+      nearest = wall.min_by(point => (point - at).length_squared()) else panic("there's a wall")
+      clearance = cavity.clearance(at)
+
+      // The model's nearest point may be 0.4 mm to one side, or a step along an edge.
+      expect clearance - 1e-6 <= (nearest - at).length() <= clearance.hypot(0.4) + 0.03
+    }
+  }
 }

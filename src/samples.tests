@@ -1,6 +1,6 @@
-// Recipes for the other tests.
+// Recipes and helpers for the other tests.
 import colors
-import ./recipe { Episode, Inlet, Length, Lobe, Recipe, Water }
+import ./recipe { Episode, Inlet, Length, Lobe, Recipe, Vector, Water }
 
 pub fn flowing(thickness: Length) -> Episode {
   Episode { thickness, color: colors.rgb(200, 40, 20) }
@@ -57,4 +57,11 @@ pub fn Sketch.recipe(self) -> Recipe {
     }),
     crystal_size: 1.0,
   }
+}
+
+// One of `count` directions that are spread evenly over a sphere, from the lowest to the highest.
+pub fn direction(index: Int, count: Int) -> Vector {
+  z = F64(2 * index + 1) / F64(count) - 1.0
+  (angle, ring) = ((F64(index) * 137.508).to_radians(), (1.0 - z * z).sqrt())
+  Vector { x: ring * angle.cos(), y: ring * angle.sin(), z }
 }

@@ -1,4 +1,4 @@
-import ./samples { Blob, Sketch, Small, ball, dumbbell, flowing, quiet }
+import ./samples { Blob, Sketch, Small, ball, direction, dumbbell, flowing, quiet }
 
 // The center of each cell whose content passes the test.
 fn Stone.centers(self, is_wanted: fn(Cell) -> Bool) -> List<Vector> {
@@ -477,13 +477,6 @@ test "a floor that buries the neck between two fed balls goes on at one level in
   })
 
   expect levels[0] == levels[1] and (levels[0] - 7.0).abs() <= stone.cavity.cell_size / 3.0
-}
-
-// One of `count` directions that are spread evenly over a sphere, from the lowest to the highest.
-fn direction(index: Int, count: Int) -> Vector {
-  z = F64(2 * index + 1) / F64(count) - 1.0
-  (angle, ring) = ((F64(index) * 137.508).to_radians(), (1.0 - z * z).sqrt())
-  Vector { x: ring * angle.cos(), y: ring * angle.sin(), z }
 }
 
 // The first point that's drawn as this episode's band on a ray from the origin, to 0.01 mm.
