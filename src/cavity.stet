@@ -8,9 +8,10 @@ import vectors { vec3 }
 import extra/space
 import extra/space/bvh
 import extra/space/shapes
+import ./balls { Ball }
 import ./grid { Grid, Side }
 import ./noise
-import ./recipe { Inlet, Recipe, Vector, vector }
+import ./recipe { Inlet, Lobe, Recipe, Vector, vector }
 
 // How many cells span the cavity's longest side.
 pub type Detail = Int where 8 <= it <= 400
@@ -46,18 +47,42 @@ fn depth_in_lobe(design: Recipe, index: Int, at: Vector) -> F64 {
   lobe.radius * (1.0 + most_swell * design.lumpiness * swell) - offset.length()
 }
 
-// How far a point is inside the lobes. It's exact for a lone, smooth lobe. Among lumps, and where
-// lobes overlap, it errs on the deep side, so that the distance to a knob takes its place.
+// No lump makes a point deeper in the lobe than this, which is quicker to work out.
+fn most_depth_in(lobe: Lobe, at: Vector) -> F64 {
+  lobe.radius * (1.0 + most_swell) - (at - vector(lobe.center)).length()
+}
+
+// Among lumps, a depth errs on the deep side, so that the distance to a knob takes its place.
+fn depth_scale(design: Recipe) -> F64 { 1.0 + design.lumpiness }
+
+// How far a point is inside the lobe that it's deepest in. It's negative outside them all.
 fn depth_in_lobes(design: Recipe, at: Vector) -> F64 {
-  var deepest = -F64.infinity(), second = deepest
+  var deepest = -F64.infinity()
   for index, lobe in design.lobes {
-    at_most = lobe.radius * (1.0 + most_swell) - (at - vector(lobe.center)).length()
-    if at_most <= max(second, -deepest.abs()) { continue }
-    depth = depth_in_lobe(design, index, at)
-    (deepest, second) = (max(deepest, depth), max(second, min(deepest, depth)))
+    if most_depth_in(lobe, at) > deepest {
+      deepest = max(deepest, depth_in_lobe(design, index, at))
+    }
   }
 
-  deepest * (1.0 + design.lumpiness) + 4.0 * max(deepest + second, 0.0)
+  deepest * depth_scale(design)
+}
+
+// How far a point is from the lobes' wall, or `limit` if that's less. This can be much more than
+// its depth in any one of them, since a lobe has no wall inside another.
+fn clearance_in_lobes(design: Recipe, at: Vector, limit: F64) -> F64 {
+  least = depth_in_lobes(design, at)
+  if least <= 0.0 or least >= limit { return min(least, limit) }
+
+  // Each lobe counts as the ball that gives the point the same depth.
+  reach = limit / depth_scale(design)
+  var cluster = List<Ball>()
+  for index, lobe in design.lobes {
+    if most_depth_in(lobe, at) <= -reach { continue }
+    center = vector(lobe.center) - at
+    cluster.push(Ball { center, radius: center.length() + depth_in_lobe(design, index, at) })
+  }
+
+  max(least, balls.distance_out(cluster, reach) * depth_scale(design))
 }
 
 fn distance_from_axis(inlet: Inlet, at: Vector) -> F64 {
@@ -201,15 +226,15 @@ pub fn Cavity.cells_around(self, at: Vector) -> [Int; 8]? {
 // How far a point is from the bare wall. It's 0 or less in the rock.
 pub fn Cavity.clearance(self, at: Vector) -> F64 {
   around = @cells_around(at) else return -F64.infinity()
-  var clearance = depth_in_lobes(@recipe, at)
+  var from_knobs = F64.infinity()
   for cell in around {
     if @nearest_knobs[cell] is some(index) {
       knob = @knobs[index]
-      clearance = min(clearance, (at - knob.center).length() - knob.radius)
+      from_knobs = min(from_knobs, (at - knob.center).length() - knob.radius)
     }
   }
 
-  max(clearance, depth_in_inlets(@recipe, at))
+  max(clearance_in_lobes(@recipe, at, from_knobs), depth_in_inlets(@recipe, at))
 }
 
 // Roughly how far a point is outside the lobes and the inlets, whatever their knobs.

@@ -1,4 +1,3 @@
-import ./recipe { Lobe }
 import ./samples { Blob, Sketch, ball, direction, dumbbell, flowing }
 
 test "in a smooth ball, clearance is the distance to the wall" {
