@@ -116,3 +116,13 @@ test "a pure white floor still shows its stripes" {
   picture = middle_slice([milk]).reflected
   expect picture.at(0, 6) != picture.at(0, 7)
 }
+
+test "the wall of a hollow shows the last coat, and not the one beneath it" {
+  blue_film = Episode { ..quiet(0.02), water: :flowing }
+  picture = middle_slice([flowing(3.0), blue_film], thickness: each(12.0, 1000.0)).reflected
+  for down in -8..8 {
+    for right in -8..8 {
+      expect picture.at(right, down).b > picture.at(right, down).r + 0.05
+    }
+  }
+}
