@@ -1,7 +1,7 @@
 import colors
 import ./cavity { Cavity }
 import ./recipe { Episode, Length }
-import ./samples { ball, flowing, quiet }
+import ./samples { Sketch, Small, ball, flowing, quiet }
 import ./saw { Cuts, Degrees }
 
 fn middle_slice(history: [Episode], turn: Degrees = 0.0, thickness: Length = 1.0) -> Photos {
@@ -125,4 +125,54 @@ test "the wall of a hollow shows the last coat, and not the one beneath it" {
       expect picture.at(right, down).b > picture.at(right, down).r + 0.05
     }
   }
+}
+
+// The middle slice of a mostly hollow stone, whose episodes are red and blue by turns.
+fn sketch_scene(sketch: Sketch, tilt: Angle, thickness: Length, check: fn(Scene)) {
+  var design = sketch.recipe()
+  for edit episode in design.history { episode.thickness /= 8.0 }
+  for index in [1, 3] { design.history[index].color = quiet(1.0).color }
+  grown = stone.grow(Cavity(design, 24))
+  cuts = Cuts { count: 1, turn: 20.0, tilt: F64(tilt), spacing: none, thickness, size: 12 }
+  check(Scene { stone: grown, palette: Palette(grown.cavity), slice: saw.cut(grown, cuts)[0] })
+}
+
+fn Scene.is_void_at(self, entry: Vector, depth: F64) -> Bool {
+  @stone.matter_at(entry + @slice.axes.inward * depth) is :void(_)
+}
+
+// A slow model of how deep a hole goes, which creeps up on its wall in ever smaller steps.
+fn Scene.creep_to_wall(self, entry: Vector) -> F64 {
+  var depth = 0.0
+  for step in [1e-2, 1e-4, 1e-6, 1e-8] {
+    while @is_void_at(entry, depth + step) { depth += step }
+  }
+
+  depth + 1e-8
+}
+
+test "a hole in any slice shows the first thing beneath it, or the cloth if it goes through" (
+  sketch: Sketch,
+  tilt: Angle,
+  size: Small,
+) {
+  thickness = 0.5 * 3.0.powi(size)
+  sketch_scene(sketch, tilt, thickness, scene => {
+    for pixel in 0..12 * 12 {
+      entry = scene.slice.point(F64(pixel % 12), F64(pixel / 12))
+      if not scene.is_void_at(entry, 0.0) { continue }
+      (shown, depth) = (scene.surface(entry, black), scene.creep_to_wall(entry))
+      if depth > thickness {
+        expect shown == cloth
+        continue
+      }
+
+      // A ray may miss a lump that it grazes for less than a cell.
+      beyond = List.filled_by(101, step => depth + scene.stone.cavity.cell_size * F64(step) / 100.0)
+      if beyond.any(deeper => scene.is_void_at(entry, deeper)) { continue }
+      if scene.stone.matter_at(entry + scene.slice.axes.inward * depth) is :band(band) {
+        expect shown != cloth and (shown.b > shown.r) == (band.episode % 2 == 1)
+      }
+    }
+  })
 }
