@@ -2,6 +2,7 @@
 import parallel
 import shading { Rgb, black, rgb, white }
 import vectors { vec3 }
+import ./bisection
 import ./minerals { Mineral, Palette }
 import ./noise
 import ./picture { Picture }
@@ -49,6 +50,8 @@ fn Scene.pixel(self, x: Int, y: Int) -> Lights {
   }
 }
 
+fn Scene.beneath(self, entry: Vector, depth: F64) -> Vector { entry + @slice.axes.inward * depth }
+
 fn Scene.mineral(self, at: Vector) -> Mineral? { @palette.mineral(@stone.matter_at(at), at) }
 
 // Follows a ray through the slice. Returns the lamplight that's scattered back along it, and its
@@ -59,7 +62,7 @@ fn Scene.look_through(self, entry: Vector, phase: F64) -> (Rgb, Rgb) {
   var glow = black, density = black
   for sample in 0..samples_per_ray {
     depth = @slice.thickness * ((F64(sample) + phase) / F64(samples_per_ray)).powi(3)
-    mineral = @mineral(entry + @slice.axes.inward * depth) else continue
+    mineral = @mineral(@beneath(entry, depth)) else continue
     glow += mineral.color * minerals.transmittance(density * 0.5)
     density += mineral.absorption * F32(stride)
   }
@@ -75,40 +78,45 @@ fn Scene.surface(self, entry: Vector, glow: Rgb) -> Rgb {
   face.color.mix(glow * face.color.map(shading.sqrt), 0.6 * (1 - face.cloudiness))
 }
 
-// Steps down a hole in the slice until it meets the hole's wall, or the cloth.
+// A hole in the slice shows its wall, or the cloth.
 fn Scene.look_into_hollow(self, entry: Vector, first_clearance: F64) -> Rgb {
+  depth = @wall_depth(entry, first_clearance) else return cloth
+  wall = @mineral(@beneath(entry, depth)) else panic("the rind covers the cavity")
+  normal = @wall_normal(@beneath(entry, max(depth - @slice.pixel_size / 10.0, 0.0)))
+  lit(wall.color, normal) * F32(1.0 - 0.4 * depth / @slice.thickness)
+}
+
+// How far beneath an open point of the face the first solid is, if it's in the slice.
+fn Scene.wall_depth(self, entry: Vector, first_clearance: F64) -> F64? {
+  cell_size = @stone.cavity.cell_size
   var depth = 0.0, clearance = first_clearance
   while depth < @slice.thickness {
-    before = entry + @slice.axes.inward * depth
-    depth += max(0.5 * clearance, @slice.thickness / 100.0)
-    at = entry + @slice.axes.inward * depth
-    matter = @stone.matter_at(at)
-    if matter is :void(next) {
-      clearance = next
-      continue
-    }
+    // Clearance can be far more than the distance to the wall, so no step is longer than a cell.
+    next = min(depth + (0.5 * clearance).clamp(cell_size / 16.0, cell_size), @slice.thickness)
+    clearance = @clearance(@beneath(entry, next))
+      else return bisection.find_end(depth, next, at => @clearance(@beneath(entry, at)) is not none)
 
-    wall = @palette.mineral(matter, at) else break
-    shadow = F32(1.0 - 0.4 * depth / @slice.thickness)
-    return lit(wall.color, @wall_normal(before, clearance)) * shadow
+    depth = next
   }
 
-  cloth
+  none
+}
+
+// Roughly how far a point is from anything solid, or none if it's solid itself.
+fn Scene.clearance(self, at: Vector) -> F64? {
+  if @stone.matter_at(at) is :void(clearance) { clearance } else { none }
 }
 
 // Which way the wall near an open point faces, in the viewer's coordinates.
-fn Scene.wall_normal(self, at: Vector, clearance: F64) -> Vector {
-  axes = @slice.axes
-  vec3(
-    @slope(at, clearance, axes.right),
-    @slope(at, clearance, axes.down),
-    @slope(at, clearance, axes.inward),
-  ).normalize_or_zero()
-}
+fn Scene.wall_normal(self, at: Vector) -> Vector {
+  (axes, nudge) = (@slice.axes, @slice.pixel_size / 1000.0)
+  nudged = vec3(
+    @clearance(at + axes.right * nudge) else 0.0,
+    @clearance(at + axes.down * nudge) else 0.0,
+    @clearance(at + axes.inward * nudge) else 0.0,
+  )
 
-fn Scene.slope(self, at: Vector, clearance: F64, direction: Vector) -> F64 {
-  nudged = @stone.matter_at(at + direction * (@slice.pixel_size / 1000.0))
-  if nudged is :void(next) { next - clearance } else { -clearance }
+  (nudged - vec3(1.0, 1.0, 1.0) * (@clearance(at) else 0.0)).normalize_or_zero()
 }
 
 // Shades a wall under a lamp at the upper left, with a glint where it mirrors the lamp.

@@ -2,6 +2,7 @@
 part matter, proofs/stone
 
 import parallel
+import ./bisection
 import ./cavity { Cavity }
 import ./cells {
   Cell, Cells, Layer, Origin, all_date_before, all_were_fed, closed_cells_are_sealed, is_level,
@@ -230,23 +231,12 @@ fn chamber_bottoms(cavity: Cavity, cells: Cells, courses: [Course]) -> List<F64?
     // Search only the heights that would be lower than the bottom so far.
     (low, high) = (center.z - cavity.cell_size, min(center.z, bottoms[inlet] else center.z))
     if low >= high { continue }
-    surface = find_surface(low, high, z => is_open(cavity, courses, Vector { ..center, z }, inlet))
+    surface =
+      bisection.find_end(high, low, z => is_open(cavity, courses, Vector { ..center, z }, inlet))
     bottoms[inlet] = surface else bottoms[inlet]
   }
 
   bottoms
-}
-
-// Finds where the solid at `low` ends, by bisection, or returns none if it's solid at `high` too.
-fn find_surface(low: F64, high: F64, is_open_at: fn(F64) -> Bool) -> F64? {
-  if not is_open_at(high) { return none }
-  var solid = low, open = high
-  for _ in 0..30 {
-    middle = (solid + open) / 2.0
-    if is_open_at(middle) { open = middle } else { solid = middle }
-  }
-
-  solid
 }
 
 // Whether a point beside an inlet's water is clear of the rock and of every deposit so far.
