@@ -176,3 +176,10 @@ test "a hole in any slice shows the first thing beneath it, or the cloth if it g
     }
   })
 }
+
+test "the light table doesn't show through the back wall of a thick slice" {
+  picture = middle_slice([flowing(3.0)], thickness: each(100.0, 1000.0)).transmitted
+  for down in -8..8 {
+    for right in -8..8 { expect picture.at(right, down).g < 0.5 }
+  }
+}
