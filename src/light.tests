@@ -183,3 +183,26 @@ test "the light table doesn't show through the back wall of a thick slice" {
     for right in -8..8 { expect picture.at(right, down).g < 0.5 }
   }
 }
+
+test "in a slice of any thickness, a pixel is dimmed by any solid that's two cells deep" (
+  sketch: Sketch,
+  tilt: Angle,
+  size: Small,
+) {
+  thickness = 0.5 * 3.0.powi(size)
+  sketch_scene(sketch, tilt, thickness, scene => {
+    depths = List.filled_by(200, step => F64(step) * scene.stone.cavity.cell_size / 8.0)
+    for pixel in 0..12 * 12 {
+      (x, y) = (pixel % 12, pixel / 12)
+      entries = ray_offsets.map(((right, down)) => scene.slice.point(F64(x) + right, F64(y) + down))
+      solids = depths.split_where(depth => {
+        depth > thickness
+          or entries.any(entry => scene.mineral(scene.beneath(entry, depth)) is none)
+      })
+
+      if solids.any(solid => solid.size > 16) {
+        expect scene.pixel(x, y).transmitted.g < 0.99 * light_table.g
+      }
+    }
+  })
+}
