@@ -15,7 +15,7 @@ const light_table = rgb(1, 0.98, 0.94)
 
 // Where a pixel's rays enter it. The grid is turned, so that it smooths level edges too.
 const ray_offsets = [(0.375, 0.125), (0.875, 0.375), (0.125, 0.625), (0.625, 0.875)]
-const samples_per_ray = 8
+const fewest_samples_per_ray = 8
 
 pub data Photos { reflected: Picture, transmitted: Picture }
 
@@ -54,20 +54,28 @@ fn Scene.beneath(self, entry: Vector, depth: F64) -> Vector { entry + @slice.axe
 
 fn Scene.mineral(self, at: Vector) -> Mineral? { @palette.mineral(@stone.matter_at(at), at) }
 
+// Enough that a pixel's rays together skip no more than a cell. That's hardest at the back, where
+// the samples are three times as far apart as they are on average.
+fn Scene.samples_per_ray(self) -> Int {
+  needed = 3.0 * @slice.thickness / @stone.cavity.cell_size / F64(ray_offsets.size)
+  max(fewest_samples_per_ray, needed.ceil().to_int() else panic("a cell has a size"))
+}
+
 // Follows a ray through the slice. Returns the lamplight that's scattered back along it, and its
 // optical density. Agate diffuses light, so the eye mostly sees the bands near the face, and the
 // samples crowd toward it.
 fn Scene.look_through(self, entry: Vector, phase: F64) -> (Rgb, Rgb) {
-  stride = @slice.thickness / F64(samples_per_ray)
+  samples = @samples_per_ray()
+  stride = @slice.thickness / F64(samples)
   var glow = black, density = black
-  for sample in 0..samples_per_ray {
-    depth = @slice.thickness * ((F64(sample) + phase) / F64(samples_per_ray)).powi(3)
+  for sample in 0..samples {
+    depth = @slice.thickness * ((F64(sample) + phase) / F64(samples)).powi(3)
     mineral = @mineral(@beneath(entry, depth)) else continue
     glow += mineral.color * minerals.transmittance(density * 0.5)
     density += mineral.absorption * F32(stride)
   }
 
-  (glow / F32(samples_per_ray), density)
+  (glow / F32(samples), density)
 }
 
 // The lamplight that leaves a point of the face, given what comes back from beneath it.

@@ -83,7 +83,7 @@ pub fn cut(stone: Stone, cuts: Cuts) -> List<Slice> {
     Slice {
       axes,
       corner: axes.to_stone(vec3(frame.low.x, frame.low.y, depth)),
-      thickness: cuts.thickness,
+      thickness: min(cuts.thickness, frame.size().z),  // There's nothing behind the stone.
       pixel_size: longer_side / F64(cuts.size),
       width: pixels.x.to_int_clamped(1, cuts.size),
       height: pixels.y.to_int_clamped(1, cuts.size),
