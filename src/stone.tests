@@ -602,3 +602,10 @@ test "a narrow neck between large lobes stays open until the coat is as thick as
   stone = grow(Cavity(design, 61))
   expect stone.cells.contents.any(content => content is :hollow(_)) == is_closed
 }
+
+test "a lobe behind a wall that's thinner than a cell stays bare" {
+  fed = ball([quiet(6.0), flowing(2.0)])
+  sealed = recipe.Lobe { center: [18.3, 0.0, 0.0], radius: 8.0 }
+  stone = grow(Cavity(recipe.Recipe { ..fed, lobes: fed.lobes + [sealed] }, 30))
+  expect stone.centers(content => content is not :dry | :rock).count(at => at.x > 10.0) == 0
+}
