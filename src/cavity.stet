@@ -9,7 +9,8 @@ import extra/space
 import extra/space/bvh
 import extra/space/shapes
 import ./balls { Ball }
-import ./grid { Grid, Side }
+import ./bisection
+import ./grid { Grid, Side, Walls }
 import ./noise
 import ./recipe { Inlet, Lobe, Recipe, Vector, vector }
 
@@ -25,6 +26,9 @@ const border = 2
 
 // How fast bands grow in the middle of an inlet's current, as a share of their usual pace.
 const scoured_pace = 0.08
+
+// The cavity is made of these, less the knobs.
+type Room = lobe(index: Int) | inlet(Inlet)
 
 data Knob { center: Vector, radius: F64 }
 
@@ -96,6 +100,23 @@ fn depth_in_inlets(design: Recipe, at: Vector) -> F64 {
   }
 
   deepest
+}
+
+fn Room.holds(self, design: Recipe, at: Vector) -> Bool {
+  match self {
+    :lobe(index) =>
+      most_depth_in(design.lobes[index], at) > 0.0 and depth_in_lobe(design, index, at) > 0.0
+    :inlet(inlet) => distance_from_axis(inlet, at) < inlet.radius
+  }
+}
+
+// One of the rooms that hold a point.
+fn room_at(design: Recipe, at: Vector) -> Room? {
+  for index in 0..design.lobes.size {
+    if Room.lobe(index).holds(design, at) { return :lobe(index) }
+  }
+
+  :inlet(try design.inlets.first_where(inlet => Room.inlet(inlet).holds(design, at)))
 }
 
 // Finds a lobe's wall in one direction from its center, by bisection.
@@ -173,6 +194,7 @@ pub fn Cavity.new(design: Recipe, detail: Detail) -> Cavity {
   }
 
   cavity.nearest_knobs = cavity.find_nearest_knobs()
+  cavity.grid.walls = parallel.filled_by(cavity.grid.cell_count(), cell => cavity.walls_after(cell))
   cavity
 }
 
@@ -187,6 +209,29 @@ fn Cavity.nearest_knob(self, tree: bvh.Tree, at: Vector) -> u32? {
   if depth_in_lobes(@recipe, at) < -2.0 * @cell_size { return none }
   nearest = try tree.nearest(at, F64.infinity(), knob => @knobs[knob].closest_point(at))
   u32(nearest.item)
+}
+
+fn Cavity.walls_after(self, cell: Int) -> Walls {
+  at = @center(cell)
+  if room_at(@recipe, at) is none { return Walls {} }
+  Walls {
+    x: @has_wall_between(at, Vector { ..at, x: at.x + @cell_size }),
+    y: @has_wall_between(at, Vector { ..at, y: at.y + @cell_size }),
+    z: @has_wall_between(at, Vector { ..at, z: at.z + @cell_size }),
+  }
+}
+
+// Whether the line from a point to one in the cavity leaves it on the way. This follows the line
+// from room to room, so no wall is too thin to be found. A knob isn't a wall.
+pub fn Cavity.has_wall_between(self, from: Vector, to: Vector) -> Bool {
+  var share = 0.0
+  while share < 1.0 and room_at(@recipe, from.mix(to, share)) is some(room) {
+    if room.holds(@recipe, to) or room_at(@recipe, to) is none { return false }
+    share = bisection.find_end(share, 1.0, part => room.holds(@recipe, from.mix(to, part)))
+      else panic("the room holds the start")
+  }
+
+  true
 }
 
 pub fn Cavity.center(self, cell: Int) -> Vector {

@@ -194,7 +194,7 @@ pub fn Cells.follow_retreat(self, rim: [Int], edit seen: Set<Int>) -> List<Int> 
     :band(origin) = @contents[from] else continue
     for to in @grid.neighbors(Size(from)) {
       content = @contents.get(to) else continue
-      if content.had_water_in(origin.layer) and not seen.has(to) {
+      if content.had_water_in(origin.layer) and not @grid.is_walled(from, to) and not seen.has(to) {
         seen.add(to)
         next.push(to)
       }

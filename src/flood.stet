@@ -86,10 +86,15 @@ pub fn find_feeders(grid: Grid, is_open: [Bool], mouths: [Size]) -> List<InletId
         }
 
         invariant every cell in neighbors[..side] {
-          if 0 <= cell < feeders.size and is_open[cell] { feeders[cell] == inlet }
+          if 0 <= cell < feeders.size and is_open[cell] and grid.touches(from, cell) {
+            feeders[cell] == inlet
+          }
         }
 
-        if 0 <= next < is_open.size and is_open[next] and feeders[next] is none {
+        if 0 <= next < is_open.size
+            and is_open[next]
+            and feeders[next] is none
+            and not grid.is_walled(from, next) {
           feeders[next] = inlet
           pending.push(next)
           spec trail = trail.extended(from, next)

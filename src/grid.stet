@@ -3,7 +3,11 @@
 part proofs/grid
 
 pub type Side = Int where 1 <= it <= 1024
-pub data Grid { width: Side, depth: Side, height: Side }
+
+// Whether a wall that's thinner than a cell parts a cell from the next one along each axis.
+pub data Walls { x: Bool = false, y: Bool = false, z: Bool = false }
+
+pub data Grid { width: Side, depth: Side, height: Side, walls: List<Walls> = [] }
 
 pub fn Grid.cell_count(self) -> Size { @width * @depth * @height }
 
@@ -22,9 +26,20 @@ pub fn Grid.neighbors(self, cell: Size) -> [Int; 6] {
   [cell - tier_size, cell + tier_size, cell - @width, cell + @width, cell - 1, cell + 1]
 }
 
+// Whether there's a thin wall between two neighbors.
+pub fn Grid.is_walled(self, a: Int, b: Int) -> Bool {
+  walls = @walls.get(min(a, b)) else return false
+  apart = max(a, b) - min(a, b)
+  if apart == 1 { walls.x } else if apart == @width { walls.y } else { walls.z }
+}
+
+// Water can pass straight from one cell to the other, if both are open.
 pub spec fn Grid.touches(self, a: Int, b: Int) -> Bool {
   apart = if a < b { b - a } else { a - b }
-  apart == 1 or apart == @width or apart == @width * @depth
+  walls = @walls.get(min(a, b)) else Walls {}
+  if apart == 1 { return not walls.x }
+  if apart == @width { return not walls.y }
+  apart == @width * @depth and not walls.z
 }
 
 // Whether a cell is in the grid, and on none of its six sides.
@@ -43,7 +58,8 @@ pub spec fn Grid.share_a_face(self, a: Size, b: Size) -> Bool {
 // Nothing wraps around at an inner cell.
 pub proof fn inner_cells_touch_by_faces(grid: Grid, inner: Size, other: Size) {
   require grid.is_inner(inner)
-  claim grid.touches(inner, other) == grid.share_a_face(inner, other)
+  claim grid.touches(inner, other)
+    == (grid.share_a_face(inner, other) and not grid.is_walled(inner, other))
 
   (x, y, z) = grid.coordinates(inner)
   coordinates_give_cell(grid, inner)

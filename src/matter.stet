@@ -75,27 +75,34 @@ spec fn Stone.allows(self, cell: Int, matter: Matter) -> Bool {
   }
 }
 
-// None of these cells is open or was cut off, so any gap between them is a narrow corner.
-spec fn Stone.are_solid(self, around: [Int]) -> Bool {
-  every cell in around { @cells.contents.get(cell) is some(:rock | :band(_)) }
+spec fn Stone.is_solid(self, cell: Int) -> Bool {
+  @cells.contents.get(cell) is some(:rock | :band(_))
+}
+
+// A cell on the other side of a wall has no say in what a point holds.
+fn Stone.is_in_sight(self, cell: Int, at: Vector) -> Bool {
+  not @cavity.has_wall_between(at, @cavity.center(cell))
+}
+
+// The cell is one of the eight around a point, with no wall between them.
+spec fn Stone.is_beside(self, cell: Int, at: Vector) -> Bool {
+  @cavity.cells_around(at) is some(around) and around.has(cell) and @is_in_sight(cell, at)
 }
 
 // As the cells around a corner were filled, their water drew back to this one in so many steps.
-spec fn Stone.opens_into(self, around: [Int], cell: Int, steps: Int) -> Bool {
+spec fn Stone.opens_into(self, at: Vector, cell: Int, steps: Int) -> Bool {
   decreases steps
 
-  if steps <= 0 { return around.has(cell) }
+  if steps <= 0 { return @is_beside(cell, at) }
   any from in 0..@cells.contents.size {
-    @cells.water_retreated(from, cell) and @opens_into(around, from, steps - 1)
+    @cells.water_retreated(from, cell) and @opens_into(at, from, steps - 1)
   }
 }
 
 // The limit is the one that README.md gives, so that longest_corner can't outgrow it unnoticed.
-spec fn Stone.corner_allows(self, around: [Int], matter: Matter) -> Bool {
+spec fn Stone.corner_allows(self, at: Vector, matter: Matter) -> Bool {
   any steps in 1..=8 {
-    any cell in 0..@cells.contents.size {
-      @opens_into(around, cell, steps) and @allows(cell, matter)
-    }
+    any cell in 0..@cells.contents.size { @opens_into(at, cell, steps) and @allows(cell, matter) }
   }
 }
 
@@ -110,12 +117,16 @@ pub fn Stone.matter_at(self, at: Vector) -> Matter {
   // was cut off. That goes by a cell beside the point, or by one that its corner opens into.
   claim if result is :band(_) | :crystal(_, _) {
     @cavity.cells_around(at) is some(around)
-      and ((any cell in around { @allows(cell, result) })
-        or (@are_solid(around) and @corner_allows(around, result)))
+      and ((any cell in around { @is_in_sight(cell, at) and @allows(cell, result) })
+        or ((every cell in around { @is_solid(cell) or not @is_in_sight(cell, at) })
+          and @corner_allows(at, result)))
   }
 
-  // Nothing shows through a wall: where the nearest cell isn't solid, no other cell has a say.
-  claim if @cavity.cells_around(at) is some(around) and not @are_solid([around[0]]) {
+  // Nothing shows through a band: where the nearest cell is in sight and isn't solid, no other cell
+  // has a say.
+  claim if @cavity.cells_around(at) is some(around)
+      and not @is_solid(around[0])
+      and @is_in_sight(around[0], at) {
     @allows(around[0], result)
   }
 
@@ -129,6 +140,7 @@ pub fn Stone.matter_at(self, at: Vector) -> Matter {
   // The nearest cell decides. If it was filled before this point was, the next one does.
   var latest: Layer? = none
   for cell in around {
+    if not @is_in_sight(cell, at) { continue }
     if @cells.contents[cell] is :band(origin) {
       if latest is some(seen) and not seen.is_before(origin.layer) { continue }
       latest = origin.layer
@@ -139,12 +151,13 @@ pub fn Stone.matter_at(self, at: Vector) -> Matter {
 
   // A crevice that's too thin to hold the center of any cell counts as rock.
   closing = latest else return :rock
-  @matter_in_corner(around, at, spot) else @matter_in_seam(closing)
+  beside = around.filter(cell => @is_in_sight(cell, at))
+  @matter_in_corner(beside, at, spot) else @matter_in_seam(closing)
 }
 
 // What a point holds if it shared a cell's water, or none if the cell was solid before the point.
 fn Stone.matter_beside(self, cell: Int, at: Vector, bare: Spot) -> Matter? {
-  claim if result is some(matter) { @allows(cell, matter) } else { @are_solid([cell]) }
+  claim if result is some(matter) { @allows(cell, matter) } else { @is_solid(cell) }
   claim if result is some(matter) { @is_drawn_level(matter, bare.height) }
 
   content = @cells.contents[cell]
@@ -165,18 +178,19 @@ fn Stone.matter_beside(self, cell: Int, at: Vector, bare: Spot) -> Matter? {
 
 // A point that outlasted the cells around it is in a corner that's narrower than a cell. It belongs
 // to the chamber that the water drew back into, so the nearest cell on that way decides.
-fn Stone.matter_in_corner(self, around: [Int], at: Vector, bare: Spot) -> Matter? {
-  claim if result is some(matter) { @corner_allows(around, matter) }
+fn Stone.matter_in_corner(self, beside: [Int], at: Vector, bare: Spot) -> Matter? {
+  proved require every cell in beside { @is_beside(cell, at) }
+  claim if result is some(matter) { @corner_allows(at, matter) }
   claim if result is some(matter) { @is_drawn_level(matter, bare.height) }
 
-  var seen = Set.of(around), rim = copy around
+  var seen = Set.of(beside), rim = copy beside
   for steps in 0..longest_corner {
-    invariant every cell in rim { @opens_into(around, cell, steps) }
+    invariant every cell in rim { @opens_into(at, cell, steps) }
 
     rim = @cells.follow_retreat(rim, edit seen)
     for cell in rim {
       if @matter_beside(cell, at, bare) is some(matter) {
-        prove 0 <= cell < @cells.contents.size and @opens_into(around, cell, steps + 1)
+        prove 0 <= cell < @cells.contents.size and @opens_into(at, cell, steps + 1)
         return matter
       }
     }

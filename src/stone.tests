@@ -85,7 +85,11 @@ fn reachable_before(cells: Cells, layer: Layer) -> Set<Int> {
     if not was_open or reached.has(cell) { continue }
     reached.add(cell)
     for way in [-1, 1] {
-      pending.extend([(x + way, y, z), (x, y + way, z), (x, y, z + way)])
+      for next in [(x + way, y, z), (x, y + way, z), (x, y, z + way)] {
+        if not cells.grid.is_walled(cell, cells.grid.cell(next.0, next.1, next.2)) {
+          pending.push(next)
+        }
+      }
     }
   }
 
