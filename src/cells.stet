@@ -183,16 +183,33 @@ pub spec fn Cells.water_retreated(self, from: Int, to: Int) -> Bool {
     and @contents[to].had_water_in(origin.layer)
 }
 
+spec fn Cells.retreat_is_seen(self, from: Int, seen: Set<Int>) -> Bool {
+  every to in 0..@contents.size {
+    if @water_retreated(from, to) { seen.has(to) }
+  }
+}
+
 // The unseen cells that the water drew back into as the rim's were filled. They're then seen.
 pub fn Cells.follow_retreat(self, rim: [Int], edit seen: Set<Int>) -> List<Int> {
   claim every to in result {
     any from in rim { @water_retreated(from, to) }
   }
 
+  claim every from in rim { @retreat_is_seen(from, seen) }
+  claim every to in 0..@contents.size { seen.has(to) == ((old seen).has(to) or result.has(to)) }
+
   var next = List<Int>()
-  for from in rim {
+  for index, from in rim {
+    invariant every earlier in rim[..index] { @retreat_is_seen(earlier, seen) }
+
     :band(origin) = @contents[from] else continue
-    for to in @grid.neighbors(Size(from)) {
+    neighbors = @grid.neighbors(Size(from))
+    for side, to in neighbors {
+      invariant every earlier in rim[..index] { @retreat_is_seen(earlier, seen) }
+      invariant every cell in neighbors[..side] {
+        if @water_retreated(from, cell) { seen.has(cell) }
+      }
+
       content = @contents.get(to) else continue
       if content.had_water_in(origin.layer) and not @grid.is_walled(from, to) and not seen.has(to) {
         seen.add(to)

@@ -130,6 +130,14 @@ pub fn Stone.matter_at(self, at: Vector) -> Matter {
     @allows(around[0], result)
   }
 
+  // Rock is drawn just outside the cavity, and where all the cells in sight are rock.
+  claim if @cavity.cells_around(at) is some(around) and bare_spot(@cavity, at) returns bare {
+    (result is :rock)
+      == (bare.clearance <= 0.0 or every cell in around {
+        @cells.contents.get(cell) is some(:rock) or not @is_in_sight(cell, at)
+      })
+  }
+
   // A floor and its stripes are drawn square to gravity, and never above its level.
   claim @is_drawn_level(result, at.z)
 
@@ -158,7 +166,7 @@ pub fn Stone.matter_at(self, at: Vector) -> Matter {
 // What a point holds if it shared a cell's water, or none if the cell was solid before the point.
 fn Stone.matter_beside(self, cell: Int, at: Vector, bare: Spot) -> Matter? {
   claim if result is some(matter) { @allows(cell, matter) } else { @is_solid(cell) }
-  claim if result is some(matter) { @is_drawn_level(matter, bare.height) }
+  claim if result is some(matter) { matter is not :rock and @is_drawn_level(matter, bare.height) }
 
   content = @cells.contents[cell]
   match content {
@@ -181,7 +189,7 @@ fn Stone.matter_beside(self, cell: Int, at: Vector, bare: Spot) -> Matter? {
 fn Stone.matter_in_corner(self, beside: [Int], at: Vector, bare: Spot) -> Matter? {
   proved require every cell in beside { @is_beside(cell, at) }
   claim if result is some(matter) { @corner_allows(at, matter) }
-  claim if result is some(matter) { @is_drawn_level(matter, bare.height) }
+  claim if result is some(matter) { matter is not :rock and @is_drawn_level(matter, bare.height) }
 
   var seen = Set.of(beside), rim = copy beside
   for steps in 0..longest_corner {
