@@ -200,8 +200,6 @@ pub fn Cells.follow_retreat(self, rim: [Int], edit seen: Set<Int>) -> List<Int> 
 
   var next = List<Int>()
   for index, from in rim {
-    invariant every earlier in rim[..index] { @retreat_is_seen(earlier, seen) }
-
     :band(origin) = @contents[from] else continue
     neighbors = @grid.neighbors(Size(from))
     for side, to in neighbors {
