@@ -1,12 +1,21 @@
 # Notes
 
 ## Open questions
+- Should an inlet seal at the same time at any `--cells`? It seals when its middle cells fill, so it
+  matters how near its axis they fall. A 2 mm inlet in a 25 mm lobe seals after 7.5 mm of coats at
+  52 cells, and after 25 mm at 53. At the default, a 1.2 mm inlet can seal before a 1 mm one. Going
+  by the axis would be steady, but would shrink the hollow of most stones whose inlet seals.
+- Should a floor have to cover all of an inlet to bury it? It now only has to cover `from`, so a
+  side inlet is cut off, and lined with crystals, while its upper half looks open.
 - Should a coat have its exact thickness among lumps? It has on smooth walls, knobs and floors.
-  Between knobs it's divided by about 1 + `lumpiness`, and in places, as where lobes meet, it falls
-  to about a third. On the lumpiest walls a rare spot is up to about 40% too thick. It's left so,
-  since an exact coat would change every lumpy stone.
+  Between knobs it's divided by about 1 + `lumpiness`. On the lumpiest walls it falls to a quarter
+  in places, and a rare spot is up to about 40% too thick. An exact coat would change every lumpy
+  stone, and flatten many of its scallops.
 - Should a pocket of a cell or two count as a chamber? It does now, once no face joins it to water.
-  So it fills with crystal, which can show as a square-edged speck in a large picture.
+  So it fills with crystal, which can show as a square-edged speck in a large picture. Drawing it as
+  the coat that closed it would hide that, but would put a band where the cells say no water came.
+- Should all of a slice's depth count equally when it's backlit? The front eighth now counts for
+  half, which keeps bands crisp, but lets rock at the back pass more light than it would.
 
 ## Rules that must always hold
 1. A chamber gets no new bands once it has lost its connection to an inlet.
@@ -22,8 +31,10 @@
    than the center of the chamber's lowest open cell, and at most one cell lower.
 
 ## Other rules
-- Water passes only between cells that share a face. A layer is at most half a cell thick, is laid
-  everywhere at once, and connections are found again after each one.
+- Water passes only between cells that share a face. A wall between lobes or inlets stops it however
+  thin it is, so lobes that only touch aren't joined. A knob that holds no cell's center doesn't.
+- A layer is at most half a cell thick, is laid everywhere at once, and connections are found again
+  after each one.
 - In a picture, a corner that's narrower than a cell is part of the chamber that it opens into,
   within eight cells. A gap that opens into none is sealed by the coat that closed it, or is left
   empty above a floor. A crevice with only rock in the cells around it is drawn as rock.
@@ -35,7 +46,9 @@
   has no crystals. A small closed chamber may fill with crystals completely.
 - An inlet whose radius is less than one cell is refused, and so is a spacing that would put a slice
   outside the stone, and a color with transparency.
-- Slices may be thicker than their spacing, since the saw removes nothing.
+- Slices may be thicker than their spacing, since the saw removes nothing. A `--thickness` that's
+  more than the stone's depth and its margins counts as just that.
+- Only a thin rind of rock is kept, so a pillar of rock between lobes can have a hole in it.
 - A run replaces pictures of the same name, and leaves any others in the folder.
 - The summary counts cells, so a band that's much thinner than a cell may be listed as "none" and
   still be drawn.

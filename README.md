@@ -9,9 +9,9 @@ picture: polished on dark cloth, and backlit on a light table.
     tmp/agate recipes/carnelian.json tmp/carnelian
     tmp/agate recipes/blue-lace.json tmp/blue --slices 4 --spacing 3 --turn 20 --tilt 30
 
-The first run takes about ten seconds, and writes `slice-001-reflected.ppm`,
-`slice-001-transmitted.ppm` and so on, all in one frame and at one scale. It also prints how much
-of the cavity each episode filled and cut off.
+The first run takes under half a minute, and writes `slice-001-reflected.ppm`,
+`slice-001-transmitted.ppm` and so on, all in one frame and at one scale. It also prints how much of
+the cavity each episode filled and cut off.
 
 | Option | Default | Meaning |
 |-|-|-|
@@ -19,13 +19,13 @@ of the cavity each episode filled and cut off.
 | `--spacing MM` | through the whole stone | From one slice to the next, around the stone's middle |
 | `--turn DEGREES` | 0 | Turns the saw about the vertical. At 0 you look along y |
 | `--tilt DEGREES` | 0 | 0 cuts upright slices, and 90 flat ones |
-| `--thickness MM` | 2 | A thicker slice is darker when backlit |
+| `--thickness MM` | 2 | A thicker slice is darker when backlit. One of over ten cells takes longer |
 | `--size PIXELS` | 1200 | A picture's longer side, up to 10000 (two minutes a slice, and 3 GB) |
 | `--cells N` | 160 | Cells along the cavity's longest side, from 8 to 400 (half a minute, and 2 GB) |
 
 The cells decide when a passage has closed, so keep `--cells` the same for slices of one stone.
 Bands stay sharp at any `--size`. The exit code is 2 for a bad recipe or option, and 3 if a picture
-can't be saved.
+can't be saved. A closed pipe, as with `| head`, ends the run with 141 before the series is done.
 
 ## A recipe
 
@@ -48,7 +48,8 @@ Lengths are in millimeters, from 0.01 to 10000, and z points up.
 - `lumpiness` (0 to 1, default 0.6) dents their walls, and `seed` (default 1) chooses the dents,
   the fine stripes and the crystals.
 - `inlets` are channels. Water enters at `from`, which belongs at or beyond the wall, and runs to
-  `to`, inside a lobe. A wider inlet stays open for longer.
+  `to`, inside a lobe. A wider inlet tends to stay open for longer, but one that's only a few cells
+  wide may seal early (see NOTES.md).
 - `history` lists the episodes in order. `water` is `flowing` (the default) or `quiet`, `thickness`
   is that of the coat or the floor, `color` is as in CSS, and `cloudiness` (0 to 1, default 0.3)
   makes a band milky and dims it when backlit. A floor rises by its thickness from the lowest point
@@ -65,15 +66,18 @@ Proved of the finished stone's cells (`grow` in src/stone.stet, and src/cells.st
 - A quiet episode is level. Whenever it filled a cell, it had filled all the water that's no higher
   in that chamber, even if the chamber split during the episode.
 - Crystals grow only in chambers that were cut off, and record the episode that closed them.
-- The sides of the grid are rock, and water passes only between cells that share a face.
+- The sides of the grid are rock, and water passes only between cells that share a face, and never
+  through a thin wall that was found between them.
 - The episodes run in order, each as a coat or a floor as the recipe says, until no water is left.
 
-Pictures are finer than the cells. A point goes by the eight cells around it. If those are all rock
-or bands, it may go by a cell that their water drew back into, up to eight cells on. Proved of what
-each point is made of (src/matter.stet):
+Pictures are finer than the cells. A point goes by the eight cells around it, less any that are
+across a wall. If those are all rock or bands, it may go by a cell that their water drew back into,
+up to eight cells on. Proved of what each point is made of (src/matter.stet):
 
+- It's rock just if it's outside the cavity, or all of those cells around it are rock.
 - It's a band only if such a cell still had water in that episode, and a crystal only if such a cell
-  was cut off. If the nearest cell is open or holds a crystal, it has to be that one.
+  was cut off. If the nearest cell is open or holds a crystal, and isn't across a wall, it has to be
+  that one.
 - Its place in a floor, which chooses its stripe, is its height above one of that episode's starting
   levels, and is never more than the floor's thickness.
 
@@ -83,10 +87,11 @@ picture is taken of it (src/main.stet). The proofs don't rule out a crash.
 Only tested:
 
 - Where each cell lies, which ones surround a point and which is nearest, the cavity's shape, and
-  that it fits inside the grid.
+  that it fits inside the grid. Finding the thin walls, and the distance to the nearest wall.
 - How much each episode lays: which heights a floor starts from and reaches, and how thick a coat
   or a lining is. Among lumps, a coat's thickness is only approximate (see NOTES.md).
-- That each cell's center is drawn as what the cell records, and that coats leave no holes.
+- That each cell's center is drawn as what the cell records, that coats leave no holes, and that a
+  floor is drawn from its own chamber's level.
 - Where the slices lie, that floors are level in the lit pictures at any angle, that slices repeat
   from run to run and from series to series, the lighting, the summary, and the files.
 
