@@ -20,8 +20,8 @@ the cavity each episode filled and cut off.
 | `--turn DEGREES` | 0 | Turns the saw about the vertical. At 0 you look along y |
 | `--tilt DEGREES` | 0 | 0 cuts upright slices, and 90 flat ones |
 | `--thickness MM` | 2 | A thicker slice is darker when backlit. One of over ten cells takes longer |
-| `--size PIXELS` | 1200 | A picture's longer side, up to 10000 (two minutes a slice, and 3 GB) |
-| `--cells N` | 160 | Cells along the cavity's longest side, from 8 to 400 (half a minute, and 2 GB) |
+| `--size PIXELS` | 1200 | A picture's longer side, up to 10000 (five minutes a slice, and 3 GB) |
+| `--cells N` | 160 | Cells along the cavity's longest side, from 8 to 400 (a minute, and 2 GB) |
 
 The cells decide when a passage has closed, so keep `--cells` the same for slices of one stone.
 Bands stay sharp at any `--size`. The exit code is 2 for a bad recipe or option, and 3 if a picture
