@@ -5,17 +5,6 @@
   matters how near its axis they fall. A 2 mm inlet in a 25 mm lobe seals after 7.5 mm of coats at
   52 cells, and after 25 mm at 53. At the default, a 1.2 mm inlet can seal before a 1 mm one. Going
   by the axis would be steady, but would shrink the hollow of most stones whose inlet seals.
-- Should a floor have to cover all of an inlet to bury it? It now only has to cover `from`, so a
-  side inlet is cut off, and lined with crystals, while its upper half looks open.
-- Should a coat have its exact thickness among lumps? It has on smooth walls, knobs and floors.
-  Between knobs it's divided by about 1 + `lumpiness`. On the lumpiest walls it falls to a quarter
-  in places, and a rare spot is up to about 40% too thick. An exact coat would change every lumpy
-  stone, and flatten many of its scallops.
-- Should a pocket of a cell or two count as a chamber? It does now, once no face joins it to water.
-  So it fills with crystal, which can show as a square-edged speck in a large picture. Drawing it as
-  the coat that closed it would hide that, but would put a band where the cells say no water came.
-- Should all of a slice's depth count equally when it's backlit? The front eighth now counts for
-  half, which keeps bands crisp, but lets rock at the back pass more light than it would.
 
 ## Rules that must always hold
 1. A chamber gets no new bands once it has lost its connection to an inlet.
@@ -38,7 +27,13 @@
 - In a picture, a corner that's narrower than a cell is part of the chamber that it opens into,
   within eight cells. A gap that opens into none is sealed by the coat that closed it, or is left
   empty above a floor. A crevice with only rock in the cells around it is drawn as rock.
-- Coats are thinner near an inlet's channel, and a floor can bury an inlet.
+- A pocket of a cell or two is a chamber, once no face joins it to water. It fills with crystal,
+  which can show as a square-edged speck in a large picture.
+- A coat has its exact thickness on smooth walls, knobs and floors. Among lumps it's approximate,
+  which gives the scallops: between knobs it's divided by about 1 + `lumpiness`. On the lumpiest
+  walls it falls to a quarter in places, and a rare spot is up to about 40% too thick.
+- Coats are thinner near an inlet's channel.
+- A floor buries an inlet once it covers `from`, which it judges by the center of the nearest cell.
 - A floor that follows a floor starts at exactly that one's level, so thin floors add up.
 - A chamber has one floor level, so a higher dip gets no floor until the level reaches it. Separate
   chambers each get a floor at their own level. One that splits during a floor keeps one level.
@@ -48,6 +43,8 @@
   outside the stone, and a color with transparency.
 - Slices may be thicker than their spacing, since the saw removes nothing. A `--thickness` that's
   more than the stone's depth and its margins counts as just that.
+- The front eighth of a backlit slice counts for half. That keeps bands crisp, and lets rock at the
+  back pass more light than it would.
 - Only a thin rind of rock is kept, so a pillar of rock between lobes can have a hole in it.
 - A run replaces pictures of the same name, and leaves any others in the folder.
 - The summary counts cells, so a band that's much thinner than a cell may be listed as "none" and

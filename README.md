@@ -49,7 +49,8 @@ Lengths are in millimeters, from 0.01 to 10000, and z points up.
   the fine stripes and the crystals.
 - `inlets` are channels. Water enters at `from`, which belongs at or beyond the wall, and runs to
   `to`, inside a lobe. A wider inlet tends to stay open for longer, but one that's only a few cells
-  wide may seal early (see NOTES.md).
+  wide may seal early (see NOTES.md). A floor buries an inlet once it covers `from`, even if the
+  upper half of the channel still looks open.
 - `history` lists the episodes in order. `water` is `flowing` (the default) or `quiet`, `thickness`
   is that of the coat or the floor, `color` is as in CSS, and `cloudiness` (0 to 1, default 0.3)
   makes a band milky and dims it when backlit. A floor rises by its thickness from the lowest point
