@@ -145,3 +145,45 @@ test "a floor ends where it buries the inlet" {
   expect summary_rows([wide_lobe], [side_inlet], [flowing(6.0), quiet(22.0), flowing(2.0)], 52)
     == ["1 54.7% none", "2 24.5% 20.8%", "3 none none", "still open: none, never reached: none"]
 }
+
+fn short_inlet(radius: Length) -> Inlet { Inlet { ..top_inlet, to: [0.0, 0.0, 12.0], radius } }
+
+const all_closed = "still open: none, never reached: none"
+
+test "an inlet stays open though no cell's center is near its axis" {
+  expect summary_rows([wide_lobe], [short_inlet(2.0)], [flowing(7.0), flowing(10.0)], 52)
+    == ["1 61.4% none", "2 33.6% none", "still open: 5.0%, never reached: none"]
+}
+
+test "an inlet leaves the same hollow wherever the cells fall" {
+  history = [flowing(12.35), flowing(0.3), flowing(3.1)]
+  expect summary_rows([wide_lobe], [short_inlet(1.0)], history, each(80, 81))
+    == ["1 86.4% none", "2 0.9% 12.7%", "3 none none", all_closed]
+}
+
+test "a wider inlet seals later, and leaves a smaller hollow" {
+  expect summary_rows([wide_lobe], [short_inlet(1.1)], [flowing(20.0)], 75)
+    == ["1 90.5% 9.5%", all_closed]
+  history = [flowing(12.35), flowing(0.3), flowing(3.1)]
+  expect summary_rows([wide_lobe], [short_inlet(1.2)], history, 80)
+    == ["1 86.2% none", "2 0.9% none", "3 5.9% 7.0%", all_closed]
+}
+
+test "a slanting inlet seals when an upright one would" {
+  inlet = Inlet { from: [-14.0, 9.0, 20.0], to: [-7.0, 4.0, 9.0], radius: 0.9 }
+  expect summary_rows([wide_lobe], [inlet], [flowing(11.0), flowing(0.4), flowing(2.0)], 70)
+    == ["1 81.9% none", "2 1.5% 16.6%", "3 none none", all_closed]
+}
+
+test "a chamber with two inlets is cut off when the wider one seals" {
+  wider = Inlet { from: [-26.0, 0.0, 0.0], to: [-12.0, 0.0, 0.0], radius: 1.1 }
+  history = [flowing(10.0), flowing(3.6), flowing(0.3), flowing(2.0)]
+  expect summary_rows([wide_lobe], [short_inlet(0.82), wider], history, 72)
+    == ["1 77.5% none", "2 12.0% none", "3 0.7% 9.8%", "4 none none", all_closed]
+}
+
+test "a floor doesn't count toward sealing an inlet" {
+  history = [flowing(6.0), quiet(5.0), flowing(6.4), flowing(0.2), flowing(2.0)]
+  expect summary_rows([wide_lobe], [short_inlet(1.0)], history, 67)
+    == ["1 55.7% none", "2 1.8% none", "3 30.4% none", "4 0.5% 11.6%", "5 none none", all_closed]
+}
