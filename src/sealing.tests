@@ -1,0 +1,168 @@
+// When coats close an inlet's channel. These go by the recipe, and by what the cells record.
+import ./cavity { Cavity, Detail }
+import ./cells { Layer }
+import ./recipe { Inlet, Lobe, Position, Recipe, Vector, vector }
+import ./samples { Blob, Small, ball, direction, flowing, quiet }
+import ./stone { Stone, grow }
+
+type Coarse = Int where 16 <= it <= 40
+
+const rounding = 1e-6
+
+fn position(at: Vector) -> Position { [at.x, at.y, at.z] }
+
+// Each layer of each coat, and what the coats add up to once it's laid.
+fn coat_layers(cavity: Cavity) -> List<(Layer, F64)> {
+  var layers = List<(Layer, F64)>(), total = 0.0
+  for index, episode in cavity.recipe.history {
+    if episode.water is :quiet { continue }
+    count = (episode.thickness / (0.5 * cavity.cell_size)).ceil()
+    for step in 0..(count.to_int() else panic("a cell has a size")) {
+      total += episode.thickness / count
+      layers.push((Layer { episode: u32(index), step: u32(step) }, total))
+    }
+  }
+
+  layers
+}
+
+fn layer_that_reaches(cavity: Cavity, total: F64) -> Layer? {
+  (try coat_layers(cavity).first_where(((_, laid)) => laid >= total - rounding)).0
+}
+
+// The layer that filled or cut off the cell that's nearest to a point, or none if it has water.
+fn last_layer_at(grown: Stone, at: Position) -> Layer? {
+  around = grown.cavity.cells_around(vector(at)) else panic("the grid covers the cavity")
+  match grown.cells.contents[around[0]] {
+    :band(origin) | :hollow(origin) | :crystal(origin) => origin.layer
+    :water => none
+    :rock | :dry => panic("water never came")
+  }
+}
+
+// Whether each point of the axis was in a cell with water, or on its side, as the layer began.
+fn ran_along(grown: Stone, inlet: Inlet, layer: Layer) -> Bool {
+  points = List.filled_by(101, step => vector(inlet.from).mix(vector(inlet.to), F64(step) / 100.0))
+  points.all(at => {
+    around = grown.cavity.cells_around(at) else panic("the grid covers the inlets")
+    around.any(cell => {
+      (grown.cavity.center(cell) - at).max_abs_component() < 0.5001 * grown.cavity.cell_size
+        and grown.cells.contents[cell].had_water_in(layer)
+    })
+  })
+}
+
+test "water runs along an inlet from the wall until the coats add up to 12.5 times its radius" (
+  seed: u32,
+  lumpiness: Small,
+  from: Blob,
+  to: Blob,
+  first_coat: Small,
+  detail: Coarse,
+) {
+  // No lump reaches past `wall`, and the narrowest inlet is little more than a cell in radius.
+  wall = 10.0 + F64(lumpiness) / 3.0
+  inlet = Inlet {
+    from: position(direction(10 * from.x + from.y, 100) * (wall + F64(from.z) / 9.0)),
+    to: [F64(to.x) - 4.0, F64(to.y) - 4.0, F64(to.z) - 4.0],
+    radius: (2.0 * wall + 1.0) / F64(detail - 1) * (1.0 + F64(from.size) / 4.0),
+  }
+
+  history = [flowing(0.3 + F64(first_coat)), flowing(13.0 * inlet.radius)]
+  design = Recipe { ..ball(history), seed, lumpiness: F64(lumpiness) / 9.0, inlets: [inlet] }
+  grown = grow(Cavity(design, detail))
+  sealing = layer_that_reaches(grown.cavity, 12.5 * inlet.radius) else panic("the coats are thick")
+  expect ran_along(grown, inlet, sealing)
+  expect last_layer_at(grown, inlet.from) == sealing and last_layer_at(grown, inlet.to) == sealing
+}
+
+test "coats of just 12.5 times the radius seal an inlet, however they're split, and less don't" (
+  size: Small,
+  parts: [Small; 2],
+  detail: Coarse,
+) {
+  inlet = Inlet { from: [0.0, 0.0, 10.0], to: [0.0, 0.0, 5.0], radius: F64(15 + size) / 10.0 }
+  [first, second] = parts.map(part => 0.1 + 0.7 * F64(part)) else panic("there are two parts")
+  for (shortfall, is_sealed) in [(0.0, true), (0.01, false)] {
+    rest = 12.5 * inlet.radius - first - second - shortfall
+    history = [flowing(first), quiet(1.0), flowing(second), flowing(rest)]
+    grown = grow(Cavity(Recipe { ..ball(history), inlets: [inlet] }, detail))
+    expect grown.cells.contents.all(content => content is not :water) == is_sealed
+  }
+}
+
+// A slow model of the least room that an axis has, among smooth lobes.
+fn least_clearance(cavity: Cavity, inlet: Inlet) -> F64 {
+  var least = F64.infinity()
+  for step in 0..=5000 {
+    at = vector(inlet.from).mix(vector(inlet.to), F64(step) / 5000.0)
+    least = min(least, cavity.clearance(at))
+  }
+
+  least
+}
+
+// An inlet that starts in one ball, and runs through any part of a neck into another.
+fn through_a_neck(from: Blob, to: Blob) -> Recipe {
+  first = ball([flowing(3.7), flowing(150.0)])
+  Recipe {
+    ..first,
+    lobes: first.lobes + [Lobe { center: [8.0 + F64(to.size), 0.0, 0.0], radius: 10.0 }],
+    inlets: [
+      Inlet {
+        from: [-0.7 * F64(from.x), 0.4 * F64(from.y), 0.3 * F64(from.z)],
+        to: [8.0 + F64(to.size) + 0.7 * F64(to.x), 0.4 * F64(to.y), -0.3 * F64(to.z)],
+        radius: 2.4 + F64(from.size) / 3.0,
+      },
+    ],
+  }
+}
+
+fn expect_to_close_where_narrowest(design: Recipe, detail: Detail) {
+  (grown, inlet) = (grow(Cavity(design, detail)), design.inlets[0])
+  needed = 12.5 * least_clearance(grown.cavity, inlet)
+
+  // The model's points may miss the narrowest one by a little.
+  closing = last_layer_at(grown, inlet.to)
+  expect [needed - 1e-4, needed].map(total => layer_that_reaches(grown.cavity, total)).has(closing)
+  expect closing is some(layer) and ran_along(grown, inlet, layer)
+}
+
+test "a channel that's clear of the wall closes when the coats first reach its axis" (
+  from: Blob,
+  to: Blob,
+  detail: Coarse,
+) {
+  expect_to_close_where_narrowest(through_a_neck(from, to), detail)
+}
+
+test "a channel that's many cells wide closes when a coat reaches its axis from one side" {
+  side = Blob { x: 0, y: 4, z: 0, size: 9 }
+  expect_to_close_where_narrowest(through_a_neck(side, Blob { ..side, size: 6 }), each(60, 61))
+}
+
+test "among lumps too, a channel closes after the same coats at any number of cells" (
+  seed: u32,
+  smoothness: Small,
+  from: Blob,
+  to: Blob,
+  details: [Coarse; 2],
+) {
+  design = Recipe { ..through_a_neck(from, to), seed, lumpiness: 1.0 - F64(smoothness) / 10.0 }
+  var began = 0.0, ended = F64.infinity()
+  for detail in details {
+    grown = grow(Cavity(design, Detail(detail + 4)))
+    closing = last_layer_at(grown, design.inlets[0].to)
+    for (layer, total) in coat_layers(grown.cavity) {
+      if layer == closing {
+        ended = min(ended, total)
+        break
+      }
+
+      began = max(began, total)
+    }
+  }
+
+  // The two closing layers differ in thickness, so they only have to overlap.
+  expect began < ended
+}
