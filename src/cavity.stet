@@ -38,6 +38,7 @@ pub type Cavity {
   pub readonly cell_size: F64,
   first_center: Vector,
   knobs: List<Knob>,
+  knob_tree: bvh.Tree,
   nearest_knobs: List<u32?>,  // for each cell that's in or near a lobe
 }
 
@@ -170,6 +171,8 @@ fn outer_bounds(design: Recipe) -> space.Bounds<F64> {
   bounds
 }
 
+fn Knob.distance_to(self, at: Vector) -> F64 { (at - @center).length() - @radius }
+
 fn Knob.closest_point(self, to: Vector) -> Vector {
   distance = (to - @center).length()
   if distance <= @radius { to } else { @center.mix(to, @radius / distance) }
@@ -184,12 +187,14 @@ pub fn Cavity.new(design: Recipe, detail: Detail) -> Cavity {
   }
 
   counts = (bounds.size() / cell_size).map(count => count.round() + F64(2 * border))
+  knobs = scatter_knobs(design)
   var cavity = Cavity {
     recipe: design,
     grid: Grid { width: side(counts.x), depth: side(counts.y), height: side(counts.z) },
     cell_size,
     first_center: bounds.center() - (counts - 1.0) * (cell_size / 2.0),
-    knobs: scatter_knobs(design),
+    knob_tree: bvh.new(knobs.map(knob => box_around(knob.center, knob.radius))),
+    knobs,
     nearest_knobs: [],
   }
 
@@ -201,13 +206,12 @@ pub fn Cavity.new(design: Recipe, detail: Detail) -> Cavity {
 fn side(count: F64) -> Side { Side(count.to_int() else panic("a cavity has a size")) }
 
 fn Cavity.find_nearest_knobs(self) -> List<u32?> {
-  tree = bvh.new(@knobs.map(knob => box_around(knob.center, knob.radius)))
-  parallel.filled_by(@grid.cell_count(), cell => @nearest_knob(tree, @center(cell)))
+  parallel.filled_by(@grid.cell_count(), cell => @nearest_knob(@center(cell)))
 }
 
-fn Cavity.nearest_knob(self, tree: bvh.Tree, at: Vector) -> u32? {
+fn Cavity.nearest_knob(self, at: Vector) -> u32? {
   if depth_in_lobes(@recipe, at) < -2.0 * @cell_size { return none }
-  nearest = try tree.nearest(at, F64.infinity(), knob => @knobs[knob].closest_point(at))
+  nearest = try @knob_tree.nearest(at, F64.infinity(), knob => @knobs[knob].closest_point(at))
   u32(nearest.item)
 }
 
@@ -268,17 +272,56 @@ pub fn Cavity.cells_around(self, at: Vector) -> [Int; 8]? {
   around
 }
 
+// The cells that a line passes through, in order, or none if it leaves the grid. Each shares a face
+// with the next, even where the line crosses an edge or a corner.
+pub fn Cavity.cells_along(self, from: Vector, to: Vector) -> List<Int>? {
+  (first, last) = ((try @cells_around(from))[0], (try @cells_around(to))[0])
+  (start, end) = (@grid.coordinates(first), @grid.coordinates(last))
+  (offset, span) = ((from - @center(first)) / @cell_size, (to - from) / @cell_size)
+  crossings = face_crossings(offset.x, span.x, end.0 - start.0, @grid.cell(1, 0, 0))
+    + face_crossings(offset.y, span.y, end.1 - start.1, @grid.cell(0, 1, 0))
+    + face_crossings(offset.z, span.z, end.2 - start.2, @grid.cell(0, 0, 1))
+  var along: List<Int> = [first]
+  for index, crossing in crossings.sorted_by(crossing => crossing.share) {
+    along.push(along[index] + crossing.step)
+  }
+
+  along
+}
+
+// A line enters a cell after this share of its length, and the cell's number changes by `step`.
+data Crossing { share: F64, step: Int }
+
+// The crossings along one of the grid's axes. The line starts at `offset` from a cell's center,
+// runs for `span`, and ends `count` cells on. All three are in cells, and may be negative.
+fn face_crossings(offset: F64, span: F64, count: Int, stride: Int) -> List<Crossing> {
+  List.filled_by(count.abs(), index => Crossing {
+    share: (F64(count.sign()) * (F64(index) + 0.5) - offset) / span,
+    step: count.sign() * stride,
+  })
+}
+
 // How far a point is from the bare wall. It's 0 or less in the rock.
 pub fn Cavity.clearance(self, at: Vector) -> F64 {
   around = @cells_around(at) else return -F64.infinity()
   var from_knobs = F64.infinity()
   for cell in around {
     if @nearest_knobs[cell] is some(index) {
-      knob = @knobs[index]
-      from_knobs = min(from_knobs, (at - knob.center).length() - knob.radius)
+      from_knobs = min(from_knobs, @knobs[index].distance_to(at))
     }
   }
 
+  @clearance_given(at, from_knobs)
+}
+
+// Like `clearance`, but it searches all the knobs, and not just those of the cells around the
+// point. That's slower, and gives the same answer wherever the cells fall.
+pub fn Cavity.exact_clearance(self, at: Vector) -> F64 {
+  from_knobs = @nearest_knob(at).map(index => @knobs[index].distance_to(at))
+  @clearance_given(at, from_knobs else F64.infinity())
+}
+
+fn Cavity.clearance_given(self, at: Vector, from_knobs: F64) -> F64 {
   max(clearance_in_lobes(@recipe, at, from_knobs), depth_in_inlets(@recipe, at))
 }
 

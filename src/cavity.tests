@@ -48,6 +48,42 @@ test "eight different cells surround a point, and the nearest is first" (x: i8, 
   expect offsets[0] < 0.5001 and offsets.all(offset => offset < 1.0001)
 }
 
+test "the cells along a line lie on it, and lead by their faces from one end to the other" (
+  ends: [Blob; 2],
+  is_odd: Bool,
+) {
+  // The cells are 1 mm wide, so many lines run along their faces and through their corners.
+  inlet = Inlet {
+    from: [0.0, 0.0, if is_odd { 9.0 } else { 8.0 }],
+    to: [0.0, 0.0, 5.0],
+    radius: 2.0,
+  }
+
+  cavity = Cavity(Recipe { ..ball([flowing(1.0)]), inlets: [inlet] }, if is_odd { 21 } else { 20 })
+  [from, to] = ends.map(
+    end => (vec3(F64(end.x), F64(end.y), F64(end.z)) - 4.0) * F64(end.size) / 5.0
+  ) else panic("a line has two ends")
+  along = cavity.cells_along(from, to) else panic("the grid covers the ball")
+  expect along.first() == cavity.cells_around(from).map(around => around[0])
+  expect along.last() == cavity.cells_around(to).map(around => around[0])
+  expect Set.of(along).size == along.size
+  line = List.filled_by(1001, step => from.mix(to, F64(step) / 1000.0))
+  for index, cell in along {
+    expect index == 0 or cavity.grid.neighbors(Size(cell)).has(along[index - 1])
+    expect line.any(at => (cavity.center(cell) - at).max_abs_component() < 0.51)
+  }
+}
+
+test "exact clearance is the clearance at a cell's center, and is the same on any grid" (
+  sketch: Sketch,
+) {
+  (coarse, fine) = (Cavity(sketch.recipe(), 20), Cavity(sketch.recipe(), 23))
+  for cell in 0..fine.grid.cell_count() {
+    at = fine.center(cell)
+    expect max(coarse.exact_clearance(at), 0.0) == max(fine.clearance(at), 0.0)
+  }
+}
+
 // Points 0.02 mm apart or closer, on the circle where two lobes' spheres cross.
 fn rim_points(first: Lobe, second: Lobe) -> List<Vector> {
   span = vector(second.center) - vector(first.center)
