@@ -7,7 +7,6 @@ import random
 import vectors { vec3 }
 import extra/space
 import extra/space/bvh
-import extra/space/shapes
 import ./balls { Ball }
 import ./bisection
 import ./grid { Grid, Side, Walls }
@@ -25,7 +24,7 @@ const knobs_per_lobe = 900
 const border = 2
 
 // How fast bands grow in the middle of an inlet's current, as a share of their usual pace.
-const scoured_pace = 0.08
+pub const scoured_pace = 0.08
 
 // The cavity is made of these, less the knobs.
 type Room = lobe(index: Int) | inlet(Inlet)
@@ -90,9 +89,7 @@ fn clearance_in_lobes(design: Recipe, at: Vector, limit: F64) -> F64 {
   max(least, balls.distance_out(cluster, reach) * depth_scale(design))
 }
 
-fn distance_from_axis(inlet: Inlet, at: Vector) -> F64 {
-  (at - shapes.closest_point_on_segment(at, vector(inlet.from), vector(inlet.to))).length()
-}
+fn distance_from_axis(inlet: Inlet, at: Vector) -> F64 { (at - inlet.closest_point(at)).length() }
 
 fn depth_in_inlets(design: Recipe, at: Vector) -> F64 {
   var deepest = -F64.infinity()
@@ -271,6 +268,26 @@ pub fn Cavity.cells_around(self, at: Vector) -> [Int; 8]? {
 
   around
 }
+
+// The cells whose centers are in a ball.
+pub fn Cavity.cells_within(self, middle: Vector, radius: F64) -> List<Int> {
+  space.Bounds { low, high } =
+    box_around((middle - @first_center) / @cell_size, radius / @cell_size)
+  var within = List<Int>()
+  for z in index_in(low.z, @grid.height)..=index_in(high.z, @grid.height) {
+    for y in index_in(low.y, @grid.depth)..=index_in(high.y, @grid.depth) {
+      for x in index_in(low.x, @grid.width)..=index_in(high.x, @grid.width) {
+        cell = @grid.cell(x, y, z)
+        if (@center(cell) - middle).length() <= radius { within.push(cell) }
+      }
+    }
+  }
+
+  within
+}
+
+// Along one axis, the cell that's nearest to a place, even one beyond the grid.
+fn index_in(place: F64, count: Side) -> Int { place.round().to_int_clamped(0, count - 1) }
 
 // The cells that a line passes through, in order, or none if it leaves the grid. Each shares a face
 // with the next, even where the line crosses an edge or a corner.

@@ -2,6 +2,7 @@
 import colors { Color }
 import json { Json }
 import vectors
+import extra/space/shapes
 
 pub type Vector = vectors.Vec3<F64>
 
@@ -15,6 +16,15 @@ pub data Lobe { center: Position, radius: Length }
 
 // A straight channel through the rock. Water enters it at `from`.
 pub data Inlet { from: Position, to: Position, radius: Length }
+
+pub fn Inlet.span(self) -> Vector { vector(@to) - vector(@from) }
+
+// The point that's this share of the way along the axis, which is the line from `from` to `to`.
+pub fn Inlet.point(self, share: F64) -> Vector { vector(@from).mix(vector(@to), share) }
+
+pub fn Inlet.closest_point(self, at: Vector) -> Vector {
+  shapes.closest_point_on_segment(at, vector(@from), vector(@to))
+}
 
 // Flowing water coats the walls, and quiet water settles into a level floor.
 pub type Water = flowing | quiet

@@ -141,17 +141,10 @@ test "a channel that's many cells wide closes when a coat reaches its axis from 
   expect_to_close_where_narrowest(through_a_neck(side, Blob { ..side, size: 6 }), each(60, 61))
 }
 
-test "among lumps too, a channel closes after the same coats at any number of cells" (
-  seed: u32,
-  smoothness: Small,
-  from: Blob,
-  to: Blob,
-  details: [Coarse; 2],
-) {
-  design = Recipe { ..through_a_neck(from, to), seed, lumpiness: 1.0 - F64(smoothness) / 10.0 }
+fn expect_to_close_after_the_same_coats(design: Recipe, details: [Detail]) {
   var began = 0.0, ended = F64.infinity()
   for detail in details {
-    grown = grow(Cavity(design, Detail(detail + 4)))
+    grown = grow(Cavity(design, detail))
     closing = last_layer_at(grown, design.inlets[0].to)
     for (layer, total) in coat_layers(grown.cavity) {
       if layer == closing {
@@ -165,4 +158,75 @@ test "among lumps too, a channel closes after the same coats at any number of ce
 
   // The two closing layers differ in thickness, so they only have to overlap.
   expect began < ended
+}
+
+test "among lumps too, a channel closes after the same coats at any number of cells" (
+  seed: u32,
+  smoothness: Small,
+  from: Blob,
+  to: Blob,
+  details: [Coarse; 2],
+) {
+  design = Recipe { ..through_a_neck(from, to), seed, lumpiness: 1.0 - F64(smoothness) / 10.0 }
+  expect_to_close_after_the_same_coats(design, details.map(detail => Detail(detail + 4)))
+}
+
+test "a slanting channel that's narrowest at its end closes there at any number of cells" {
+  smooth = through_a_neck(Blob { x: 0, y: 0, z: 0, size: 0 }, Blob { x: 6, y: 0, z: 9, size: 5 })
+  expect_to_close_after_the_same_coats(Recipe { ..smooth, seed: 0, lumpiness: 0.5 }, [20, 21])
+}
+
+fn grow_wide_ball(inlets: [Inlet], history: [recipe.Episode], detail: Detail) -> Stone {
+  lobe = Lobe { center: [0.0, 0.0, 0.0], radius: 25.0 }
+  grow(Cavity(Recipe { ..ball(history), lobes: [lobe], inlets: copy inlets }, detail))
+}
+
+const middle: Position = [0.0, 0.0, 0.0]
+
+test "a chamber is cut off past the end of an inlet that's still open" {
+  inlet = Inlet { from: [0.0, 0.0, 25.0], to: [0.0, 0.0, 23.0], radius: 2.0 }
+  grown = grow_wide_ball([inlet], [flowing(6.0), flowing(3.0), flowing(9.0)], each(52, 53))
+  expect last_layer_at(grown, middle) is some(Layer { episode: 1, .. })
+  expect last_layer_at(grown, inlet.to) is none
+}
+
+test "an inlet goes on feeding its chamber after its far end is buried or coated" {
+  (inlet, history) = each(
+    (
+      Inlet { from: [0.0, 0.0, 25.0], to: [0.0, 0.0, -20.0], radius: 2.0 },
+      [quiet(9.0), flowing(15.0)],
+    ),
+    (
+      Inlet { from: [0.0, 0.0, 5.0], to: [0.0, 0.0, 25.0], radius: 1.1 },
+      [flowing(14.0), flowing(2.0)],
+    ),
+  )
+  grown = grow_wide_ball([inlet], history, each(52, 53))
+  expect last_layer_at(grown, inlet.to) is some(Layer { episode: 0, .. })
+  expect last_layer_at(grown, middle) is none
+}
+
+test "a floor in a channel leaves the coats less far to go" {
+  inlet = Inlet { from: [-25.0, 0.0, 0.0], to: middle, radius: 3.0 }
+  grown = grow_wide_ball([inlet], [quiet(24.0), flowing(12.0), flowing(1.0)], each(52, 53))
+  expect last_layer_at(grown, inlet.from) is some(Layer { episode: 2, .. })
+}
+
+test "a narrow inlet that seals doesn't close a wider one that shares its mouth" {
+  narrow = Inlet { from: [0.0, 0.0, 25.0], to: [6.0, 0.0, 12.0], radius: 1.1 }
+  wide = Inlet { ..narrow, to: middle, radius: 1.5 }
+  grown = grow_wide_ball(each([narrow, wide], [wide, narrow]), [flowing(20.0)], 52)
+  expect last_layer_at(grown, middle) == layer_that_reaches(grown.cavity, 12.5 * 1.5)
+}
+
+test "a floor starts in a channel from below, even one that's narrower than a cell by then" {
+  inlet = Inlet { from: [0.0, 0.0, -25.0], to: middle, radius: 2.0 }
+  grown = grow_wide_ball([inlet], [flowing(15.0), quiet(2.0)], each(52, 53))
+  expect last_layer_at(grown, middle) is some(Layer { episode: 1, .. })
+
+  // It buries the inlet at once, so it never gets a cell above `from`.
+  for step in 0..240 {
+    at = Vector { x: 0.0, y: 0.0, z: -F64(step) / 10.0 }
+    expect grown.matter_at(at) is not :band(stone.Band { episode: 1, .. })
+  }
 }

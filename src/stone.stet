@@ -1,9 +1,9 @@
 // Runs a recipe's history in its cavity, one thin layer at a time.
-part matter, proofs/stone
+part channel, matter, proofs/stone
 
 import parallel
 import ./bisection
-import ./cavity { Cavity }
+import ./cavity { Cavity, scoured_pace }
 import ./cells {
   Cell, Cells, Layer, Origin, all_date_before, all_were_fed, closed_cells_are_sealed, is_level,
   was_waterway, were_joined,
@@ -11,7 +11,7 @@ import ./cells {
 import ./crystals
 import ./flood { InletId }
 import ./grid { Grid }
-import ./recipe { Episode, Vector }
+import ./recipe { Episode, Inlet, Vector, vector }
 
 // No layer is thicker than this share of a cell, so a passage is seen to close when it does.
 const cells_per_layer = 0.5
@@ -124,12 +124,13 @@ fn run_history(cavity: Cavity, edit cells: Cells, edit spots: List<Spot>) -> Lis
   claim has_same_rock(old cells.contents, cells.contents)
   claim floors_are_level(cells.grid, cells.contents, cavity.recipe.history)
 
+  var gauges = cavity.recipe.inlets.flat_map(inlet => channel_gauges(cavity, inlet))
   var courses = List<Course>()
   for index, episode in cavity.recipe.history {
     if not has_water(cells) { break }
     course = plan_course(cavity, cells, courses, episode)
     spec before = cells.contents
-    run_episode(edit cells, u32(index), course, spots)
+    run_episode(edit cells, u32(index), course, spots, gauges)
     proof episode_keeps_floors_level(
       cells.grid,
       before,
@@ -142,6 +143,12 @@ fn run_history(cavity: Cavity, edit cells: Cells, edit spots: List<Spot>) -> Lis
         spot.clearance = course.clearance_after(course.thickness, spot, inlet)
       }
     })
+
+    for edit gauge in gauges {
+      if cells.feeders[gauge.cell] is some(inlet) {
+        gauge.spot.clearance = course.clearance_after(course.thickness, gauge.spot, inlet)
+      }
+    }
 
     courses.push(course)
   }
@@ -233,7 +240,9 @@ fn chamber_bottoms(cavity: Cavity, cells: Cells, courses: [Course]) -> List<F64?
     if low >= high { continue }
     surface =
       bisection.find_end(high, low, z => is_open(cavity, courses, Vector { ..center, z }, inlet))
-    bottoms[inlet] = surface else bottoms[inlet]
+
+    // A cell on an inlet's axis may be open though its center isn't. The center's height serves.
+    bottoms[inlet] = surface else high
   }
 
   bottoms
@@ -255,7 +264,7 @@ spec fn only_water_changed(before: [Cell], after: [Cell], episode: u32) -> Bool 
   }
 }
 
-fn run_episode(edit cells: Cells, episode: u32, course: Course, spots: [Spot]) {
+fn run_episode(edit cells: Cells, episode: u32, course: Course, spots: [Spot], gauges: [Gauge]) {
   proved require all_date_before(cells.contents, episode, 0)
   proved require if course.front is :floor(bases) { has_one_base_per_chamber(cells, bases) }
   claim only_water_changed(old cells.contents, cells.contents, episode)
@@ -275,7 +284,7 @@ fn run_episode(edit cells: Cells, episode: u32, course: Course, spots: [Spot]) {
     layer = Layer { episode, step }
     growth = course.growth(step)
     match course.front {
-      :coat => cells.lay(layer, reached_cells(cells, course, growth, spots))
+      :coat => cells.lay(layer, reached_cells(cells, course, growth, spots, gauges))
       :floor(_) => cells.lay_floor(layer, reached_tiers(cells, course, growth, spots))
     }
   }
@@ -285,10 +294,35 @@ fn Course.reaches(self, growth: F64, spot: Spot, inlet: InletId) -> Bool {
   @growth_to_reach(spot, inlet) is some(needed) and needed <= growth
 }
 
-fn reached_cells(cells: Cells, course: Course, growth: F64, spots: [Spot]) -> List<Bool> {
-  parallel.filled_by(spots.size, cell => {
-    cells.feeders[cell] is some(inlet) and course.reaches(growth, spots[cell], inlet)
-  })
+// Whether a cell has water, and that water's deposit gets to the spot.
+fn Course.reaches_from(self, cells: Cells, cell: Int, growth: F64, spot: Spot) -> Bool {
+  cells.feeders[cell] is some(inlet) and @reaches(growth, spot, inlet)
+}
+
+// The cells that a coat fills. Each goes by its center, unless a gauge says otherwise.
+fn reached_cells(
+  cells: Cells,
+  course: Course,
+  growth: F64,
+  spots: [Spot],
+  gauges: [Gauge],
+) -> List<Bool> {
+  var is_due =
+    parallel.filled_by(spots.size, cell => course.reaches_from(cells, cell, growth, spots[cell]))
+  for gauge in gauges {
+    if gauge.role is :closes and course.reaches_from(cells, gauge.cell, growth, gauge.spot) {
+      is_due[gauge.cell] = true
+    }
+  }
+
+  for gauge in gauges {
+    if gauge.role is :holds_open
+        and not course.reaches_from(cells, gauge.cell, growth, gauge.spot) {
+      is_due[gauge.cell] = false
+    }
+  }
+
+  is_due
 }
 
 // How many tiers of cells the floor has covered in each inlet's chamber.

@@ -121,9 +121,33 @@ test "later episodes change nothing but water" (sketch: Sketch) {
   }
 }
 
+// Whether a cell is on an inlet's axis, and a coat covered its center while it counted as open.
+fn Stone.is_coated_on_axis(self, cell: Int) -> Bool {
+  (at, design) = (@cavity.center(cell), @cavity.recipe)
+  half_diagonal = 0.867 * @cavity.cell_size
+  design.inlets.any(inlet => (inlet.closest_point(at) - at).length() < half_diagonal)
+    and @matter_at(at) is :band(band)
+    and design.history[band.episode].water is :flowing
+    and @cells.contents[cell].had_water_in(Layer { episode: u32(band.episode), step: 0 })
+}
+
+// Whether a coat filled a cell while it was still short of the center, by less than a cell.
+fn Stone.was_filled_short(self, cell: Int) -> Bool {
+  @cells.contents[cell] is :band(origin)
+    and @courses[origin.layer.episode].front is :coat
+    and 0.0
+      < @clearance_after(origin, bare_spot(@cavity, @cavity.center(cell)))
+      < @cavity.cell_size * (1.0 + @cavity.recipe.lumpiness)
+}
+
 fn expect_matter_to_match_cells(sketch: Sketch) {
   stone = grow(Cavity(sketch.recipe(), 20))
+  closing_cells = stone.cavity.recipe.inlets.flat_map(
+    inlet => throat_clearances(stone.cavity, inlet).keys()
+  ) + stone.cells.mouths.map(mouth => Int(mouth))
   for cell, content in stone.cells.contents {
+    if stone.is_coated_on_axis(cell) { continue }
+    if closing_cells.has(cell) and stone.was_filled_short(cell) { continue }
     matter = stone.matter_at(stone.cavity.center(cell))
     match content {
       :rock => expect matter is :rock
@@ -272,6 +296,8 @@ test "in any chamber, a floor rises by its thickness from within a cell below th
       rise = at.z - lowest_centers.get_or_insert(inlet, at.z)
       (least, most) = (rise - rounding, rise + stone.cavity.cell_size + rounding)
       match stone.cells.contents[cell] {
+        :band(origin) if origin.layer.episode == index and stone.is_coated_on_axis(cell) =>
+          expect least <= episode.thickness
         :band(origin) if origin.layer.episode == index => expect stone.matter_at(at) is :band(band)
           and band.episode == index
           and least <= band.growth <= min(most, episode.thickness)
@@ -335,10 +361,17 @@ fn expect_thin_floors_to_add_up(sketch: Sketch) {
   thin = recipe.Recipe { ..design, history: earlier + List.filled(12, quiet(0.23)) }
   stone = grow(Cavity(thin, 20))
   thick = grow(Cavity(recipe.Recipe { ..design, history: earlier + [quiet(12.0 * 0.23)] }, 20))
-  for at in thick.band(1) {
-    expect stone.matter_at(at) is :band(part)
-      and thick.matter_at(at) is :band(whole)
-      and (F64(part.episode - 1) * 0.23 + part.growth - whole.growth).abs() < 1e-6
+  for cell, content in thick.cells.contents {
+    if content is not :band(Origin { layer: Layer { episode: 1, .. }, .. }) { continue }
+    at = thick.cavity.center(cell)
+    if thick.is_coated_on_axis(cell) {
+      expect stone.cells.contents[cell] is :band(origin) and origin.layer.episode >= 1
+      expect stone.matter_at(at) == thick.matter_at(at)
+    } else {
+      expect stone.matter_at(at) is :band(part)
+        and thick.matter_at(at) is :band(whole)
+        and (F64(part.episode - 1) * 0.23 + part.growth - whole.growth).abs() < 1e-6
+    }
   }
 }
 
@@ -447,10 +480,13 @@ test "the corners of a closed chamber get crystals, and none of the later bands"
 }
 
 test "a gap between the last cells to be coated is sealed by that coat" {
-  inlet = recipe.Inlet { from: [0.0, 0.0, 0.0], to: [0.0, 0.0, 0.0], radius: 1.5 }
+  // There's no gap on an inlet's axis, since its cell stays open until the coat gets there.
+  (z, radius, is_gap) = each((0.0, 1.5, false), (0.4, 8.0, true))
+  inlet = recipe.Inlet { from: [0.0, 0.0, z], to: [0.0, 0.0, z], radius }
   stone = grow(Cavity(recipe.Recipe { ..ball([flowing(200.0), quiet(9.0)]), inlets: [inlet] }, 20))
   at = Vector { x: 0.0, y: 0.0, z: 0.0 }
-  expect stone.is_in_corner(at) and stone.matter_at(at) is :band(band) and band.episode == 0
+  expect stone.is_in_corner(at) == is_gap
+  expect stone.matter_at(at) is :band(band) and band.episode == 0
 }
 
 test "a gap above a floor that filled the last cells stays empty" {

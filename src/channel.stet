@@ -1,0 +1,90 @@
+// When coats close an inlet's channel. The last of a channel is much narrower than a cell, so the
+// centers of its cells can't say. They go by points on the axis too.
+part of stone
+
+// How many steps the search for an axis's throats takes over the length of the inlet's radius.
+const steps_per_radius = 32.0
+
+// Lengths that differ by less than this share are taken to be equal.
+const rounding_share = 1e-10
+
+type Role =
+  | holds_open  // No coat fills the cell until the spot is reached. This outranks `closes`.
+  | closes      // The coat that reaches the spot fills the cell, even short of its center.
+
+// A spot on an inlet's axis that has a say in when a coat fills a cell.
+data Gauge { cell: Int, spot: Spot, role: Role }
+
+// The cells on the axis stay open until the coats reach it. The channel then closes at its mouth,
+// or all the way across a throat, since water could otherwise slip past on the far side.
+fn channel_gauges(cavity: Cavity, inlet: Inlet) -> List<Gauge> {
+  var gauges = List<Gauge>()
+  narrowest = throat_clearances(cavity, inlet)
+  for cell, clearance in narrowest {
+    gauges.push(Gauge { cell, spot: axis_spot(cavity.center(cell).z, clearance), role: :closes })
+  }
+
+  along = cavity.cells_along(vector(inlet.from), vector(inlet.to))
+    else panic("the grid covers the inlets")
+  for index, cell in along {
+    is_mouth = index == 0
+    at = if is_mouth { vector(inlet.from) } else { inlet.closest_point(cavity.center(cell)) }
+    clearance = min(axis_clearance(cavity, inlet, at), narrowest.get(cell) else F64.infinity())
+    spot = axis_spot(at.z, clearance)
+    gauges.push(Gauge { cell, spot, role: :holds_open })
+    if is_mouth { gauges.push(Gauge { cell, spot, role: :closes }) }
+  }
+
+  gauges
+}
+
+// Coats that add up to just enough reach this spot, however their sum was rounded.
+fn axis_spot(height: F64, clearance: F64) -> Spot {
+  Spot { height, pace: scoured_pace, clearance: clearance * (1.0 - rounding_share) }
+}
+
+// In the rock this is the radius exactly, even for a point that was rounded off the axis.
+fn axis_clearance(cavity: Cavity, inlet: Inlet, at: Vector) -> F64 {
+  max(inlet.radius, cavity.exact_clearance(at))
+}
+
+// The points at which the axis stops getting nearer to the wall. Coats from the wall first reach it
+// at one of these, or at `from`. The cells play no part in finding them.
+fn find_throats(cavity: Cavity, inlet: Inlet) -> List<Vector> {
+  steps = (steps_per_radius * inlet.span().length() / inlet.radius).ceil()
+  var throats = List<Vector>()
+  for step in 0..(steps.to_int() else panic("an inlet has a radius")) {
+    (start, end) = (F64(step) / steps, F64(step + 1) / steps)
+    if is_narrowing(cavity, inlet, end) { continue }
+    throat = bisection.find_end(start, end, share => is_narrowing(cavity, inlet, share))
+    if throat is some(share) { throats.push(inlet.point(share)) }
+  }
+
+  throats
+}
+
+// Whether the axis goes on after this share of its length, and gets nearer to the wall.
+fn is_narrowing(cavity: Cavity, inlet: Inlet, share: F64) -> Bool {
+  here = inlet.point(share)
+  ahead = here + inlet.span().normalize_or_zero() * (1e-5 * inlet.radius)
+  share < 1.0
+    and axis_clearance(cavity, inlet, ahead)
+      < axis_clearance(cavity, inlet, here) * (1.0 - rounding_share)
+}
+
+// The cells that a plane across the channel cuts or touches at a throat, each with the clearance of
+// its narrowest throat.
+fn throat_clearances(cavity: Cavity, inlet: Inlet) -> Map<Int, F64> {
+  var narrowest = Map<Int, F64>()
+  way = inlet.span().normalize_or_zero()
+  half_cell = 0.501 * cavity.cell_size * (way.x.abs() + way.y.abs() + way.z.abs())
+  for throat in find_throats(cavity, inlet) {
+    clearance = axis_clearance(cavity, inlet, throat)
+    for cell in cavity.cells_within(throat, inlet.radius) {
+      if (cavity.center(cell) - throat).dot(way).abs() > half_cell { continue }
+      narrowest[cell] = min(clearance, narrowest.get(cell) else clearance)
+    }
+  }
+
+  narrowest
+}
