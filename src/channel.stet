@@ -15,6 +15,18 @@ type Role =
 // A spot on an inlet's axis that has a say in when a coat fills a cell.
 data Gauge { cell: Int, spot: Spot, role: Role }
 
+// No layer of the coat filled a cell on an axis before it had reached the axis there.
+spec fn spares_axes(before: [Cell], after: [Cell], coat: Course, gauges: [Gauge]) -> Bool {
+  every gauge in gauges {
+    if gauge.role is :holds_open
+        and before.get(gauge.cell) is some(:water)
+        and after.get(gauge.cell) is some(:band(origin)) {
+      origin.layer.step < coat.layer_count
+        and gauge.spot.clearance / gauge.spot.pace <= coat.growth(origin.layer.step)
+    }
+  }
+}
+
 // The cells on the axis stay open until the coats reach it. The channel then closes at its mouth,
 // or all the way across a throat, since water could otherwise slip past on the far side.
 fn channel_gauges(cavity: Cavity, inlet: Inlet) -> List<Gauge> {

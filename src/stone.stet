@@ -272,9 +272,17 @@ fn run_episode(edit cells: Cells, episode: u32, course: Course, spots: [Spot], g
     floor_ends_level(old cells, cells.contents, episode)
   }
 
+  claim if course.front is :coat {
+    spares_axes(old cells.contents, cells.contents, course, gauges)
+  }
+
   claim cells.grid == old cells.grid and cells.mouths == old cells.mouths
 
   for step in 0..course.layer_count {
+    invariant if course.front is :coat {
+      spares_axes(old cells.contents, cells.contents, course, gauges)
+    }
+
     invariant all_date_before(cells.contents, episode, step)
     invariant only_water_changed(old cells.contents, cells.contents, episode)
     invariant if course.front is :floor(_) { has_risen_level(old cells, cells.contents) }
@@ -307,6 +315,21 @@ fn reached_cells(
   spots: [Spot],
   gauges: [Gauge],
 ) -> List<Bool> {
+  claim result.size == spots.size
+  claim every cell, is_reached in result {
+    is_reached
+      == ((course.reaches_from(cells, cell, growth, spots[cell]) or any gauge in gauges {
+        gauge.cell == cell
+          and gauge.role is :closes
+          and course.reaches_from(cells, cell, growth, gauge.spot)
+      })
+        and every gauge in gauges {
+          if gauge.cell == cell and gauge.role is :holds_open {
+            course.reaches_from(cells, cell, growth, gauge.spot)
+          }
+        })
+  }
+
   var is_due =
     parallel.filled_by(spots.size, cell => course.reaches_from(cells, cell, growth, spots[cell]))
   for gauge in gauges {
