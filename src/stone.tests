@@ -280,9 +280,7 @@ fn Stone.cells_before(self, episode: Int, detail: cavity.Detail) -> Cells {
   grow(Cavity(recipe.Recipe { ..@cavity.recipe, history }, detail)).cells
 }
 
-test "in any chamber, a floor rises by its thickness from within a cell below the lowest water" (
-  sketch: Sketch,
-) {
+fn expect_floors_to_rise_from_the_lowest_water(sketch: Sketch) {
   stone = grow(Cavity(sketch.recipe(), 20))
   rounding = 1e-9
   for index, episode in stone.cavity.recipe.history {
@@ -306,6 +304,27 @@ test "in any chamber, a floor rises by its thickness from within a cell below th
       }
     }
   }
+}
+
+test "in any chamber, a floor rises by its thickness from within a cell below the lowest water" (
+  sketch: Sketch,
+) {
+  expect_floors_to_rise_from_the_lowest_water(sketch)
+}
+
+test "floors rise as usual through a channel whose cells have coated centers" {
+  corner = Blob { x: 0, y: 0, z: 0, size: 0 }
+  sketch = Sketch {
+    seed: 0,
+    lumpiness: 0,
+    lobes: [corner; 3],
+    inlets: [Blob { ..corner, y: 2 }, Blob { ..corner, z: 9, size: 4 }],
+    history: [(:flowing, 7), (:quiet, 2), (:flowing, 0), (:flowing, 0), (:flowing, 0)],
+  }
+
+  expect_floors_to_rise_from_the_lowest_water(sketch)
+  expect_thin_floors_to_add_up(sketch)
+  expect_matter_to_match_cells(sketch)
 }
 
 // The lowest point that's drawn as open in a ball whose center is, to 0.005 mm.

@@ -24,6 +24,9 @@ for recipe in "$recipes"/*.json; do
   expect_exit 0 "$PROGRAM" "$recipe" first --slices 2 --size 200 --tilt 20
   expect_text out slice-002-transmitted.ppm
 
+  # Each sample has a crystal hollow: some episode cuts off 0.4% of it or more.
+  awk '$3 ~ /^[0-9.]+%$/ && $3 + 0 >= 0.4 { found = 1 } END { exit !found }' out
+
   # A picture holds as many pixels as its header says.
   for picture in first/*.ppm; do
     set -- $(head -n 3 "$picture")
@@ -35,6 +38,20 @@ for recipe in "$recipes"/*.json; do
   expect_exit 0 "$PROGRAM" "$recipe" second --slices 2 --size 200 --tilt 20
   diff -r first second
 done
+
+# An inlet of 1 mm leaves about 13% of a 25 mm lobe, whether or not cells are centered on its axis.
+cat > lobe.json <<'END'
+{
+  "lobes": [{ "center": [0, 0, 0], "radius": 25 }],
+  "lumpiness": 0,
+  "inlets": [{ "from": [0, 0, 25], "to": [0, 0, 12], "radius": 1 }],
+  "history": [{ "thickness": 20, "color": "firebrick" }]
+}
+END
+expect_exit 0 "$PROGRAM" lobe.json lobe --slices 1 --size 20
+expect_text out '87.0%    13.0%'
+expect_exit 0 "$PROGRAM" lobe.json lobe --slices 1 --size 20 --cells 161
+expect_text out '87.1%    12.9%'
 
 expect_exit 2 "$PROGRAM" missing slices
 expect_text err 'no such file or folder'
