@@ -1,10 +1,7 @@
 # Notes
 
 ## Open questions
-- Should an inlet seal at the same time at any `--cells`? It seals when its middle cells fill, so it
-  matters how near its axis they fall. A 2 mm inlet in a 25 mm lobe seals after 7.5 mm of coats at
-  52 cells, and after 25 mm at 53. At the default, a 1.2 mm inlet can seal before a 1 mm one. Going
-  by the axis would be steady, but would shrink the hollow of most stones whose inlet seals.
+None.
 
 ## Rules that must always hold
 1. A chamber gets no new bands once it has lost its connection to an inlet.
@@ -18,6 +15,8 @@
    chamber's lowest open point, wherever the inlets run and whatever came before. On a smooth, wide
    bottom its level is right to a third of a cell. Among lumps and in crevices it starts no higher
    than the center of the chamber's lowest open cell, and at most one cell lower.
+8. Coats close an inlet's channel in the layer in which they reach its axis, at every `--cells`
+   that's accepted. Until then, water runs along it.
 
 ## Other rules
 - Water passes only between cells that share a face. A wall between lobes or inlets stops it however
@@ -32,8 +31,17 @@
 - A coat has its exact thickness on smooth walls, knobs and floors. Among lumps it's approximate,
   which gives the scallops: between knobs it's divided by about 1 + `lumpiness`. On the lumpiest
   walls it falls to a quarter in places, and a rare spot is up to about 40% too thick.
-- Coats are thinner near an inlet's channel.
+- Coats are thinner near an inlet's channel, and grow at 0.08 of their usual pace on its axis.
+- A channel closes at the place where the coats reach its axis, all the way across. What lies
+  between there and `from` keeps its water.
+- A cell along an axis may count as open though its center is drawn as a band. One at the place
+  where a channel closes may count as a band though the coat is just short of its center.
+- A cell that two axes pass through stays open until the coats have reached both.
 - A floor buries an inlet once it covers `from`, which it judges by the center of the nearest cell.
+  It fills the other cells of a channel by their centers too.
+- Coats also grow from a floor that has come into a channel, so they reach the axis sooner. At
+  `from` that seals the inlet. Farther on, rule 2 comes first: water passes over them until the gap
+  above closes, as any neck does.
 - A floor that follows a floor starts at exactly that one's level, so thin floors add up.
 - A chamber has one floor level, so a higher dip gets no floor until the level reaches it. Separate
   chambers each get a floor at their own level. One that splits during a floor keeps one level.

@@ -23,7 +23,10 @@ the cavity each episode filled and cut off.
 | `--size PIXELS` | 1200 | A picture's longer side, up to 10000 (five minutes a slice, and 3 GB) |
 | `--cells N` | 160 | Cells along the cavity's longest side, from 8 to 400 (a minute, and 2 GB) |
 
-The cells decide when a passage has closed, so keep `--cells` the same for slices of one stone.
+An inlet seals after the same coats at any `--cells`, to within a layer (half a cell), so a run with
+few cells is a fair trial of its radius. The cells decide when any other passage has closed, so keep
+`--cells` the same for slices of one stone.
+
 Bands stay sharp at any `--size`. The exit code is 2 for a bad recipe or option, and 3 if a picture
 can't be saved. A closed pipe, as with `| head`, ends the run with 141 before the series is done.
 
@@ -48,14 +51,27 @@ Lengths are in millimeters, from 0.01 to 10000, and z points up.
 - `lumpiness` (0 to 1, default 0.6) dents their walls, and `seed` (default 1) chooses the dents,
   the fine stripes and the crystals.
 - `inlets` are channels. Water enters at `from`, which belongs at or beyond the wall, and runs to
-  `to`, inside a lobe. A wider inlet tends to stay open for longer, but one that's only a few cells
-  wide may seal early (see NOTES.md). A floor buries an inlet once it covers `from`, even if the
-  upper half of the channel still looks open.
+  `to`, inside a lobe. Their radius chooses the size of the hollow, as described below.
 - `history` lists the episodes in order. `water` is `flowing` (the default) or `quiet`, `thickness`
   is that of the coat or the floor, `color` is as in CSS, and `cloudiness` (0 to 1, default 0.3)
   makes a band milky and dims it when backlit. A floor rises by its thickness from the lowest point
   that's still open in its chamber, and ends early only where it cuts the chamber off.
 - `crystal_size` (default 3) is the height of the tallest crystals.
+
+### Choosing an inlet's radius
+
+**An inlet seals when the coats add up to 12.5 times its radius.** Floors don't count toward that.
+So divide the depth of bands that you want by 12.5. In a smooth 25 mm lobe, a radius of 1 gives
+12.5 mm of bands and cuts off 13% of the lobe, and a radius of 1.2 gives 15 mm and 7%.
+
+That's when the coats reach the inlet's axis, the line from `from` to `to`, provided that `from` is
+at or beyond the wall and no floor has come into the channel.
+
+- Where the axis is farther from the wall than its radius, the coats need 12.5 times that distance.
+  Lumps can move a wall outward by 0.3 × `lumpiness` of the lobe's radius, so put `from` beyond that.
+- Past `to` there's no channel, and the passage closes as any neck does. So a short inlet's chamber
+  may be cut off while the inlet is still open. To avoid that, run `to` into the hollow.
+- A floor buries an inlet once it covers `from`, even if the channel's upper half still looks open.
 
 ## What's proved, and what's tested
 
@@ -70,6 +86,8 @@ Proved of the finished stone's cells (`grow` in src/stone.stet, and src/cells.st
 - The sides of the grid are rock, and water passes only between cells that share a face, and never
   through a thin wall that was found between them.
 - The episodes run in order, each as a coat or a floor as the recipe says, until no water is left.
+- No coat fills a cell on an inlet's axis before it has grown by what the axis needs there
+  (src/channel.stet). Finding those cells, and how much that is, is only tested.
 
 Pictures are finer than the cells. A point goes by the eight cells around it, less any that are
 across a wall. If those are all rock or bands, it may go by a cell that their water drew back into,
@@ -91,8 +109,10 @@ Only tested:
   that it fits inside the grid. Finding the thin walls, and the distance to the nearest wall.
 - How much each episode lays: which heights a floor starts from and reaches, and how thick a coat
   or a lining is. Among lumps, a coat's thickness is only approximate (see NOTES.md).
-- That each cell's center is drawn as what the cell records, that coats leave no holes, and that a
-  floor is drawn from its own chamber's level.
+- That a channel closes in the layer in which the coats reach its axis, at any `--cells`, and so the
+  rule of 12.5 (src/sealing.tests).
+- That each cell's center is drawn as what the cell records, except in the last of a channel (see
+  NOTES.md), that coats leave no holes, and that a floor is drawn from its own chamber's level.
 - Where the slices lie, that floors are level in the lit pictures at any angle, that slices repeat
   from run to run and from series to series, the lighting, the summary, and the files.
 
