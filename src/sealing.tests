@@ -136,6 +136,11 @@ test "a channel that's clear of the wall closes when the coats first reach its a
   expect_to_close_where_narrowest(through_a_neck(from, to), detail)
 }
 
+test "a channel stays open where a cell's center lies just on the edge of a lobe" {
+  centered = Blob { x: 0, y: 0, z: 0, size: 0 }
+  expect_to_close_where_narrowest(through_a_neck(centered, Blob { ..centered, size: 4 }), 36)
+}
+
 test "a channel that's many cells wide closes when a coat reaches its axis from one side" {
   side = Blob { x: 0, y: 4, z: 0, size: 9 }
   expect_to_close_where_narrowest(through_a_neck(side, Blob { ..side, size: 6 }), each(60, 61))
