@@ -84,6 +84,24 @@ test "exact clearance is the clearance at a cell's center, and is the same on an
   }
 }
 
+test "a wall is found between two points just if there's rock between them" (blobs: [Blob; 3]) {
+  // The lobes lie along x and end on whole numbers, so many of the points are on their edges.
+  lobes =
+    blobs.map(blob => Lobe { center: [F64(2 * blob.x), 0.0, 0.0], radius: F64(1 + blob.size) })
+  inlet = Inlet { from: [0.0, 0.0, 0.0], to: [0.0, 0.0, 0.0], radius: 5.0 }
+  cavity = Cavity(Recipe { ..ball([flowing(1.0)]), lobes, inlets: [inlet] }, 8)
+  points = List.filled_by(60, step => vec3(F64(step) / 2.0, 0.0, 0.0))
+  is_rock = points.map(at => cavity.distance_outside(at) >= 0.0)
+  for last in 0..points.size {
+    for first in 0..last {
+      if is_rock[first] or is_rock[last] { continue }
+      has_rock = is_rock[first..last].has(true)
+      expect cavity.has_wall_between(points[first], points[last]) == has_rock
+      expect cavity.has_wall_between(points[last], points[first]) == has_rock
+    }
+  }
+}
+
 // Points 0.02 mm apart or closer, on the circle where two lobes' spheres cross.
 fn rim_points(first: Lobe, second: Lobe) -> List<Vector> {
   span = vector(second.center) - vector(first.center)

@@ -669,6 +669,14 @@ test "a lobe behind a wall that's thinner than a cell stays bare" {
   expect stone.centers(content => content is not :dry | :rock).count(at => at.x > 10.0) == 0
 }
 
+test "lobes that only touch aren't joined, even if a row of cells runs through that point" {
+  inlet = recipe.Inlet { from: [0.0, 0.0, 8.0], to: [0.0, 0.0, 0.0], radius: 2.0 }
+  fed = recipe.Recipe { ..ball([quiet(5.0)]), inlets: [inlet] }
+  sealed = recipe.Lobe { center: [18.0, 0.0, 0.0], radius: 8.0 }
+  stone = grow(Cavity(recipe.Recipe { ..fed, lobes: fed.lobes + [sealed] }, 30))
+  expect stone.centers(content => content is not :dry | :rock).count(at => at.x > 10.0) == 0
+}
+
 test "nothing passes or shows through a wall, however thin it is and whichever way it faces" (
   sketch: Sketch,
   facing: (Small, Small),
