@@ -108,13 +108,17 @@ fn Room.holds(self, design: Recipe, at: Vector) -> Bool {
   }
 }
 
-// One of the rooms that hold a point.
-fn room_at(design: Recipe, at: Vector) -> Room? {
+fn find_room(design: Recipe, is_wanted: fn(Room) -> Bool) -> Room? {
   for index in 0..design.lobes.size {
-    if Room.lobe(index).holds(design, at) { return :lobe(index) }
+    if is_wanted(:lobe(index)) { return :lobe(index) }
   }
 
-  :inlet(try design.inlets.first_where(inlet => Room.inlet(inlet).holds(design, at)))
+  :inlet(try design.inlets.first_where(inlet => is_wanted(:inlet(inlet))))
+}
+
+// One of the rooms that hold a point.
+fn room_at(design: Recipe, at: Vector) -> Room? {
+  find_room(design, room => room.holds(design, at))
 }
 
 // Finds a lobe's wall in one direction from its center, by bisection.
@@ -225,14 +229,19 @@ fn Cavity.walls_after(self, cell: Int) -> Walls {
 // Whether the line from a point to one in the cavity leaves it on the way. This follows the line
 // from room to room, so no wall is too thin to be found. A knob isn't a wall.
 pub fn Cavity.has_wall_between(self, from: Vector, to: Vector) -> Bool {
+  var room = room_at(@recipe, from) else return true
   var share = 0.0
-  while share < 1.0 and room_at(@recipe, from.mix(to, share)) is some(room) {
-    if room.holds(@recipe, to) or room_at(@recipe, to) is none { return false }
+  while share < 1.0 and not room.holds(@recipe, to) and room_at(@recipe, to) is not none {
     share = bisection.find_end(share, 1.0, part => room.holds(@recipe, from.mix(to, part)))
       else panic("the room holds the start")
+
+    // The next room has to overlap this one, so it holds the line on both sides of this one's edge.
+    (inside, outside) = (from.mix(to, max(share - 1e-6, 0.0)), from.mix(to, share))
+    room = find_room(@recipe, next => next.holds(@recipe, outside) and next.holds(@recipe, inside))
+      else return true
   }
 
-  true
+  false
 }
 
 pub fn Cavity.center(self, cell: Int) -> Vector {
