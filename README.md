@@ -21,7 +21,7 @@ the cavity each episode filled and cut off.
 | `--tilt DEGREES` | 0 | 0 cuts upright slices, and 90 flat ones |
 | `--thickness MM` | 2 | A thicker slice is darker when backlit. One of over ten cells takes longer |
 | `--size PIXELS` | 1200 | A picture's longer side, up to 10000 (five minutes a slice, and 3 GB) |
-| `--cells N` | 160 | Cells along the cavity's longest side, from 8 to 400 (a minute, and 2 GB) |
+| `--cells N` | 160 | Cells along the cavity's longest side, from 8 to 400 (a minute or two, and 2 GB or more) |
 
 An inlet seals after the same coats at any `--cells`, to within a layer (half a cell), so a run with
 few cells is a fair trial of its radius. The cells decide when any other passage has closed, so keep
