@@ -17,6 +17,10 @@ None.
    than the center of the chamber's lowest open cell, and at most one cell lower.
 8. Coats close an inlet's channel in the layer in which they reach its axis, at every `--cells`
    that's accepted. Until then, water runs along it.
+9. No two outlines on a sheet overlap or come closer than the gap, even when sheets are tiled. A
+   slice's own repeats count too.
+10. Tiled sheets have no seam.
+11. Every slice on a sheet comes from the one stone, whole, unmirrored and at the printed scale.
 
 ## Other rules
 - Water passes only between cells that share a face. A wall between lobes or inlets stops it however
@@ -57,3 +61,12 @@ None.
 - A run replaces pictures of the same name, and leaves any others in the folder.
 - The summary counts cells, so a band that's much thinner than a cell may be listed as "none" and
   still be drawn.
+- A sheet's sides, `--dpi`, `--spin` and `--gap` may have fractions. Half a pixel is rounded up.
+- An outline includes every speck of rind on the face, even one beyond the frame of the slice's own
+  picture. So a speck can move a slice's middle, lower the scale, or take a place by itself. Only
+  one under about a millionth of the stone's length may be missed.
+- A slice may be larger than its place, or than the sheet, if its pieces pass between the others.
+- The lamp turns with a slice, so its hollows are shaded as in its own picture. The paper doesn't
+  tint a backlit slice.
+- A pixel that an outline's edge crosses is a blend of the slice and the paper. The gap is between
+  the outlines themselves, so such a pixel may reach into it.
