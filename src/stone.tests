@@ -140,14 +140,61 @@ fn Stone.was_filled_short(self, cell: Int) -> Bool {
       < @cavity.cell_size * (1.0 + @cavity.recipe.lumpiness)
 }
 
+// Whether a point would hold this, had it shared a cell's water for as long as that lasted.
+fn Stone.water_would_leave(self, cell: Int, at: Vector, matter: Matter) -> Bool {
+  (content, bare) = (@cells.contents[cell], bare_spot(@cavity, at))
+  if @cells.feeders[cell] is some(inlet) { return matter == replay(@courses, bare, inlet) }
+  :band(origin) | :hollow(origin) | :crystal(origin) = content else return false
+  if matter is :band(band) {
+    return matter == replay(@courses, bare, origin.inlet)
+      and not band.is_after(@end_of(origin.layer))
+  }
+
+  content is not :band(_)
+    and @clearance_after(origin, bare) > 0.0
+    and matter == @lining(origin, at, bare)
+}
+
+// The center of a cell that was filled short was still open. So it shows what the water beside it
+// went on to leave, or else it's a gap that closed with the last of those cells.
+fn Stone.expect_center_to_outlast(self, cell: Int, filled: Layer) {
+  at = @cavity.center(cell)
+  matter = @matter_at(at)
+  if matter is :band(band) { expect not @end_of(filled).is_after(band) }
+
+  around = @cavity.cells_around(at) else panic("only inner cells are filled")
+  beside = around.filter(other => @is_in_sight(other, at))
+  if beside.any(other => @water_would_leave(other, at, matter)) { return }
+
+  expect beside.all(other => @cells.contents[other] is :rock | :band(_))
+  var seen = Set.of(beside), rim = beside
+  for _ in 0..8 { rim = @cells.follow_retreat(rim, edit seen) }
+  if seen.any(other => @water_would_leave(other, at, matter)) { return }
+
+  expect seen.all(other => @cells.contents[other] is :rock | :band(_))
+  var last = filled
+  for other in beside {
+    if @cells.contents[other] is :band(origin) and last.is_before(origin.layer) {
+      last = origin.layer
+    }
+  }
+
+  expect matter
+    == if @courses[last.episode].front is :coat { :band(@end_of(last)) } else { :void(0.0) }
+}
+
 fn expect_matter_to_match_cells(sketch: Sketch) {
   stone = grow(Cavity(sketch.recipe(), 20))
   closing_cells = stone.cavity.recipe.inlets.flat_map(
     inlet => throat_clearances(stone.cavity, inlet).keys()
   ) + stone.cells.mouths.map(mouth => Int(mouth))
   for cell, content in stone.cells.contents {
+    if content is :band(origin) and closing_cells.has(cell) and stone.was_filled_short(cell) {
+      stone.expect_center_to_outlast(cell, origin.layer)
+      continue
+    }
+
     if stone.is_coated_on_axis(cell) { continue }
-    if closing_cells.has(cell) and stone.was_filled_short(cell) { continue }
     matter = stone.matter_at(stone.cavity.center(cell))
     match content {
       :rock => expect matter is :rock
@@ -161,6 +208,58 @@ fn expect_matter_to_match_cells(sketch: Sketch) {
 
 test "at the center of each cell, the matter is what the cell records" (sketch: Sketch) {
   expect_matter_to_match_cells(sketch)
+}
+
+fn blob(x: Small, y: Small, z: Small, size: Small) -> Blob { Blob { x, y, z, size } }
+
+// Checks a sketch in which just one cell is filled short, which generated ones seldom have. Returns
+// the episode that filled it, and what's drawn at its center.
+fn center_filled_short(sketch: Sketch) -> (u32, Matter) {
+  expect_matter_to_match_cells(sketch)
+  stone = grow(Cavity(sketch.recipe(), 20))
+  for cell, content in stone.cells.contents {
+    if content is :band(origin) and stone.was_filled_short(cell) {
+      return (origin.layer.episode, stone.matter_at(stone.cavity.center(cell)))
+    }
+  }
+
+  panic("no cell was filled short")
+}
+
+test "where a channel closes, a center on the side that's cut off is drawn as crystal" {
+  sketch = Sketch {
+    seed: 0,
+    lumpiness: 0,
+    lobes: [blob(3, 6, 9, 9), blob(7, 7, 8, 7), blob(5, 6, 2, 8)],
+    inlets: [blob(3, 7, 8, 6), blob(8, 7, 7, 0)],
+    history: [(:flowing, 9), (:flowing, 9), (:flowing, 1), (:quiet, 2), (:flowing, 6)],
+  }
+
+  expect center_filled_short(sketch) is (4, :crystal(Band { episode: 4, .. }, _))
+}
+
+test "where a channel closes, a center on the side that keeps its water gets the next coat" {
+  sketch = Sketch {
+    seed: 0,
+    lumpiness: 4,
+    lobes: [blob(0, 7, 1, 6), blob(7, 3, 3, 8), blob(4, 8, 2, 0)],
+    inlets: [blob(7, 7, 5, 1), blob(3, 5, 1, 4)],
+    history: [(:flowing, 9), (:flowing, 9), (:flowing, 6), (:quiet, 2), (:flowing, 3)],
+  }
+
+  expect center_filled_short(sketch) is (1, :band(Band { episode: 2, .. }))
+}
+
+test "where a channel closes, a center in a corner is drawn as the hollow that it opens into" {
+  sketch = Sketch {
+    seed: 0,
+    lumpiness: 8,
+    lobes: [blob(5, 7, 5, 7), blob(5, 3, 3, 7), blob(5, 1, 0, 0)],
+    inlets: [blob(8, 7, 2, 9), blob(5, 2, 3, 9)],
+    history: [(:flowing, 9), (:flowing, 9), (:flowing, 0), (:quiet, 1), (:flowing, 9)],
+  }
+
+  expect center_filled_short(sketch) is (4, :void(clearance)) and clearance > 0.0
 }
 
 test "a floor still counts after its chamber has split between two inlets" {
