@@ -18,6 +18,7 @@ pub type Detail = Int where 8 <= it <= 400
 
 // How far the lumpiest lobe's wall strays from a sphere, as a share of its radius.
 const most_swell = 0.3
+const swells_per_radius = 1.4
 const knobs_per_lobe = 900
 
 // The cells of rock on each side of the cavity.
@@ -47,7 +48,10 @@ pub data NarrowInlet { index: Int, cell_size: F64 }
 fn depth_in_lobe(design: Recipe, index: Int, at: Vector) -> F64 {
   lobe = design.lobes[index]
   offset = at - vector(lobe.center)
-  swell = 2.0 * noise.solid(noise.reseed(design.seed, index), offset * (1.4 / lobe.radius)) - 1.0
+  swell = 2.0 * noise.solid(
+    noise.reseed(design.seed, index),
+    offset * (swells_per_radius / lobe.radius),
+  ) - 1.0
   lobe.radius * (1.0 + most_swell * design.lumpiness * swell) - offset.length()
 }
 
@@ -156,7 +160,7 @@ fn box_around(center: Vector, radius: F64) -> space.Bounds<F64> {
   space.Bounds.from_points([center]).expand(radius)
 }
 
-fn outer_bounds(design: Recipe) -> space.Bounds<F64> {
+pub fn outer_bounds(design: Recipe) -> space.Bounds<F64> {
   var bounds = space.Bounds.empty<F64>()
   for lobe in design.lobes {
     reach = lobe.radius * (1.0 + most_swell * design.lumpiness)
@@ -354,6 +358,12 @@ fn Cavity.clearance_given(self, at: Vector, from_knobs: F64) -> F64 {
 // Roughly how far a point is outside the lobes and the inlets, whatever their knobs.
 pub fn Cavity.distance_outside(self, at: Vector) -> F64 {
   -max(depth_in_lobes(@recipe, at), depth_in_inlets(@recipe, at))
+}
+
+// The most that `distance_outside` changes over a millimeter.
+pub fn Cavity.steepest(self) -> F64 {
+  swell = most_swell * @recipe.lumpiness * 2.0 * swells_per_radius * noise.steepest
+  (1.0 + swell) * depth_scale(@recipe)
 }
 
 // How fast bands grow at a point, from just over 0 to 1. An inlet's current keeps them thin, so

@@ -1,7 +1,7 @@
 import colors
 import ./cavity { Cavity }
 import ./recipe { Episode, Length }
-import ./samples { Sketch, Small, ball, flowing, quiet }
+import ./samples { Angle, Sketch, Small, ball, flowing, quiet }
 import ./saw { Cuts, Degrees }
 
 fn middle_slice(history: [Episode], turn: Degrees = 0.0, thickness: Length = 1.0) -> Photos {
@@ -42,8 +42,6 @@ test "a floor's stripes run along the rows of an upright slice" {
     for right in -6..6 { expect picture.at(right, down) == picture.at(0, down) }
   }
 }
-
-type Angle = Int where -360 <= it <= 360
 
 // Three slices of a ball with a blue floor up to -2 mm, and a red one from there to 6 mm.
 fn slice_two_floors(turn: Angle, tilt: Angle, thickness: Length) -> List<(Slice, Photos)> {

@@ -1,6 +1,7 @@
 // How each kind of matter takes the light.
 import shading { Rgb, rgb, white }
-import ./cavity { Cavity }
+import extra/space
+import ./cavity { Cavity, outer_bounds }
 import ./crystals
 import ./noise
 import ./recipe { Vector }
@@ -77,15 +78,42 @@ fn Palette.quartz(self, last_band: Band, clearance: F64, at: Vector) -> Mineral 
   }
 }
 
+// The grain of the rock at a point, which roughens the rind and colors it. Each is from 0 to 1.
+data Texture { coarse: F64, grit: F64 }
+
+fn Palette.texture(self, at: Vector) -> Texture {
+  Texture {
+    coarse: noise.solid(@cavity.recipe.seed, at / @rind),
+    grit: noise.solid(@cavity.recipe.seed, at * (5.0 / @rind)),
+  }
+}
+
+// The share of the rind's greatest thickness that's kept here.
+fn Texture.kept(self) -> F64 { 0.3 + 0.45 * @coarse + 0.25 * @grit }
+
+// The most that the rind's thickness changes over a millimeter, given the two functions above.
+const steepest_rind = (0.45 + 0.25 * 5.0) * noise.steepest
+
 fn Palette.crust(self, at: Vector) -> Mineral? {
   depth = @cavity.distance_outside(at)
   if depth > @rind { return none }
-  coarse = noise.solid(@cavity.recipe.seed, at / @rind)
-  grit = noise.solid(@cavity.recipe.seed, at * (5.0 / @rind))
-  if depth > @rind * (0.3 + 0.45 * coarse + 0.25 * grit) { return none }
-  color = rgb(0.07, 0.05, 0.035).mix(rgb(0.42, 0.33, 0.22), F32(0.4 * coarse + 0.6 * grit))
+  texture = @texture(at)
+  if depth > @rind * texture.kept() { return none }
+  tone = F32(0.4 * texture.coarse + 0.6 * texture.grit)
+  color = rgb(0.07, 0.05, 0.035).mix(rgb(0.42, 0.33, 0.22), tone)
   Mineral { color, absorption: rgb(2.6, 3.2, 4), cloudiness: 1 }
 }
+
+// No part of the stone is nearer to a point than this, though it may be several times as far. It's
+// 0 or less just in the rind and all that it encloses.
+pub fn Palette.least_distance(self, at: Vector) -> F64 {
+  (depth, steepest) = (@cavity.distance_outside(at), @cavity.steepest())
+  beyond_rind = depth - @rind * @texture(at).kept()
+  max((depth - @rind) / steepest, beyond_rind / (steepest + steepest_rind))
+}
+
+// A box that holds the whole stone, with its rind.
+pub fn Palette.bounds(self) -> space.Bounds<F64> { outer_bounds(@cavity.recipe).expand(@rind) }
 
 // Returns none where a slice has nothing: in its hollows, and outside its rind.
 pub fn Palette.mineral(self, matter: Matter, at: Vector) -> Mineral? {

@@ -35,6 +35,9 @@ pub fn lattice_index(x: Int, y: Int, z: Int) -> Int {
   x +% y *% 1_000_003 +% z *% 1_000_006_000_009
 }
 
+// The most that `solid` changes over a distance of 1, in any direction. It's the slope of `ease`.
+pub const steepest = 1.5
+
 // Like `along`, in three dimensions.
 pub fn solid(seed: u64, at: Vector) -> F64 {
   (x, rest_x) = split(at.x)

@@ -27,6 +27,7 @@ pub fn dumbbell(history: [Episode]) -> Recipe {
   Recipe { ..first, lobes: first.lobes + [Lobe { center: [19.0, 0.0, 0.0], radius: 10.0 }] }
 }
 
+pub type Angle = Int where -360 <= it <= 360
 pub type Small = Int where 0 <= it <= 9
 pub data Blob { x: Small, y: Small, z: Small, size: Small }
 

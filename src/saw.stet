@@ -48,7 +48,9 @@ pub fn Axes.to_stone(self, seen: Vector) -> Vector {
   @right * seen.x + @down * seen.y + @inward * seen.z
 }
 
-fn Axes.to_view(self, at: Vector) -> Vector { vec3(at.dot(@right), at.dot(@down), at.dot(@inward)) }
+pub fn Axes.to_view(self, at: Vector) -> Vector {
+  vec3(at.dot(@right), at.dot(@down), at.dot(@inward))
+}
 
 // The point of the polished face that's this many pixels from the picture's top left.
 pub fn Slice.point(self, x: F64, y: F64) -> Vector {

@@ -1,0 +1,79 @@
+import ./cavity { Cavity }
+import ./recipe { Lobe, Recipe }
+import ./samples { Angle, Sketch, ball, direction, flowing }
+import ./saw { Cuts }
+
+fn cut_and_measure(
+  grown: Stone,
+  count: saw.SliceCount,
+  turn: Angle = 0,
+  tilt: Angle = 0,
+) -> List<Outline?> {
+  cuts = Cuts { count, turn: F64(turn), tilt: F64(tilt), spacing: none, thickness: 2.0, size: 40 }
+  saw.cut(grown, cuts).map(slice => measure(grown, slice))
+}
+
+fn ball_with(other: Lobe) -> Stone {
+  first = ball([flowing(3.0)])
+  stone.grow(Cavity(Recipe { ..first, lobes: first.lobes + [other] }, 40))
+}
+
+test "a ball's outline is a disk with its rind, its hollow and its inlet" {
+  shape = try cut_and_measure(stone.grow(Cavity(ball([flowing(3.0)]), 16)), 1)[0]
+  expect 10.15 < shape.box.half_size.x < 10.5 and 10.9 < shape.box.half_size.y < 11.25
+  expect (shape.in_stone(Point.zero()) - vec3(0.0, 0.0, 0.75)).length() < 0.2
+  expect shape.holds(Point.zero()) and not shape.holds(vec2(9.0, 9.0))
+}
+
+test "a speck that holds no cell, and is beyond the picture's frame, is part of the outline" {
+  grown = ball_with(Lobe { center: [40.0, 0.0, 0.0], radius: 0.01 })
+  shape = try cut_and_measure(grown, 1)[0]
+  expect shape.slice.point(F64(shape.slice.width), 0.0).x < 20.0
+  expect 40.16 <= shape.in_stone(shape.box.half_size).x <= 40.51
+}
+
+test "a slice between two lobes has no outline, even with stone just behind its face" {
+  grown = ball_with(Lobe { center: [0.0, 22.0, 0.0], radius: 10.0 })
+  expect cut_and_measure(grown, 3).map(shape => shape is none) == [false, true, false]
+}
+
+test "an outline is just what's drawn on the face, with its hollows, and its box is tight" (
+  sketch: Sketch,
+  turn: Angle,
+  tilt: Angle,
+) {
+  grown = stone.grow(Cavity(sketch.recipe(), 20))
+  shape = cut_and_measure(grown, 1, turn, tilt)[0] else return
+  for index in 0..60 * 60 {
+    at = (vec2(F64(index % 60), F64(index / 60)) - 29.5) / 25.0 * shape.box.half_size
+    matter = grown.matter_at(shape.in_stone(at))
+    is_solid = shape.palette.mineral(matter, shape.in_stone(at)) is not none
+    expect shape.holds(at) == (is_solid or matter is :void(_))
+  }
+
+  // The stone crosses a line just inside each side of the box, and not one just outside it.
+  shares = List.filled_by(2001, step => F64(step - 1000) / 1000.0)
+  for way in [vec2(1.0, 0.0), vec2(0.0, 1.0), vec2(-1.0, 0.0), vec2(0.0, -1.0)] {
+    for reach in [0.998, 1.0001] {
+      line = shares.map(share => (way * reach + way.perpendicular() * share) * shape.box.half_size)
+      expect line.any(at => shape.least_distance(at) <= 0.0) == (reach < 1.0)
+    }
+  }
+}
+
+test "the least distance to the stone changes no faster than a true distance" (sketch: Sketch) {
+  cavity = Cavity(sketch.recipe(), 20)
+  palette = Palette(cavity)
+  for index in 0..3000 {
+    at = palette.bounds().center() + direction(index, 3000) * F64(index % 20)
+    here = palette.least_distance(at)
+    slope = vec3(
+      palette.least_distance(at + vec3(1e-7, 0.0, 0.0)) - here,
+      palette.least_distance(at + vec3(0.0, 1e-7, 0.0)) - here,
+      palette.least_distance(at + vec3(0.0, 0.0, 1e-7)) - here,
+    )
+
+    downhill = at - slope.normalize_or_zero() * 1e-3
+    expect here - palette.least_distance(downhill) <= 1e-3 + 1e-12
+  }
+}
