@@ -1,6 +1,6 @@
 import ./cavity { Cavity }
 import ./recipe { Lobe, Recipe }
-import ./samples { Angle, Sketch, ball, direction, flowing }
+import ./samples { Angle, Sketch, ball, blob, direction, flowing }
 import ./saw { Cuts }
 
 fn cut_and_measure(
@@ -37,11 +37,18 @@ test "a slice between two lobes has no outline, even with stone just behind its 
   expect cut_and_measure(grown, 3).map(shape => shape is none) == [false, true, false]
 }
 
-test "an outline is just what's drawn on the face, with its hollows, and its box is tight" (
-  sketch: Sketch,
-  turn: Angle,
-  tilt: Angle,
-) {
+fn Outline.crosses(self, from: Point, to: Point) -> Bool {
+  var share = 0.0
+  while share <= 1.0 {
+    distance = @least_distance(from.mix(to, share))
+    if distance <= 0.0 { return true }
+    share += max(distance / (to - from).length(), 1e-5)
+  }
+
+  false
+}
+
+fn expect_outline_to_match_face(sketch: Sketch, turn: Angle, tilt: Angle) {
   grown = stone.grow(Cavity(sketch.recipe(), 20))
   shape = cut_and_measure(grown, 1, turn, tilt)[0] else return
   for index in 0..60 * 60 {
@@ -52,13 +59,31 @@ test "an outline is just what's drawn on the face, with its hollows, and its box
   }
 
   // The stone crosses a line just inside each side of the box, and not one just outside it.
-  shares = List.filled_by(2001, step => F64(step - 1000) / 1000.0)
   for way in [vec2(1.0, 0.0), vec2(0.0, 1.0), vec2(-1.0, 0.0), vec2(0.0, -1.0)] {
-    for reach in [0.998, 1.0001] {
-      line = shares.map(share => (way * reach + way.perpendicular() * share) * shape.box.half_size)
-      expect line.any(at => shape.least_distance(at) <= 0.0) == (reach < 1.0)
-    }
+    (side, along) = (way * shape.box.half_size, way.perpendicular() * shape.box.half_size)
+    expect shape.crosses(side * 0.9999 - along, side * 0.9999 + along)
+    expect not shape.crosses(side * 1.0001 - along, side * 1.0001 + along)
   }
+}
+
+test "an outline is just what's drawn on the face, with its hollows, and its box is tight" (
+  sketch: Sketch,
+  turn: Angle,
+  tilt: Angle,
+) {
+  expect_outline_to_match_face(sketch, turn, tilt)
+}
+
+test "a loose crumb of rind can set a side of the box" {
+  sketch = Sketch {
+    seed: 900,
+    lumpiness: 0,
+    lobes: [blob(4, 5, 6, 7), blob(7, 0, 3, 2), blob(1, 0, 9, 2)],
+    inlets: [blob(2, 0, 0, 3), blob(8, 0, 1, 8)],
+    history: [(:flowing, 0); 5],
+  }
+
+  expect_outline_to_match_face(sketch, 2, 1)
 }
 
 test "the least distance to the stone changes no faster than a true distance" (sketch: Sketch) {

@@ -31,6 +31,8 @@ pub type Angle = Int where -360 <= it <= 360
 pub type Small = Int where 0 <= it <= 9
 pub data Blob { x: Small, y: Small, z: Small, size: Small }
 
+pub fn blob(x: Small, y: Small, z: Small, size: Small) -> Blob { Blob { x, y, z, size } }
+
 // The plan of a small lumpy cavity, for a test to generate.
 pub data Sketch {
   seed: u32,

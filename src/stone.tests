@@ -1,4 +1,4 @@
-import ./samples { Blob, Sketch, Small, ball, direction, dumbbell, flowing, quiet }
+import ./samples { Blob, Sketch, Small, ball, blob, direction, dumbbell, flowing, quiet }
 
 // The center of each cell whose content passes the test.
 fn Stone.centers(self, is_wanted: fn(Cell) -> Bool) -> List<Vector> {
@@ -209,8 +209,6 @@ fn expect_matter_to_match_cells(sketch: Sketch) {
 test "at the center of each cell, the matter is what the cell records" (sketch: Sketch) {
   expect_matter_to_match_cells(sketch)
 }
-
-fn blob(x: Small, y: Small, z: Small, size: Small) -> Blob { Blob { x, y, z, size } }
 
 // Checks a sketch in which just one cell is filled short, which generated ones seldom have. Returns
 // the episode that filled it, and what's drawn at its center.
