@@ -18,6 +18,12 @@ pub data Patch { center: Point, half_size: Point }
 
 pub fn Patch.radius(self) -> F64 { @half_size.length() }
 
+pub fn Patch.union(self, other: Patch) -> Patch {
+  low = (@center - @half_size).min(other.center - other.half_size)
+  high = (@center + @half_size).max(other.center + other.half_size)
+  Patch { center: low.mix(high, 0.5), half_size: (high - low) / 2.0 }
+}
+
 // Its points are life size, and are measured from its middle.
 pub type Outline {
   pub readonly slice: Slice,

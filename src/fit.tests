@@ -1,0 +1,148 @@
+import vectors { vec2 }
+import ./cavity { Cavity }
+import ./layout { Count, Gap }
+import ./recipe { Inlet, Lobe, Recipe }
+import ./samples { Angle, Sketch, Small, ball, flowing }
+import ./saw { Cuts }
+import ./stone
+
+fn with_outlines(design: Recipe, count: saw.SliceCount, check: fn([Outline])) {
+  grown = stone.grow(Cavity(design, 24))
+  cuts = Cuts { count, turn: 0.0, tilt: 0.0, spacing: none, thickness: 2.0, size: 1 }
+  check(saw.cut(grown, cuts).filter_map(slice => outline.measure(grown, slice)))
+}
+
+fn straight(width: F64, height: F64, gap: Gap, columns: Count = 1, rows: Count = 1) -> Layout {
+  Layout { size: vec2(width, height), columns, rows, repeat: :straight, spin: 0.0, gap }
+}
+
+// Balls 10 mm in radius, one at the origin and one this far to the right and up.
+fn two_balls(x: recipe.Coordinate, z: recipe.Coordinate) -> Recipe {
+  first = ball([flowing(1.0)])
+  inlet = Inlet { from: [0.0, 0.0, 0.0], to: [0.0, 0.0, 0.0], radius: 9.0 }
+  Recipe {
+    ..first,
+    lobes: first.lobes + [Lobe { center: [x, 0.0, z], radius: 10.0 }],
+    inlets: [inlet],
+  }
+}
+
+test "a slice keeps clear of its own repeats, across and down" {
+  with_outlines(two_balls(0.0, 0.0), 1, shapes => {
+    // With its rind, the ball is from 20.3 to 21 mm across.
+    expect largest_scale(straight(26.0, 500.0, 5.0), shapes) is some(100..=103)
+    expect largest_scale(straight(500.0, 21.0, 0.0), shapes) is some(100..=103)
+  })
+}
+
+test "the scale stops at 10000%, and there's none if 1% doesn't fit" {
+  with_outlines(two_balls(0.0, 0.0), 1, shapes => {
+    expect largest_scale(straight(9000.0, 9000.0, 100.0), shapes) == 10_000
+    expect largest_scale(straight(3.3, 3.3, 3.0), shapes) == 1
+    expect largest_scale(straight(3.2, 3.3, 3.0), shapes) is none
+    expect largest_scale(straight(0.01, 0.01, each(0.0, 100.0), 20, 20), shapes) is none
+  })
+}
+
+test "slanting slices nest, though their boxes overlap" {
+  with_outlines(two_balls(30.0, 30.0), 1, shapes => {
+    expect largest_scale(straight(21.0, 500.0, 0.0), shapes) is some(100..=103)
+  })
+}
+
+test "the scale stops at the first clash, though the pieces would pass each other later" {
+  with_outlines(two_balls(150.0, 0.0), 1, shapes => {
+    // At 100% there would be a ball every 50 mm.
+    expect largest_scale(straight(100.0, 500.0, 0.0), shapes) == 58
+  })
+}
+
+test "pieces that only just miss each other don't stop the scale" {
+  with_outlines(two_balls(150.0, 21.01), 1, shapes => {
+    expect largest_scale(straight(100.0, 500.0, 0.0), shapes) is some(476..=492)
+  })
+}
+
+// For a slow model, the points of a fine mesh that are in an outline, and beside one that isn't.
+fn edge_points(shape: Outline, step: F64) -> List<Point> {
+  count = (shape.box.radius() / step).ceil().to_int() else panic("an outline has a size")
+  var points = List<Point>()
+  for x in -count..=count {
+    for y in -count..=count {
+      at = vec2(F64(x), F64(y)) * step
+      if shape.holds(at)
+          and [vec2(step, 0.0), vec2(0.0, step)].any(
+            way => not shape.holds(at + way) or not shape.holds(at - way)
+          ) {
+        points.push(at)
+      }
+    }
+  }
+
+  points
+}
+
+// Whether a point on a slice's edge is in another slice, or within the gap of one on its edge. This
+// goes by the ticket's words, on this sheet and the 24 around it.
+fn model_clashes(plan: Layout, shapes: [Outline], edges: [List<Point>], scale: F64) -> Bool {
+  var slices = List<(Point, Point, List<Point>)>()
+  for place in 0..plan.columns * plan.rows {
+    (column, row) = (place % plan.columns, place / plan.columns)
+    drop = if plan.repeat is :half_drop and column % 2 == 1 { 0.5 } else { 0.0 }
+    center = plan.size
+      * vec2((F64(column) + 0.5) / F64(plan.columns), (F64(row) + 0.5 + drop) / F64(plan.rows))
+    angle = (F64(place) * plan.spin).to_radians()
+    turn = vec2(angle.cos(), angle.sin())
+    slices.push(
+      (center, turn, edges[place % shapes.size].map(at => center + at.rotate(turn) * scale))
+    )
+  }
+
+  for place, (center, turn, edge) in slices {
+    shape = shapes[place % shapes.size]
+    for other in 0..25 * slices.size {
+      (tile, other_place) = (other % 25, other / 25)
+      if tile == 12 and other_place == place { continue }
+      for point in slices[other_place].2 {
+        at = point + plan.size * vec2(F64(tile % 5 - 2), F64(tile / 5 - 2))
+        if (at - center).length() > shape.box.radius() * scale + plan.gap { continue }
+        if shape.holds((at - center).rotate(vec2(turn.x, -turn.y)) / scale) { return true }
+        if edge.any(own => (own - at).length() < plan.gap) { return true }
+      }
+    }
+  }
+
+  false
+}
+
+test "no outlines come within the gap at the scale or below it, and a fiftieth more is too much" (
+  sketch: Sketch,
+  sides: (Small, Small),
+  grid: (Small, Small),
+  is_dropped: Bool,
+  spin: Angle,
+  gap: Small,
+) {
+  (columns, rows) = (if is_dropped { 2 } else { 1 + grid.0 % 3 }, 1 + grid.1 % 2)
+  plan = Layout {
+    size: vec2(F64(columns * (15 + 6 * sides.0)), F64(rows * (15 + 6 * sides.1))),
+    columns,
+    rows,
+    repeat: if is_dropped { :half_drop } else { :straight },
+    spin: F64(spin),
+    gap: F64(gap),
+  }
+
+  with_outlines(sketch.recipe(), min(3, columns * rows), shapes => {
+    if shapes.is_empty() { return }
+    percent = largest_scale(plan, shapes) else panic("1% fits")
+    edges = shapes.map(shape => edge_points(shape, shape.box.radius() / 120.0))
+    for lower in [percent, percent - percent / 5, percent.ceil_div(2)] {
+      expect not model_clashes(plan, shapes, edges, F64(lower) / 100.0)
+    }
+
+    expect [1.02, 1.01, 1.0].any(
+      more => model_clashes(plan, shapes, edges, more * F64(percent + 1) / 100.0)
+    )
+  })
+}
