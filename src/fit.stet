@@ -28,7 +28,7 @@ data Cover {
 
 // The scale that's reached by rising from 1% until the next would clash, or none if 1% does.
 pub fn largest_scale(plan: Layout, shapes: [Outline]) -> Percent? {
-  widest = shapes.map(shape => shape.box.radius()).max() else panic("a sheet has a slice")
+  widest = outline.largest_radius(shapes)
   clash = parallel.fold(
     plan.place_count(),
     batch_count,

@@ -19,35 +19,83 @@ const fewest_samples_per_ray = 8
 
 pub data Photos { reflected: Picture, transmitted: Picture }
 
-data Lights { reflected: Rgb, transmitted: Rgb }
-type Scene { stone: read Stone, palette: Palette, slice: Slice }
+pub data Lights { reflected: Rgb, transmitted: Rgb }
+pub type Scene { stone: read Stone, palette: Palette, slice: Slice }
 
-pub fn photograph(stone: Stone, slice: Slice) -> Photos {
-  scene = Scene { stone, palette: Palette(stone.cavity), slice }
-  (width, height) = (slice.width, slice.height)
-  pixels = parallel.filled_by(width * height, index => scene.pixel(index % width, index / width))
+// The sums for those of a pixel's rays that have met a slice. The others go on to the paper.
+pub data Exposure { rays: Int = 0, reflected: Rgb = black, density: Rgb = black }
+
+pub fn Scene.new(stone: Stone, slice: Slice) -> Scene {
+  Scene { stone, palette: Palette(stone.cavity), slice }
+}
+
+pub fn Photos.new(width: Size, height: Size, pixels: [Lights]) -> Photos {
   Photos {
     reflected: Picture { width, height, pixels: pixels.map(pixel => pixel.reflected) },
     transmitted: Picture { width, height, pixels: pixels.map(pixel => pixel.transmitted) },
   }
 }
 
+pub fn photograph(stone: Stone, slice: Slice) -> Photos {
+  scene = Scene(stone, slice)
+  (width, height) = (slice.width, slice.height)
+  pixels = parallel.filled_by(width * height, index => scene.pixel(index % width, index / width))
+  Photos(width, height, pixels)
+}
+
+// Each of a pixel's rays samples different depths, so that together they leave no gaps.
+fn ray_phase(x: Int, y: Int, ray: Int) -> F64 {
+  (F64(ray) + noise.uniform(0, noise.lattice_index(x, y, 0))) / F64(ray_offsets.size)
+}
+
 fn Scene.pixel(self, x: Int, y: Int) -> Lights {
-  // Each ray samples different depths, so that together they leave no gaps.
-  jitter = noise.uniform(0, noise.lattice_index(x, y, 0))
-  var reflected = black, density = black
+  var exposure = Exposure {}
   for ray, (right, down) in ray_offsets {
     entry = @slice.point(F64(x) + right, F64(y) + down)
-    (glow, absorbed) = @look_through(entry, (F64(ray) + jitter) / F64(ray_offsets.size))
-    reflected += @surface(entry, glow)
-    density += absorbed
+    (glow, absorbed) = @look_through(entry, ray_phase(x, y, ray))
+    exposure.add(@surface(entry, glow) else cloth, absorbed)
   }
 
-  rays = F32(ray_offsets.size)
-  Lights {
-    reflected: reflected / rays,
-    transmitted: light_table * minerals.transmittance(density / rays),
+  exposure.average()
+}
+
+// Adds the slice's part of a pixel on a sheet. `entry_at` takes a point in the pixel to the
+// polished face, or to none if it's outside the outline. `center` is where the pixel's own center
+// goes.
+pub fn Scene.expose(
+  self,
+  edit exposure: Exposure,
+  center: Vector,
+  entry_at: fn(F64, F64) -> Vector?,
+) {
+  // The depths go by the slice's own picture, so it looks the same wherever it's placed.
+  own = @slice.axes.to_view(center - @slice.corner) / @slice.pixel_size
+  (x, y) = (noise.split(own.x).0, noise.split(own.y).0)
+  for ray, (right, down) in ray_offsets {
+    entry = entry_at(right, down) else continue
+    (glow, absorbed) = @look_through(entry, ray_phase(x, y, ray))
+    if @surface(entry, glow) is some(reflected) { exposure.add(reflected, absorbed) }
   }
+}
+
+fn Exposure.add(edit self, reflected: Rgb, density: Rgb) {
+  @rays += 1
+  @reflected += reflected
+  @density += density
+}
+
+fn Exposure.average(self) -> Lights {
+  Lights {
+    reflected: @reflected / F32(@rays),
+    transmitted: light_table * minerals.transmittance(@density / F32(@rays)),
+  }
+}
+
+pub fn Exposure.on_paper(self, paper: Rgb) -> Lights {
+  if @rays == 0 { return Lights { reflected: paper, transmitted: paper } }
+  Lights { reflected, transmitted } = @average()
+  bare = 1 - F32(@rays) / F32(ray_offsets.size)
+  Lights { reflected: reflected.mix(paper, bare), transmitted: transmitted.mix(paper, bare) }
 }
 
 fn Scene.beneath(self, entry: Vector, depth: F64) -> Vector { entry + @slice.axes.inward * depth }
@@ -78,17 +126,18 @@ fn Scene.look_through(self, entry: Vector, phase: F64) -> (Rgb, Rgb) {
   (glow / F32(samples), density)
 }
 
-// The lamplight that leaves a point of the face, given what comes back from beneath it.
-fn Scene.surface(self, entry: Vector, glow: Rgb) -> Rgb {
+// The lamplight that leaves a point of the face, given what comes back from beneath it. It's none
+// where the backdrop shows.
+fn Scene.surface(self, entry: Vector, glow: Rgb) -> Rgb? {
   matter = @stone.matter_at(entry)
   if matter is :void(clearance) { return @look_into_hollow(entry, clearance) }
-  face = @palette.mineral(matter, entry) else return cloth
+  face = try @palette.mineral(matter, entry)
   face.color.mix(glow * face.color.map(shading.sqrt), 0.6 * (1 - face.cloudiness))
 }
 
-// A hole in the slice shows its wall, or the cloth.
-fn Scene.look_into_hollow(self, entry: Vector, first_clearance: F64) -> Rgb {
-  depth = @wall_depth(entry, first_clearance) else return cloth
+// A hole in the slice shows its wall, unless it goes right through.
+fn Scene.look_into_hollow(self, entry: Vector, first_clearance: F64) -> Rgb? {
+  depth = try @wall_depth(entry, first_clearance)
   wall = @mineral(@beneath(entry, depth)) else panic("the rind covers the cavity")
   normal = @wall_normal(@beneath(entry, max(depth - @slice.pixel_size / 10.0, 0.0)))
   lit(wall.color, normal) * F32(1.0 - 0.4 * depth / @slice.thickness)

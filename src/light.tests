@@ -159,7 +159,7 @@ test "a hole in any slice shows the first thing beneath it, or the cloth if it g
     for pixel in 0..12 * 12 {
       entry = scene.slice.point(F64(pixel % 12), F64(pixel / 12))
       if not scene.is_void_at(entry, 0.0) { continue }
-      (shown, depth) = (scene.surface(entry, black), scene.creep_to_wall(entry))
+      (shown, depth) = (scene.surface(entry, black) else cloth, scene.creep_to_wall(entry))
       if depth > thickness {
         expect shown == cloth
         continue

@@ -56,6 +56,11 @@ pub fn measure(stone: Stone, slice: Slice) -> Outline? {
   }
 }
 
+// None of the outlines reaches farther than this from its middle.
+pub fn largest_radius(shapes: [Outline]) -> F64 {
+  shapes.map(shape => shape.box.radius()).max() else panic("a sheet has a slice")
+}
+
 pub fn Outline.in_stone(self, at: Point) -> Vector {
   @middle + @slice.axes.to_stone(vec3(at.x, at.y, 0.0))
 }
