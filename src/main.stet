@@ -1,12 +1,18 @@
 // agate RECIPE FOLDER [options]
 import cli
+import colors { Color }
 import io
 import system
+import vectors { vec2 }
 import ./cavity { Cavity, Detail }
-import ./light
+import ./dimensions { Dpi, GridSize, SheetSize }
+import ./fit { Percent }
+import ./layout { Gap, Layout, Repeat }
+import ./light { Photos }
 import ./picture { Picture }
 import ./recipe { Length, Recipe }
 import ./saw { Cuts, Degrees, Pixels, Slice, SliceCount }
+import ./sheet { Sheet }
 import ./stone { Stone }
 import ./summary
 
@@ -14,13 +20,21 @@ import ./summary
 data Options {
   recipe: cli.File,
   folder: cli.File,
-  slices: SliceCount = 5,   // how many slices to cut
-  turn: Degrees = 0.0,      // turn the saw about the vertical
-  tilt: Degrees = 0.0,      // 0 cuts upright slices, and 90 flat ones
-  spacing: Length?,         // from one slice to the next (default: spread through the stone)
+  slices: SliceCount = 5,  // how many slices to cut
+  turn: Degrees = 0.0,  // turn the saw about the vertical
+  tilt: Degrees = 0.0,  // 0 cuts upright slices, and 90 flat ones
+  spacing: Length?,  // from one slice to the next (default: spread through the stone)
   thickness: Length = 2.0,  // of each slice
-  size: Pixels = 1200,      // of a picture's longer side
-  cells: Detail = 160,      // how many cells span the cavity's longest side
+  size: Pixels?,  // of a picture's longer side (default: 1200)
+  cells: Detail = 160,  // how many cells span the cavity's longest side
+  sheet: SheetSize?,  // lay the slices out on a seamless sheet of this many millimeters
+  dpi: Dpi?,  // of the sheet (default: 300)
+  grid: GridSize?,  // of places on the sheet (default: 4x6)
+  repeat: Repeat?,  // a half-drop lowers every second column (default: straight)
+  spin: Degrees?,  // turn each place this much farther clockwise than the last (default: 0)
+  gap: Gap?,  // the least paper between slices (default: 3)
+  paper: Color?,  // the sheet's color (default: white)
+  scale: Percent?,  // of life size (default: the largest that fits)
 }
 
 Options is cli.Cli {
@@ -31,6 +45,14 @@ Options is cli.Cli {
   spacing as "--spacing MM"
   thickness as "--thickness MM"
   size as "--size PIXELS"
+  sheet as "--sheet WxH"
+  dpi as "--dpi N"
+  grid as "--grid CxR"
+  repeat as "--repeat"
+  spin as "--spin DEGREES"
+  gap as "--gap MM"
+  paper as "--paper COLOR"
+  scale as "--scale PERCENT"
 }
 
 // The ways that a run can fail. Each one holds the message for the user.
@@ -66,11 +88,74 @@ fn grow_stone(options: Options) -> Stone {
 }
 
 fn cut_stone(grown: Stone, options: Options) -> List<Slice> {
-  Options { turn, tilt, spacing, thickness, size, .. } = options
+  Options { turn, tilt, spacing, thickness, .. } = options
+  size = options.size else 1200
   saw.cut(grown, Cuts { count: options.slices, turn, tilt, spacing, thickness, size }) catch e {
     fail Failure.bad_input(
       "the stone is only {e.stone_depth.to_fixed(1)} mm deep: lower --slices or --spacing"
     )
+  }
+}
+
+// The first option that was given of those that are only for a sheet.
+fn first_sheet_option(options: Options) -> Str? {
+  if options.dpi is not none { return "--dpi" }
+  if options.grid is not none { return "--grid" }
+  if options.repeat is not none { return "--repeat" }
+  if options.spin is not none { return "--spin" }
+  if options.gap is not none { return "--gap" }
+  if options.paper is not none { return "--paper" }
+  if options.scale is not none { return "--scale" }
+  none
+}
+
+fn sheet_pixels(millimeters: F64, dpi: Dpi) -> Pixels {
+  dimensions.pixels_along(millimeters, dpi)
+    else fail Failure.bad_input("each side of --sheet must have 1 to 10000 pixels at --dpi {dpi}")
+}
+
+// The sheet that the options ask for, if any. This refuses all that it can without growing a stone.
+fn sheet_request(options: Options) -> sheet.Request? {
+  SheetSize { width, height } =
+    options.sheet else fail Failure.bad_input("{try first_sheet_option(options)} needs --sheet")
+
+  if options.size is not none {
+    fail Failure.bad_input("--size can't be used with --sheet: use --dpi")
+  }
+
+  grid = options.grid else GridSize { columns: 4, rows: 6 }
+  GridSize { columns, rows } = grid
+  repeat = options.repeat else :straight
+  if repeat is :half_drop and columns % 2 == 1 {
+    fail Failure.bad_input("--grid needs an even number of columns for --repeat half-drop")
+  }
+
+  paper = options.paper else colors.rgb(255, 255, 255)
+  if paper.alpha() != 255 {
+    fail Failure.bad_input("--paper can't be a transparent color")
+  }
+
+  (dpi, spin, gap) = (options.dpi else 300.0, options.spin else 0.0, options.gap else 3.0)
+  sheet.Request {
+    plan: Layout { size: vec2(width, height), columns, rows, repeat, spin, gap },
+    width: sheet_pixels(width, dpi),
+    height: sheet_pixels(height, dpi),
+    paper,
+    scale: options.scale,
+  }
+}
+
+fn arrange_sheet(grown: Stone, slices: [Slice], request: sheet.Request) -> Sheet {
+  from grown
+
+  sheet.arrange(grown, slices, request) catch refusal {
+    fail Failure.bad_input(match refusal {
+      :no_outlines => "no slice has an outline: change --slices or --spacing"
+      :too_few_places(slice_count) =>
+        "--grid has too few places for {slice_count} slices: enlarge it, or lower --slices"
+      :nothing_fits => "not even a scale of 1% fits: enlarge --sheet, or lower --gap or --grid"
+      :too_large(largest) => "--scale can be {largest}% at most on this sheet"
+    })
   }
 }
 
@@ -79,21 +164,37 @@ fn save(folder: Path, name: Str, picture: Picture) {
   Console.print(name)
 }
 
+fn save_photos(folder: Path, stem: Str, photos: Photos) {
+  save(folder, "{stem}-reflected.ppm", photos.reflected)
+  save(folder, "{stem}-transmitted.ppm", photos.transmitted)
+}
+
 fn save_slices(grown: Stone, slices: [Slice], folder: Path) {
   io.make_folders(folder)
   for index, slice in slices {
-    photos = light.photograph(grown, slice)
-    number = (index + 1).zero_pad(3)
-    save(folder, "slice-{number}-reflected.ppm", photos.reflected)
-    save(folder, "slice-{number}-transmitted.ppm", photos.transmitted)
+    save_photos(folder, "slice-{(index + 1).zero_pad(3)}", light.photograph(grown, slice))
   }
 }
 
+fn save_sheet(page: Sheet, folder: Path) {
+  Console.print(page.describe())
+  io.make_folders(folder)
+  save_photos(folder, "sheet", page.photograph())
+}
+
 fn run(options: Options) {
+  request = sheet_request(options)
   grown = grow_stone(options)
   slices = cut_stone(grown, options)
+  page = request.map(wanted => arrange_sheet(grown, slices, wanted))
   Console.print(summary.describe(grown.cells.contents, grown.cavity.recipe.history.size))
-  save_slices(grown, slices, options.folder.path()) catch e { fail Failure.write_failed("{e}") }
+  folder = options.folder.path()
+  match page {
+    some(arranged) => save_sheet(arranged, folder)
+    none => save_slices(grown, slices, folder)
+  } catch e {
+    fail Failure.write_failed("{e}")
+  }
 }
 
 // Prints the message on standard error, with any control characters escaped, and returns the code.

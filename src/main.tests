@@ -187,3 +187,179 @@ test "a floor doesn't count toward sealing an inlet" {
   expect summary_rows([wide_lobe], [short_inlet(1.0)], history, 67)
     == ["1 55.7% none", "2 1.8% none", "3 30.4% none", "4 0.5% 11.6%", "5 none none", all_closed]
 }
+
+// A smooth stone with a red coat and an ivory floor.
+fn write_stone(lobes: Str, inlets: Str) {
+  history =
+    `[{"thickness": 6, "color": "firebrick"}, {"water": "quiet", "thickness": 5, "color": "ivory"}]`
+  write_file(
+    "stone.json",
+    `{"lumpiness": 0, "lobes": [`
+      + lobes
+      + `], "inlets": [`
+      + inlets
+      + `], "history": `
+      + history
+      + "}",
+  )
+}
+
+const round_lobe = `{"center": [0, 0, 0], "radius": 25}`
+const round_lobe_inlet = `{"from": [0, 0, 23], "to": [0, 0, 0], "radius": 2}`
+
+// Its middle slice falls between the lobes.
+fn write_separate_lobes() {
+  write_stone(
+    `{"center": [0, -25, 0], "radius": 15}, {"center": [0, 25, 0], "radius": 15}`,
+    `{"from": [0, -25, 13], "to": [0, -25, 0], "radius": 2}, `
+      + `{"from": [0, 25, 13], "to": [0, 25, 0], "radius": 2}`,
+  )
+}
+
+// What a sheet's run prints, given the shares of the coat, the floor and what's still open.
+fn sheet_printed(shares: [Str; 3], line: Str) -> CommandResult {
+  CommandResult {
+    stdout: "episode   bands  cut off\n      1   {shares[0]}     none\n      2    {shares[1]}     none\n"
+      + "still open: {shares[2]}, never reached: none\n{line}\n"
+      + "sheet-reflected.ppm\nsheet-transmitted.ppm\n",
+  }
+}
+
+fn run_sheet(options: Str) -> CommandResult { run_command("stone.json out --cells 50 {options}") }
+
+test "round slices are as large as fits, or as --scale asks" with scenarios {
+  set_time_limit(120s)
+  (options, line) = each(
+    ("--sheet 55x90", "pixels: 650x1063, places: 24, slices: 3, scale: 20%"),
+    ("--sheet 55x90 --dpi 10 --scale 20", "pixels: 22x35, places: 24, slices: 3, scale: 20%"),
+    ("--sheet 55x90 --dpi 10.5", "pixels: 23x37, places: 24, slices: 3, scale: 20%"),
+    (
+      "--sheet 215.9x279.4 --dpi 30 --grid 3x4 --scale 100",
+      "pixels: 255x330, places: 12, slices: 3, scale: 100%",
+    ),
+  )
+
+  with_tool(() => {
+    write_stone(round_lobe, round_lobe_inlet)
+    expect run_sheet("--slices 3 {options}") == sheet_printed(["54.7%", "2.2%", "43.1%"], line)
+  })
+}
+
+test "lopsided slices nest in a half-drop, turn, and keep clear of their own repeats"
+    with scenarios {
+  (options, line) = each(
+    (
+      "--slices 3 --sheet 60x60 --dpi 100 --grid 4x3 --repeat half-drop --gap 2 --paper midnightblue",
+      "pixels: 236x236, places: 12, slices: 3, scale: 20%",
+    ),
+    (
+      "--slices 1 --sheet 30x60 --dpi 20 --grid 2x1 --gap 2 --spin 120",
+      "pixels: 24x47, places: 2, slices: 1, scale: 19%",
+    ),
+    (
+      "--slices 1 --sheet 18x40 --dpi 150 --grid 1x1 --gap 5",
+      "pixels: 106x236, places: 1, slices: 1, scale: 17%",
+    ),
+  )
+
+  with_tool(() => {
+    write_stone(round_lobe + `, {"center": [32, 0, 14], "radius": 16}`, round_lobe_inlet)
+    expect run_sheet(options) == sheet_printed(["57.6%", "2.1%", "40.3%"], line)
+  })
+}
+
+test "a slice with no outline is left out, and a sheet needs one that has" with scenarios {
+  with_tool(() => {
+    write_separate_lobes()
+    expect run_sheet("--slices 1 --sheet 17x30")
+      == refusal(2, "no slice has an outline: change --slices or --spacing")
+    expect run_sheet("--slices 3 --sheet 17x30 --grid 2x1") == sheet_printed(
+      ["73.1%", "5.1%", "21.8%"],
+      "pixels: 201x354, places: 2, slices: 2, scale: 18%",
+    )
+  })
+}
+
+test "a --scale that's too large is refused with the default one" with scenarios {
+  with_tool(() => {
+    write_stone(round_lobe, round_lobe_inlet)
+    expect run_sheet("--slices 3 --sheet 55x90 --scale 21")
+      == refusal(2, "--scale can be 20% at most on this sheet")
+  })
+}
+
+test "a sheet's run saves just the two sheets, as its options say" with scenarios {
+  grown = stone.grow(Cavity(recipe.parse(pebble), 12))
+  slices = saw.cut(grown, Cuts {
+    count: 3,
+    turn: 30.0,
+    tilt: 0.0,
+    spacing: none,
+    thickness: 2.0,
+    size: 1200,
+  })
+
+  plan = Layout {
+    size: vec2(50.0, 70.0),
+    columns: 2,
+    rows: 3,
+    repeat: :half_drop,
+    spin: -37.5,
+    gap: 0.5,
+  }
+
+  request = sheet.Request { plan, width: 39, height: 55, paper: colors.rgb(1, 2, 3), scale: 60 }
+  photos = sheet.arrange(grown, slices, request).photograph()
+  with_tool(() => {
+    options = "--sheet 50x70 --dpi 20 --grid 2x3 --repeat half-drop --spin -37.5 --gap 0.5 "
+      + "--paper #010203 --scale 60"
+    expect run_command("pebble.json out --cells 12 --slices 3 --turn 30 {options}").exit_code == 0
+    expect saved("out/sheet-reflected.ppm") == photos.reflected.ppm()
+    expect saved("out/sheet-transmitted.ppm") == photos.transmitted.ppm()
+    expect saved("out/sheet-transmitted.ppm").starts_with("P6\n39 55\n255\n".bytes + [1, 2, 3])
+    expect saved("out/slice-001-reflected.ppm").is_empty()
+  })
+}
+
+test "a bad sheet is refused by its option's name, with nothing printed or saved" with scenarios {
+  (options, name) = each(
+    ("--sheet 60", "--sheet"),
+    ("--sheet 60x60x60", "--sheet"),
+    ("--sheet 0x60", "--sheet"),
+    ("--sheet 60x-60", "--sheet"),
+    ("--sheet nanx60", "--sheet"),
+    ("--sheet 60x847", "--sheet"),
+    ("--sheet 60x60 --dpi 9", "--dpi"),
+    ("--sheet 60x60 --dpi 2401", "--dpi"),
+    ("--sheet 60x60 --grid 0x6", "--grid"),
+    ("--sheet 60x60 --grid 4x21", "--grid"),
+    ("--sheet 60x60 --grid 2x2", "--grid"),
+    ("--sheet 60x60 --slices 3 --grid 3x3 --repeat half-drop", "--grid"),
+    ("--sheet 60x60 --repeat brick", "--repeat"),
+    ("--sheet 60x60 --spin -361", "--spin"),
+    ("--sheet 60x60 --gap -1", "--gap"),
+    ("--sheet 600x900 --dpi 10 --gap 101", "--gap"),
+    ("--sheet 60x60 --gap 10", "--gap"),
+    ("--sheet 60x60 --paper rde", "--paper"),
+    ("--sheet 60x60 --paper #fff8", "--paper"),
+    ("--sheet 60x60 --scale 0", "--scale"),
+    ("--sheet 60x60 --scale 2.5", "--scale"),
+    ("--sheet 60x60 --scale 10001", "--scale"),
+    ("--sheet 60x60 --size 1200", "--size"),
+    ("--dpi 300", "--dpi"),
+    ("--grid 4x6", "--grid"),
+    ("--repeat straight", "--repeat"),
+    ("--spin 0", "--spin"),
+    ("--gap 3", "--gap"),
+    ("--paper white", "--paper"),
+    ("--scale 1", "--scale"),
+  )
+
+  with_tool(() => {
+    refused = run_command("pebble.json out --cells 12 {options}")
+    expect refused.exit_code == 2
+      and refused.stdout == ""
+      and refused.stderr.lines()[0].contains(name)
+    expect saved("out/sheet-reflected.ppm").is_empty()
+  })
+}

@@ -27,6 +27,8 @@ pub type Refusal =
 pub type Sheet { stone: read Stone, request: Request, shapes: List<Outline>, scale: Percent }
 
 pub fn arrange(stone: Stone, slices: [Slice], request: Request) -> Sheet {
+  from stone
+
   shapes = parallel.map(slices, slice => outline.measure(stone, slice)).filter_map(shape => shape)
   if shapes.is_empty() { fail Refusal.no_outlines }
   if shapes.size > request.plan.place_count() { fail Refusal.too_few_places(shapes.size) }
