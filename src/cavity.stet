@@ -360,10 +360,14 @@ pub fn Cavity.distance_outside(self, at: Vector) -> F64 {
   -max(depth_in_lobes(@recipe, at), depth_in_inlets(@recipe, at))
 }
 
-// The most that `distance_outside` changes over a millimeter.
-pub fn Cavity.steepest(self) -> F64 {
+// `distance_outside` for the lobes alone and for the inlets alone, each with the most that it
+// changes over a millimeter.
+pub fn Cavity.distances_outside(self, at: Vector) -> [(F64, F64); 2] {
   swell = most_swell * @recipe.lumpiness * 2.0 * swells_per_radius * noise.steepest
-  (1.0 + swell) * depth_scale(@recipe)
+  [
+    (-depth_in_lobes(@recipe, at), (1.0 + swell) * depth_scale(@recipe)),
+    (-depth_in_inlets(@recipe, at), 1.0),
+  ]
 }
 
 // How fast bands grow at a point, from just over 0 to 1. An inlet's current keeps them thin, so

@@ -107,9 +107,13 @@ fn Palette.crust(self, at: Vector) -> Mineral? {
 // No part of the stone is nearer to a point than this, though it may be several times as far. It's
 // 0 or less just in the rind and all that it encloses.
 pub fn Palette.least_distance(self, at: Vector) -> F64 {
-  (depth, steepest) = (@cavity.distance_outside(at), @cavity.steepest())
-  beyond_rind = depth - @rind * @texture(at).kept()
-  max((depth - @rind) / steepest, beyond_rind / (steepest + steepest_rind))
+  kept = @rind * @texture(at).kept()
+  var least = F64.infinity()
+  for (depth, steepest) in @cavity.distances_outside(at) {
+    least = min(least, max((depth - @rind) / steepest, (depth - kept) / (steepest + steepest_rind)))
+  }
+
+  least
 }
 
 // A box that holds the whole stone, with its rind.
