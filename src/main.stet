@@ -65,6 +65,10 @@ claim before light.photograph(shown, _) {
   last stone.grow returned grown and identical(shown, grown)
 }
 
+claim before sheet.Sheet.photograph(page) {
+  last stone.grow returned grown and identical(page.stone, grown)
+}
+
 fn read_recipe(options: Options) -> Recipe {
   source = io.read(options.recipe.path()) catch e { fail Failure.bad_input("{e}") }
   recipe.parse(source) catch e { fail Failure.bad_input("{options.recipe.text()}: {e}") }
@@ -183,6 +187,11 @@ fn save_sheet(page: Sheet, folder: Path) {
 }
 
 fn run(options: Options) {
+  // A run that's refused prints nothing, and leaves no file or folder.
+  claim if fails :bad_input(_) {
+    Console.print never called and io.save never called and io.make_folders never called
+  }
+
   request = sheet_request(options)
   grown = grow_stone(options)
   slices = cut_stone(grown, options)

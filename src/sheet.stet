@@ -24,10 +24,27 @@ pub type Refusal =
   | nothing_fits
   | too_large(largest: Percent)
 
-pub type Sheet { stone: read Stone, request: Request, shapes: List<Outline>, scale: Percent }
+pub type Sheet {
+  pub readonly stone: read Stone,
+  request: Request,
+  shapes: List<Outline>,
+  scale: Percent,
+}
+  // Every slice has a place.
+  claim 1 <= @shapes.size <= @request.plan.columns * @request.plan.rows
 
 pub fn arrange(stone: Stone, slices: [Slice], request: Request) -> Sheet {
   from stone
+  claim if succeeds {
+    identical(result.stone, stone) and identical(result.request, request)
+  }
+
+  // The scale is the one that was asked for, or else the default, and is never above the default.
+  claim if succeeds {
+    fit.largest_scale(request.plan, result.shapes) is some(largest)
+      and result.scale == (request.scale else largest)
+      and result.scale <= largest
+  }
 
   shapes = parallel.map(slices, slice => outline.measure(stone, slice)).filter_map(shape => shape)
   if shapes.is_empty() { fail Refusal.no_outlines }
@@ -53,6 +70,8 @@ fn Sheet.magnification(self) -> F64 { F64(@scale) / 100.0 }
 
 // Each pixel's rays go to the stone itself, so no picture is ever scaled or turned.
 pub fn Sheet.photograph(self) -> Photos {
+  claim before light.Scene.new(shown, _) { identical(shown, @stone) }
+
   Request { width, height, .. } = @request
   pixel_size = @pixel_size().max_abs_component() / @magnification()
   scenes = @shapes.map(shape => Scene(@stone, Slice { ..shape.slice, pixel_size }))
