@@ -7,7 +7,7 @@ import ./saw { Cuts }
 import ./stone
 
 fn with_outlines(design: Recipe, count: saw.SliceCount, check: fn([Outline])) {
-  grown = stone.grow(Cavity(design, 24))
+  grown = stone.grow(Cavity(design, 28))
   cuts = Cuts { count, turn: 0.0, tilt: 0.0, spacing: none, thickness: 2.0, size: 1 }
   check(saw.cut(grown, cuts).filter_map(slice => outline.measure(grown, slice)))
 }
@@ -60,6 +60,54 @@ test "the scale stops at the first clash, though the pieces would pass each othe
 test "pieces that only just miss each other don't stop the scale" {
   with_outlines(two_balls(150.0, 21.01), 1, shapes => {
     expect largest_scale(straight(100.0, 500.0, 0.0), shapes) is some(476..=492)
+  })
+}
+
+// A slow model for slices of two disks, each at `offset` from the middle. It tries every percent.
+fn scale_for_disks(plan: Layout, offset: Point, radius: F64) -> Int {
+  for percent in 1..=10_000 {
+    scale = F64(percent) / 100.0
+    centers = List.filled_by(2 * plan.place_count(), disk => {
+      site = plan.site_of(disk / 2)
+      plan.center(site) + offset.rotate(plan.heading(site)) * scale * F64(disk % 2 * 2 - 1)
+    })
+
+    for disk, center in centers {
+      for other in 0..=disk {
+        apart = center - centers[other]
+        for around in 0..9 {
+          tile = (apart / plan.size).map(F64.round) + vec2(F64(around % 3 - 1), F64(around / 3 - 1))
+          is_same_slice = disk / 2 == other / 2 and tile == Point.zero()
+          room = (apart - tile * plan.size).length() - 2.0 * radius * scale
+          if room < plan.gap and not is_same_slice { return percent - 1 }
+        }
+      }
+    }
+  }
+
+  10_000
+}
+
+test "pieces that are far apart keep clear of slices that are many tiles away" (
+  far: (Small, Small),
+  sides: (Small, Small),
+  repeat: layout.Repeat,
+  spin: Angle,
+  gap: Small,
+) {
+  (x, z) = (F64(30 + 19 * far.0), F64(47 * far.1 - 200))
+  plan = Layout {
+    ..straight(F64(40 + 17 * sides.0), F64(40 + 23 * sides.1), F64(gap) / 3.0, 2),
+    repeat,
+    spin: F64(spin),
+  }
+
+  with_outlines(two_balls(x, z), 1, shapes => {
+    // The rind is 0.15 to 0.5 mm thick, and so may also move the middle by 0.25 mm.
+    offset = vec2(x, -z) / 2.0
+    expect scale_for_disks(plan, offset, 10.75)
+      <= (largest_scale(plan, shapes) else 0)
+      <= scale_for_disks(plan, offset, 9.9)
   })
 }
 

@@ -99,6 +99,25 @@ test "a slice that's turned and runs off the bottom is whole and unmirrored once
   }
 }
 
+test "a slice that's several sheets wide or tall is whole once they're tiled" {
+  first = ball([flowing(3.0), quiet(4.0)])
+  lobes = first.lobes + [Lobe { center: [60.0, 0.0, 60.0], radius: 8.0 }]
+  grown = stone.grow(Cavity(Recipe { ..first, lobes }, 54))
+  slices =
+    saw.cut(grown, Cuts { count: 1, turn: 0.0, tilt: 0.0, spacing: none, thickness: 2.0, size: 40 })
+  (width, height) = each((24, 90), (90, 26))
+  narrow = on_green(straight(vec2(F64(width), F64(height))), width, height, 100)
+  tile = arrange(grown, slices, narrow).photograph().transmitted
+  roomy = on_green(straight(vec2(90.0, 90.0)), 90, 90, 100)
+  whole = arrange(grown, slices, roomy).photograph().transmitted
+  expect tile.pixels.count(pixel => pixel != green) == whole.pixels.count(pixel => pixel != green)
+  expect whole.pixels.count(pixel => pixel != green) > 200
+  for index, pixel in whole.pixels {
+    (x, y) = (index % 90 - 45 + width / 2, index / 90 - 45 + height / 2)
+    if pixel != green { expect difference(pixel, tile.tiled(x, y)) < 1e-4 }
+  }
+}
+
 // A slow model of what's on the paper at a point: the matter of each slice that's there, from this
 // sheet and the 24 around it.
 fn Sheet.matter_under(self, palette: Palette, at: Point) -> List<stone.Matter> {
