@@ -52,13 +52,14 @@ pub proof fn tiles_are_alike(layout: Layout, site: Site, other: Site, right: Int
   claim layout.place_at(other) == layout.place_at(site)
   claim layout.half_rows(other) == layout.half_rows(site) + 2 * down * layout.rows
 
+  // The place goes by these two remainders alone.
   tiles_keep_remainder(site.column, other.column, right, layout.columns)
   tiles_keep_remainder(site.row, other.row, down, layout.rows)
 }
 
 proof fn tiles_keep_remainder(from: Int, to: Int, tiles: Int, count: Count) {
   require to == from + tiles * count
-  claim to.floor_mod(count) == from.floor_mod(count) by { cases count }
+  claim to.floor_mod(count) == from.floor_mod(count)
 }
 
 pub fn Layout.place_size(self) -> Point { @size / vec2(F64(@columns), F64(@rows)) }
