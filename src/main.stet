@@ -120,8 +120,10 @@ fn sheet_pixels(millimeters: F64, dpi: Dpi) -> Pixels {
 
 // The sheet that the options ask for, if any. This refuses all that it can without growing a stone.
 fn sheet_request(options: Options) -> sheet.Request? {
-  SheetSize { width, height } =
-    options.sheet else fail Failure.bad_input("{try first_sheet_option(options)} needs --sheet")
+  SheetSize { width, height } = options.sheet else {
+    name = first_sheet_option(options) else return none
+    fail Failure.bad_input("{name} needs --sheet")
+  }
 
   if options.size is not none {
     fail Failure.bad_input("--size can't be used with --sheet: use --dpi")
