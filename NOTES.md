@@ -39,7 +39,9 @@ None.
 - A channel closes at the place where the coats reach its axis, all the way across. What lies
   between there and `from` keeps its water.
 - A cell along an axis may count as open though its center is drawn as a band. One at the place
-  where a channel closes may count as a band though the coat is just short of its center.
+  where a channel closes may count as a band though the coat is just short of its center. That
+  center is drawn as any point between cells is: as the later band, the crystal or the hollow of a
+  chamber beside it.
 - A cell that two axes pass through stays open until the coats have reached both.
 - A floor buries an inlet once it covers `from`, which it judges by the center of the nearest cell.
   It fills the other cells of a channel by their centers too.
@@ -66,6 +68,7 @@ None.
   picture. So a speck can move a slice's middle, lower the scale, or take a place by itself. Only
   one under about a millionth of the stone's length may be missed.
 - A slice may be larger than its place, or than the sheet, if its pieces pass between the others.
+  The gap doesn't apply between its own pieces.
 - The lamp turns with a slice, so its hollows are shaded as in its own picture. The paper doesn't
   tint a backlit slice.
 - A pixel that an outline's edge crosses is a blend of the slice and the paper. The gap is between

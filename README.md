@@ -30,6 +30,37 @@ few cells is a fair trial of its radius. The cells decide when any other passage
 Bands stay sharp at any `--size`. The exit code is 2 for a bad recipe or option, and 3 if a picture
 can't be saved. A closed pipe, as with `| head`, ends the run with 141 before the series is done.
 
+## A seamless sheet
+
+With `--sheet`, the slices are laid out on a sheet that's ready to print and to tile, and the run
+saves just `sheet-reflected.ppm` and `sheet-transmitted.ppm`. This one is A4, with red slices on
+navy and every second column upside down. It takes about 45 seconds on four cores.
+
+    tmp/agate recipes/carnelian.json tmp/paper --sheet 210x297 --spacing 5 \
+      --grid 4x8 --repeat half-drop --spin 180 --paper '#14213d'
+
+After the table it prints `pixels: 2480x3508, places: 32, slices: 5, scale: 50%`.
+
+| Option | Default | Meaning |
+|-|-|-|
+| `--sheet WxH` | | Its sides in millimeters. Each may have 1 to 10000 pixels (four minutes or more, and 5 GB) |
+| `--dpi N` | 300 | From 10 to 2400. It doesn't affect the scale, so a low one gives a quick trial |
+| `--grid CxR` | 4x6 | Columns and rows of places, each from 1 to 20. Every slice needs a place |
+| `--repeat NAME` | `straight` | `half-drop` lowers columns 2, 4 and so on by half a row, and needs an even number |
+| `--spin DEGREES` | 0 | Turns each place this much farther clockwise than the one before, from -360 to 360 |
+| `--gap MM` | 3 | The least paper between two outlines, from 0 to 100 |
+| `--paper COLOR` | `white` | As in a recipe. It shows around the slices and through their holes, in both lights |
+| `--scale PERCENT` | see below | A whole percent, where 100 is life size. It can't be more than the default |
+
+These need `--sheet`, and `--size` can't be used with it.
+
+A slice's outline is the rock, bands, crystals and hollows of its polished face, and a slice with
+none is left out. The others fill the places in reading order, and start over after the last. Each
+is centered by the box around its outline. What runs off one edge comes back at the opposite one.
+
+The default scale rises from 1%, to 10000% at most, until the next percent would bring two outlines
+within the gap, on one sheet or across tiled ones. It goes by their real shapes, so they can nest.
+
 ## A recipe
 
     {
@@ -101,7 +132,17 @@ up to eight cells on. Proved of what each point is made of (src/matter.stet):
   levels, and is never more than the floor's thickness.
 
 It's also proved that a run grows one stone, from the recipe and `--cells` alone, and that every
-picture is taken of it (src/main.stet). The proofs don't rule out a crash.
+picture and sheet is taken of it (src/main.stet). A run that's refused once its options are read
+saves nothing, and has nothing on standard output.
+
+Proved of a sheet (src/sheet.stet and src/layout.stet):
+
+- It has a place for each outline that was found.
+- Its scale is the one that `--scale` asks for, or else the default, and is never above the default.
+  Finding the default is only tested.
+- Its places and their half-drops repeat from tile to tile. Drawing them is only tested.
+
+The proofs don't rule out a crash.
 
 Only tested:
 
@@ -111,9 +152,12 @@ Only tested:
   or a lining is. Among lumps, a coat's thickness is only approximate (see NOTES.md).
 - That a channel closes in the layer in which the coats reach its axis, at any `--cells`, and so the
   rule of 12.5 (src/sealing.tests).
-- That each cell's center is drawn as what the cell records, except in the last of a channel (see
-  NOTES.md), that coats leave no holes, and that a floor is drawn from its own chamber's level.
+- That each cell's center is drawn as what the cell records, or in the last of a channel as NOTES.md
+  says, that coats leave no holes, and that a floor is drawn from its own chamber's level.
 - Where the slices lie, that floors are level in the lit pictures at any angle, that slices repeat
   from run to run and from series to series, the lighting, the summary, and the files.
+- That a sheet's outlines keep their gap, and that measuring them costs under a fiftieth of the
+  scale (src/fit.tests). That it has no seam, and that its slices are whole, unmirrored and to scale,
+  and look as in their own pictures (src/sheet.tests).
 
 The ranges of a recipe and of the options are checked as they're read.
