@@ -139,7 +139,7 @@ Proved of a sheet (src/sheet.stet and src/layout.stet):
 
 - It has a place for each outline that was found.
 - Its scale is the one that `--scale` asks for, or else the default, and is never above the default.
-  Finding the default is only tested.
+  Reading that option and finding the default are only tested.
 - Its places and their half-drops repeat from tile to tile. Drawing them is only tested.
 
 The proofs don't rule out a crash.
