@@ -1,7 +1,11 @@
 # Notes
 
 ## Open questions
-None.
+- What should a nudge do that would make two outlines overlap, or come closer than the gap? The
+  ticket for `--nudge` doesn't list that among its refusals, but doesn't lift rule 9 either. Neither
+  the slice's position nor the scale may give way, so the run is refused with exit code 2, and the
+  message names `--nudge` and the two places. To get closer, give the settled `--scale` and a
+  smaller `--gap`. Slices can never overlap.
 
 ## Rules that must always hold
 1. A chamber gets no new bands once it has lost its connection to an inlet.
@@ -21,6 +25,9 @@ None.
    slice's own repeats count too.
 10. Tiled sheets have no seam.
 11. Every slice on a sheet comes from the one stone, whole, unmirrored and at the printed scale.
+12. On a saved sheet, each nudged slice is exactly where it was asked to be, and no other has moved.
+13. A run whose nudges are all zero gives the same pictures as one without `--nudge`.
+14. Nudging never changes the scale. The default is the one that the sheet has without nudges.
 
 ## Other rules
 - Water passes only between cells that share a face. A wall between lobes or inlets stops it however
@@ -73,3 +80,6 @@ None.
   tint a backlit slice.
 - A pixel that an outline's edge crosses is a blend of the slice and the paper. The gap is between
   the outlines themselves, so such a pixel may reach into it.
+- Nudges are judged all together, by where the slices end up, and only at the sheet's own scale. So
+  two slices may swap places, and a smaller `--scale` usually leaves more room to nudge.
+- `--scale` can't be more than the default, even if the nudges would make room for it.
