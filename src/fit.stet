@@ -1,9 +1,10 @@
-// How large the slices on a sheet can be.
+// How large the slices on a sheet can be, and whether they still fit once they're nudged.
 //
 // A scale may fit though a smaller one doesn't, once one piece has passed another. So this looks
 // for the first percent at which two outlines clash, which means that they aren't over a gap apart.
 import parallel
-import ./layout { Layout, Site }
+import vectors { vec2 }
+import ./layout { Layout, Site, round_down }
 import ./outline { Outline, Patch, Point }
 
 const most_percent = 10_000
@@ -28,6 +29,8 @@ data Cover {
 
 // The scale that's reached by rising from 1% until the next would clash, or none if 1% does.
 pub fn largest_scale(plan: Layout, shapes: [Outline]) -> Percent? {
+  require plan.nudges.is_empty()  // The search finds a slice's neighbors by the grid.
+
   widest = outline.largest_radius(shapes)
   clash = parallel.fold(
     plan.place_count(),
@@ -56,7 +59,7 @@ fn first_clash_at(plan: Layout, shapes: [Outline], site: Site, widest: F64, limi
     var rows = if columns == 0 { 1 } else { 0 }
     while clash > 1 and (F64(rows.abs()) - 0.5) * height <= plan.gap + growth * F64(clash) {
       other = Site { column: site.column + columns, row: site.row + rows }
-      clash = Pair(plan, shapes, site, other).first_clash(clash)
+      clash = Pair(plan, shapes, site, other).first_clash(1, clash)
 
       // In a later column, the rows go 0, 1, -1, 2, -2 and so on.
       rows = if columns > 0 and rows > 0 { -rows } else { rows.abs() + 1 }
@@ -68,11 +71,52 @@ fn first_clash_at(plan: Layout, shapes: [Outline], site: Site, widest: F64, limi
   clash
 }
 
+// The first two places whose slices the nudges make clash, at a scale that fits without them.
+pub fn crowded_places(plan: Layout, shapes: [Outline], scale: Percent) -> (Int, Int)? {
+  for first in 0..plan.place_count() {
+    for second in first + 1..plan.place_count() {
+      (site, other) = (plan.site_of(first), plan.site_of(second))
+
+      // Slices that move alike stay as far apart as they were, as a slice and its own repeats do.
+      if plan.nudge_at(site) == plan.nudge_at(other) { continue }
+      if clashes_on_any_tile(plan, shapes, site, other, scale) { return (first, second) }
+    }
+  }
+
+  none
+}
+
+// Whether a site's slice clashes with another's, or with any repeat of it, at just this scale.
+fn clashes_on_any_tile(
+  plan: Layout,
+  shapes: [Outline],
+  site: Site,
+  other: Site,
+  scale: Percent,
+) -> Bool {
+  pair = Pair(plan, shapes, site, other)
+  radii = pair.first.shape.box.radius() + pair.second.shape.box.radius()
+  reach = vec2(1.0, 1.0) * (radii * F64(scale) / 100.0 + plan.gap)
+  (low, high) = ((-reach - pair.apart) / plan.size, (reach - pair.apart) / plan.size)
+  for right in round_down(low.x)..=round_down(high.x) {
+    for down in round_down(low.y)..=round_down(high.y) {
+      repeat = Site {
+        column: other.column + right * plan.columns,
+        row: other.row + down * plan.rows,
+      }
+
+      if Pair(plan, shapes, site, repeat).first_clash(scale, scale + 1) == scale { return true }
+    }
+  }
+
+  false
+}
+
 fn Pair.new(plan: Layout, shapes: [Outline], first: Site, second: Site) -> Pair {
   Pair {
     first: Turned(plan, shapes, first),
     second: Turned(plan, shapes, second),
-    apart: plan.center(second) - plan.center(first),
+    apart: plan.middle(second) - plan.middle(first),
     gap: plan.gap,
   }
 }
@@ -81,14 +125,14 @@ fn Pair.swapped(self) -> Pair {
   Pair { first: @second, second: @first, apart: -@apart, gap: @gap }
 }
 
-// The first percent at which the two clash, or `limit` if that's less.
-fn Pair.first_clash(self, limit: Int) -> Int {
+// The first percent from `lowest` on at which the two clash, or `limit` if that's less.
+fn Pair.first_clash(self, lowest: Int, limit: Int) -> Int {
   var first = Cover { patch: @first.shape.box }, second = Cover { patch: @second.shape.box }
-  @search(edit first, edit second, 1, limit)
+  @search(edit first, edit second, lowest, limit)
 }
 
-// The same for a part of each, from the `lowest` percent on. Patches that are too small to divide
-// are taken to clash, so any error comes out of the scale and not the gap.
+// The same for a part of each. Patches that are too small to divide are taken to clash, so no error
+// comes out of the gap.
 fn Pair.search(self, edit first: Cover, edit second: Cover, lowest: Int, limit: Int) -> Int {
   (some(own), some(facing)) = (first.patch, second.patch) else return limit
   if own.radius() < facing.radius() {

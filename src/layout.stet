@@ -16,6 +16,7 @@ pub data Layout {
   repeat: Repeat,
   spin: Degrees,
   gap: Gap,
+  nudges: Map<Int, Point> = Map(),  // how far the slice in a place is moved across the paper
 } where repeat is :straight or columns % 2 == 0
 
 // A place of the endless pattern. The sheet itself has those from column 0 and row 0.
@@ -68,6 +69,13 @@ pub fn Layout.center(self, site: Site) -> Point {
   vec2(F64(site.column) + 0.5, F64(@half_rows(site)) / 2.0) * @place_size()
 }
 
+pub fn Layout.nudge_at(self, site: Site) -> Point { @nudges.get(@place_at(site)) else Point.zero() }
+
+// Where the middle of a site's slice goes.
+pub fn Layout.middle(self, site: Site) -> Point { @center(site) + @nudge_at(site) }
+
+pub fn Layout.without_nudges(self) -> Layout { Layout { ..self, nudges: Map() } }
+
 // Which way the right of a site's slice points. As y points down, a positive spin is clockwise.
 pub fn Layout.heading(self, site: Site) -> Point {
   space.direction_from_degrees<F64>(F64(@place_at(site)) * @spin)
@@ -81,3 +89,6 @@ pub fn Layout.slice_at(self, site: Site, slice_count: Size) -> Size {
 
   @place_at(site) % slice_count
 }
+
+// Rounds a count of pixels, rows or tiles, which may be negative.
+pub fn round_down(count: F64) -> Int { count.floor().to_int() else panic("lengths are bounded") }

@@ -24,3 +24,11 @@ test "slices start over after the last, and each place is turned farther clockwi
 test "the last place is above and to the left of the first" {
   expect dropped.place_at(Site { column: -1, row: -1 }) == 11
 }
+
+test "a nudge counts from the dropped center, on every tile, and moves no other slice" {
+  nudged = Layout { ..dropped, nudges: Map.of_pairs([(11, vec2(4.0, -2.5))]) }
+  expect nudged.middle(nudged.site_of(11)) == vec2(74.0, 27.5)
+  expect nudged.middle(Site { column: -1, row: -1 }) == vec2(-6.0, -2.5)
+  other = nudged.site_of(each(0..11))
+  expect nudged.middle(other) == dropped.center(other)
+}

@@ -1,5 +1,6 @@
 // Recipes and helpers for the other tests.
 import colors
+import ./outline { Point }
 import ./recipe { Episode, Inlet, Length, Lobe, Recipe, Vector, Water }
 
 pub fn flowing(thickness: Length) -> Episode {
@@ -32,6 +33,22 @@ pub type Small = Int where 0 <= it <= 9
 pub data Blob { x: Small, y: Small, z: Small, size: Small }
 
 pub fn blob(x: Small, y: Small, z: Small, size: Small) -> Blob { Blob { x, y, z, size } }
+
+pub type Hundredths = Int where -100 <= it <= 100
+
+// A nudge for a test to generate, as shares of the sheet's sides.
+pub data Shift { right: Hundredths, down: Hundredths }
+
+// The nudges for a sheet of this size, given each place's shift, if it has one.
+pub fn nudges(shifts: [Shift?], size: Point) -> Map<Int, Point> {
+  var offsets = Map<Int, Point>()
+  for place, shift in shifts {
+    Shift { right, down } = shift else continue
+    offsets[place] = Point { x: F64(right), y: F64(down) } / 100.0 * size
+  }
+
+  offsets
+}
 
 // The plan of a small lumpy cavity, for a test to generate.
 pub data Sketch {

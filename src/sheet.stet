@@ -4,7 +4,7 @@ import parallel
 import shading
 import vectors { vec2 }
 import ./fit { Percent }
-import ./layout { Layout, Site }
+import ./layout { Layout, Site, round_down }
 import ./light { Exposure, Photos, Scene }
 import ./outline { Outline, Point }
 import ./saw { Pixels, Slice }
@@ -83,8 +83,6 @@ pub fn Sheet.photograph(self) -> Photos {
 
   Photos(width, height, pixels)
 }
-
-fn round_down(count: F64) -> Int { count.floor().to_int() else panic("lengths are bounded") }
 
 // A row of pixels shows every slice that reaches it, from this tile or from one above or below.
 fn Sheet.expose_row(self, scenes: [Scene], y: Int) -> List<Exposure> {
