@@ -74,6 +74,11 @@ pub fn Layout.nudge_at(self, site: Site) -> Point { @nudges.get(@place_at(site))
 // Where the middle of a site's slice goes.
 pub fn Layout.middle(self, site: Site) -> Point { @center(site) + @nudge_at(site) }
 
+// The farthest that any slice is nudged up or down.
+pub fn Layout.largest_vertical_nudge(self) -> F64 {
+  @nudges.map((_, offset) => offset.y.abs()).max() else 0.0
+}
+
 pub fn Layout.without_nudges(self) -> Layout { Layout { ..self, nudges: Map() } }
 
 // Which way the right of a site's slice points. As y points down, a positive spin is clockwise.

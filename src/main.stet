@@ -161,6 +161,9 @@ fn arrange_sheet(grown: Stone, slices: [Slice], request: sheet.Request) -> Sheet
         "--grid has too few places for {slice_count} slices: enlarge it, or lower --slices"
       :nothing_fits => "not even a scale of 1% fits: enlarge --sheet, or lower --gap or --grid"
       :too_large(largest) => "--scale can be {largest}% at most on this sheet"
+      :crowded((first, second), scale) =>
+        "--nudge brings the slices in places {first} and {second} within the gap at {scale}%: "
+          + "move them apart, or lower --scale"
     })
   }
 }

@@ -23,6 +23,7 @@ pub type Refusal =
   | too_few_places(slice_count: Int)
   | nothing_fits
   | too_large(largest: Percent)
+  | crowded(places: (Int, Int), scale: Percent)
 
 pub type Sheet {
   pub readonly stone: read Stone,
@@ -40,8 +41,9 @@ pub fn arrange(stone: Stone, slices: [Slice], request: Request) -> Sheet {
   }
 
   // The scale is the one that was asked for, or else the default, and is never above the default.
+  // That's the default of the sheet without its nudges.
   claim if succeeds {
-    fit.largest_scale(request.plan, result.shapes) is some(largest)
+    fit.largest_scale(request.plan.without_nudges(), result.shapes) is some(largest)
       and result.scale == (request.scale else largest)
       and result.scale <= largest
   }
@@ -50,9 +52,15 @@ pub fn arrange(stone: Stone, slices: [Slice], request: Request) -> Sheet {
   if shapes.is_empty() { fail Refusal.no_outlines }
   if shapes.size > request.plan.place_count() { fail Refusal.too_few_places(shapes.size) }
 
-  largest = fit.largest_scale(request.plan, shapes) else fail Refusal.nothing_fits
+  largest = fit.largest_scale(request.plan.without_nudges(), shapes) else fail Refusal.nothing_fits
   scale = request.scale else largest
   if scale > largest { fail Refusal.too_large(largest) }
+
+  // Neither a nudge nor the scale may give way to keep the gap.
+  if fit.crowded_places(request.plan, shapes, scale) is some(places) {
+    fail Refusal.crowded(places, scale)
+  }
+
   Sheet { stone, request, shapes, scale }
 }
 
@@ -88,12 +96,13 @@ pub fn Sheet.photograph(self) -> Photos {
 fn Sheet.expose_row(self, scenes: [Scene], y: Int) -> List<Exposure> {
   plan = @request.plan
   reach = outline.largest_radius(@shapes) * @magnification()
-  top = round_down((F64(y) * @pixel_size().y - reach) / plan.place_size().y)
-  bottom = round_down((F64(y + 1) * @pixel_size().y + reach) / plan.place_size().y)
+  (top, bottom) = (F64(y) * @pixel_size().y - reach, F64(y + 1) * @pixel_size().y + reach)
+  (stray, row_height) = (plan.largest_vertical_nudge(), plan.place_size().y)
   var exposures = List.filled(@request.width, Exposure {})
-  for row in top..=bottom {
+  for row in round_down((top - stray) / row_height)..=round_down((bottom + stray) / row_height) {
     for column in 0..plan.columns {
-      @expose_site(edit exposures, scenes, Site { column, row }, y)
+      site = Site { column, row }
+      if top <= plan.middle(site).y <= bottom { @expose_site(edit exposures, scenes, site, y) }
     }
   }
 
@@ -104,7 +113,7 @@ fn Sheet.expose_row(self, scenes: [Scene], y: Int) -> List<Exposure> {
 fn Sheet.expose_site(self, edit exposures: [Exposure], scenes: [Scene], site: Site, y: Int) {
   (plan, pixel_size, magnification) = (@request.plan, @pixel_size(), @magnification())
   slice = plan.slice_at(site, @shapes.size)
-  (shape, center) = (@shapes[slice], plan.center(site))
+  (shape, center) = (@shapes[slice], plan.middle(site))
 
   // Rotating by this undoes the slice's turn and its scale.
   to_face = plan.heading(site) * vec2(1.0, -1.0) / magnification

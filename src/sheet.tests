@@ -3,7 +3,7 @@ import ./cavity { Cavity }
 import ./minerals { Palette }
 import ./picture { Picture }
 import ./recipe { Length, Lobe, Recipe }
-import ./samples { Angle, Sketch, Small, ball, flowing, quiet }
+import ./samples { Angle, Shift, Sketch, Small, ball, flowing, quiet }
 import ./saw { Cuts, Degrees }
 
 // No stone in these tests has this color.
@@ -119,15 +119,15 @@ test "a slice that's several sheets wide or tall is whole once they're tiled" {
 }
 
 // A slow model of what's on the paper at a point: the matter of each slice that's there, from this
-// sheet and the 24 around it.
+// sheet and the 48 around it.
 fn Sheet.matter_under(self, palette: Palette, at: Point) -> List<stone.Matter> {
   plan = @request.plan
   var found = List<stone.Matter>()
   for place in 0..plan.place_count() {
     (shape, angle) = (@shapes[place % @shapes.size], (F64(place) * plan.spin).to_radians())
-    for tile in 0..25 {
-      center =
-        plan.center(plan.site_of(place)) + plan.size * vec2(F64(tile % 5 - 2), F64(tile / 5 - 2))
+    middle = plan.center(plan.site_of(place)) + (plan.nudges.get(place) else Point.zero())
+    for tile in 0..49 {
+      center = middle + plan.size * vec2(F64(tile % 7 - 3), F64(tile / 7 - 3))
       on_face = (at - center).rotate(vec2(angle.cos(), -angle.sin())) * 100.0 / F64(@scale)
       if on_face.length() > 1.1 * shape.box.radius() { continue }
       matter = @stone.matter_at(shape.in_stone(on_face))
@@ -138,6 +138,26 @@ fn Sheet.matter_under(self, palette: Palette, at: Point) -> List<stone.Matter> {
   }
 
   found
+}
+
+fn expect_pixels_match_model(page: Sheet) {
+  (width, height, size) = (page.request.width, page.request.height, page.request.plan.size)
+  (photos, palette) = (page.photograph(), Palette(page.stone.cavity))
+  for index in 0..width * height {
+    under = [(0.375, 0.125), (0.875, 0.375), (0.125, 0.625), (0.625, 0.875)].map(
+      ((right, down)) => {
+        share =
+          vec2((F64(index % width) + right) / F64(width), (F64(index / width) + down) / F64(height))
+        page.matter_under(palette, size * share)
+      }
+    )
+
+    expect under.all(found => found.size <= 1)
+    for pixel in [photos.reflected.pixels[index], photos.transmitted.pixels[index]] {
+      if under.all(found => found.is_empty()) { expect pixel == green }
+      if under.any(found => found is [:rock | :band(_) | :crystal(_, _)]) { expect pixel != green }
+    }
+  }
 }
 
 test "each pixel shows what the endless pattern has there, however large and oblong it is" (
@@ -156,21 +176,60 @@ test "each pixel shows what the endless pattern has there, however large and obl
   }
 
   (width, height) = (1 + 3 * pixels.0, 1 + 3 * pixels.1)
-  page = arrange(grown, cut(grown, 3), on_green(plan, width, height))
-  (photos, palette) = (page.photograph(), Palette(grown.cavity))
-  for index in 0..width * height {
-    under = [(0.375, 0.125), (0.875, 0.375), (0.125, 0.625), (0.625, 0.875)].map(
-      ((right, down)) => {
-        share =
-          vec2((F64(index % width) + right) / F64(width), (F64(index / width) + down) / F64(height))
-        page.matter_under(palette, size * share)
-      }
-    )
+  expect_pixels_match_model(arrange(grown, cut(grown, 3), on_green(plan, width, height)))
+}
 
-    expect under.all(found => found.size <= 1)
-    for pixel in [photos.reflected.pixels[index], photos.transmitted.pixels[index]] {
-      if under.all(found => found.is_empty()) { expect pixel == green }
-      if under.any(found => found is [:rock | :band(_) | :crystal(_, _)]) { expect pixel != green }
+test "each pixel of a nudged sheet shows what the endless pattern has there" (
+  sides: (Small, Small),
+  pixels: (Small, Small),
+  repeat: layout.Repeat,
+  spin: Angle,
+  shifts: [Shift?; 4],
+) {
+  (grown, size) = (lopsided(), vec2(F64(70 + 9 * sides.0), F64(70 + 9 * sides.1)))
+  plan = Layout {
+    ..straight(size, 2, F64(spin)),
+    rows: 2,
+    repeat,
+    nudges: samples.nudges(shifts, size),
+  }
+
+  request = on_green(plan, 1 + 5 * pixels.0, 1 + 5 * pixels.1, 70)
+
+  // fit.tests checks which nudges are refused.
+  page = arrange(grown, cut(grown, 3), request) catch :crowded(_, _) { return }
+  expect_pixels_match_model(page)
+}
+
+test "a nudge carries one place's slice across the paper and its edges, and changes nothing else" {
+  grown = lopsided()
+  (right, down) = each((4, -3), (-7, 9), (14, 21), (18, 3), (-79, -38), (80, -40), (-80, 40))
+  plan = Layout { ..straight(vec2(40.0, 20.0), 2, 37.0), repeat: :half_drop }
+  nudged = Layout { ..plan, nudges: Map.of_pairs([(1, vec2(F64(right), F64(down)) / 2.0)]) }
+  before = arrange(grown, cut(grown, 1), on_green(plan, 80, 40, 45)).photograph()
+  after = arrange(grown, cut(grown, 1), on_green(nudged, 80, 40, 45)).photograph()
+  for (still, moved) in [
+    (before.reflected, after.reflected),
+    (before.transmitted, after.transmitted),
+  ] {
+    expect still.pixels.count(pixel => pixel != green) > 400
+    expect moved.pixels.count(pixel => pixel != green)
+      == still.pixels.count(pixel => pixel != green)
+    for index, pixel in still.pixels {
+      // Both places show the same slice, and the second has the right half of the sheet.
+      (x, y) = (index % 80, index / 80)
+      found = if x < 40 { moved.tiled(x, y) } else { moved.tiled(x + right, y + down) }
+      if pixel != green { expect difference(pixel, found) < 1e-4 }
     }
   }
+}
+
+test "a nudge is refused if slices would overlap once sheets are tiled" {
+  grown = lopsided()
+  plan = Layout { ..straight(vec2(40.0, 20.0), 2, 37.0), repeat: :half_drop }
+  request = on_green(Layout { ..plan, nudges: Map.of_pairs([(1, vec2(9.0, 10.5))]) }, 80, 40, 45)
+  expect arrange(grown, cut(grown, 1), request) fails :crowded((0, 1), 45)
+
+  forced = Sheet { ..arrange(grown, cut(grown, 1), Request { ..request, plan }), request }
+  expect forced.matter_under(Palette(grown.cavity), vec2(4.5, 11.0)).size == 2
 }
