@@ -9,6 +9,8 @@ import ./dimensions { Dpi, GridSize, SheetSize }
 import ./fit { Percent }
 import ./layout { Gap, Layout, Repeat }
 import ./light { Photos }
+import ./nudge { Nudge }
+import ./outline { Point }
 import ./picture { Picture }
 import ./recipe { Length, Recipe }
 import ./saw { Cuts, Degrees, Pixels, Slice, SliceCount }
@@ -35,6 +37,7 @@ data Options {
   gap: Gap?,  // the least paper between slices (default: 3)
   paper: Color?,  // the sheet's color (default: white)
   scale: Percent?,  // of life size (default: the largest that fits)
+  nudges: List<Nudge>,  // move the slice in a place, counted from 0, by so many millimeters
 }
 
 Options is cli.Cli {
@@ -53,6 +56,7 @@ Options is cli.Cli {
   gap as "--gap MM"
   paper as "--paper COLOR"
   scale as "--scale PERCENT"
+  nudges as "--nudge PLACE:RIGHT,DOWN"
 }
 
 // The ways that a run can fail. Each one holds the message for the user.
@@ -110,6 +114,7 @@ fn first_sheet_option(options: Options) -> Str? {
   if options.gap is not none { return "--gap" }
   if options.paper is not none { return "--paper" }
   if options.scale is not none { return "--scale" }
+  if not options.nudges.is_empty() { return "--nudge" }
   none
 }
 
@@ -118,9 +123,21 @@ fn sheet_pixels(millimeters: F64, dpi: Dpi) -> Pixels {
     else fail Failure.bad_input("each side of --sheet must have 1 to 10000 pixels at --dpi {dpi}")
 }
 
+fn sheet_nudges(nudges: [Nudge], size: Point, place_count: Size) -> Map<Int, Point> {
+  nudge.by_place(nudges, size, place_count) catch mistake {
+    fail Failure.bad_input(match mistake {
+      :unknown_place(place) =>
+        "--nudge names place {place}, but the places are 0 to {place_count - 1}"
+      :repeated_place(place) => "--nudge names place {place} twice"
+      :too_far(place) =>
+        "--nudge can move place {place} by {size.x} mm across and {size.y} mm up or down at most"
+    })
+  }
+}
+
 // The sheet that the options ask for, if any. This refuses all that it can without growing a stone.
 fn sheet_request(options: Options) -> sheet.Request? {
-  SheetSize { width, height } = options.sheet else {
+  sides = options.sheet else {
     name = first_sheet_option(options) else return none
     fail Failure.bad_input("{name} needs --sheet")
   }
@@ -142,10 +159,13 @@ fn sheet_request(options: Options) -> sheet.Request? {
   }
 
   (dpi, spin, gap) = (options.dpi else 300.0, options.spin else 0.0, options.gap else 3.0)
+  size = vec2(sides.width, sides.height)
+  (width, height) = (sheet_pixels(size.x, dpi), sheet_pixels(size.y, dpi))
+  nudges = sheet_nudges(options.nudges, size, columns * rows)
   sheet.Request {
-    plan: Layout { size: vec2(width, height), columns, rows, repeat, spin, gap },
-    width: sheet_pixels(width, dpi),
-    height: sheet_pixels(height, dpi),
+    plan: Layout { size, columns, rows, repeat, spin, gap, nudges },
+    width,
+    height,
     paper,
     scale: options.scale,
   }
@@ -162,7 +182,7 @@ fn arrange_sheet(grown: Stone, slices: [Slice], request: sheet.Request) -> Sheet
       :nothing_fits => "not even a scale of 1% fits: enlarge --sheet, or lower --gap or --grid"
       :too_large(largest) => "--scale can be {largest}% at most on this sheet"
       :crowded((first, second), scale) =>
-        "--nudge brings the slices in places {first} and {second} within the gap at {scale}%: "
+        "--nudge brings places {first} and {second} within the gap at {scale}%: "
           + "move them apart, or lower --scale"
     })
   }

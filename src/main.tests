@@ -205,6 +205,7 @@ fn write_stone(lobes: Str, inlets: Str) {
 }
 
 const round_lobe = `{"center": [0, 0, 0], "radius": 25}`
+const lopsided_lobes = round_lobe + `, {"center": [32, 0, 14], "radius": 16}`
 const round_lobe_inlet = `{"from": [0, 0, 23], "to": [0, 0, 0], "radius": 2}`
 
 // Its middle slice falls between the lobes.
@@ -263,7 +264,7 @@ test "lopsided slices nest in a half-drop, turn, and keep clear of their own rep
   )
 
   with_tool(() => {
-    write_stone(round_lobe + `, {"center": [32, 0, 14], "radius": 16}`, round_lobe_inlet)
+    write_stone(lopsided_lobes, round_lobe_inlet)
     expect run_sheet(options) == sheet_printed(["57.6%", "2.1%", "40.3%"], line)
   })
 }
@@ -299,6 +300,14 @@ test "a sheet's run saves just the two sheets, as its options say" with scenario
     size: 1200,
   })
 
+  (nudging, nudges) = each(
+    ("", Map<Int, Point>()),
+    (
+      " --nudge 5:4,-2.5 --nudge 0:-49,0",
+      Map.of_pairs([(0, vec2(-49.0, 0.0)), (5, vec2(4.0, -2.5))]),
+    ),
+  )
+
   plan = Layout {
     size: vec2(50.0, 70.0),
     columns: 2,
@@ -306,13 +315,14 @@ test "a sheet's run saves just the two sheets, as its options say" with scenario
     repeat: :half_drop,
     spin: -37.5,
     gap: 0.5,
+    nudges,
   }
 
   request = sheet.Request { plan, width: 39, height: 55, paper: colors.rgb(1, 2, 3), scale: 60 }
   photos = sheet.arrange(grown, slices, request).photograph()
   with_tool(() => {
     options = "--sheet 50x70 --dpi 20 --grid 2x3 --repeat half-drop --spin -37.5 --gap 0.5 "
-      + "--paper #010203 --scale 60"
+      + "--paper #010203 --scale 60{nudging}"
     expect run_command("pebble.json out --cells 12 --slices 3 --turn 30 {options}").exit_code == 0
     expect saved("out/sheet-reflected.ppm") == photos.reflected.ppm()
     expect saved("out/sheet-transmitted.ppm") == photos.transmitted.ppm()
@@ -353,6 +363,17 @@ test "a bad sheet is refused by its option's name, with nothing printed or saved
     ("--gap 3", "--gap"),
     ("--paper white", "--paper"),
     ("--scale 1", "--scale"),
+    ("--nudge 0:0,0", "--nudge"),
+    ("--sheet 60x-60 --nudge 0:1,1", "--sheet"),
+    ("--sheet 60x60 --nudge", "--nudge"),
+    ("--sheet 60x60 --nudge 5", "--nudge"),
+    ("--sheet 60x60 --nudge 5:0", "--nudge"),
+    ("--sheet 60x60 --nudge 5:0,", "--nudge"),
+    ("--sheet 60x60 --nudge :0,0", "--nudge"),
+    ("--sheet 60x60 --nudge 5:0,0,0", "--nudge"),
+    ("--sheet 60x60 --nudge 5:nan,0", "--nudge"),
+    ("--sheet 60x60 --nudge 1.5:0,0", "--nudge"),
+    ("--sheet 60x60 --nudge -1:0,0", "--nudge"),
   )
 
   with_tool(() => {
@@ -361,5 +382,96 @@ test "a bad sheet is refused by its option's name, with nothing printed or saved
       and refused.stdout == ""
       and refused.stderr.lines()[0].contains(name)
     expect saved("out/sheet-reflected.ppm").is_empty()
+  })
+}
+
+test "a nudged sheet prints what it would without its nudges" with scenarios {
+  round = (round_lobe[..], ["54.7%", "2.2%", "43.1%"])
+  lopsided = (lopsided_lobes[..], ["57.6%", "2.1%", "40.3%"])
+  ((lobes, shares), options, nudges, line) = each(
+    (
+      round,
+      "--slices 3 --sheet 55x90 --grid 4x3",
+      "--nudge 5:0,6",
+      "pixels: 108x177, places: 12, slices: 3, scale: 20%",
+    ),
+    (
+      lopsided,
+      "--slices 3 --sheet 120x120 --grid 2x2 --repeat half-drop --spin 90 --scale 25",
+      "--nudge 0:-24.5,-3 --nudge 3:-12,8.25",
+      "pixels: 236x236, places: 4, slices: 3, scale: 25%",
+    ),
+    (
+      lopsided,
+      "--slices 1 --sheet 30x60 --grid 2x1 --spin 120 --gap 2",
+      "--nudge 1:0,30",
+      "pixels: 59x118, places: 2, slices: 1, scale: 19%",
+    ),
+    (
+      round,
+      "--slices 1 --sheet 18.3x40 --grid 1x1 --gap 5",
+      "--nudge 0:-18.3,40",
+      "pixels: 36x79, places: 1, slices: 1, scale: 25%",
+    ),
+  )
+
+  with_tool(() => {
+    write_stone(lobes, round_lobe_inlet)
+    expect run_sheet("--dpi 50 {options} {nudges}") == sheet_printed(shares, line)
+    expect run_sheet("--dpi 50 {options}") == sheet_printed(shares, line)
+  })
+}
+
+test "a nudge that can't be used is refused with the reason, and nothing is saved" with scenarios {
+  too_far = "--nudge can move place 5 by 55 mm across and 90 mm up or down at most"
+  (options, message) = each(
+    ("--sheet 55x90 --nudge 24:0,0", "--nudge names place 24, but the places are 0 to 23"),
+    ("--sheet 55x90 --grid 4x3 --nudge 5:0,1 --nudge 5:0,2", "--nudge names place 5 twice"),
+    ("--sheet 55x90 --nudge 5:0,0 --nudge 6:0,0 --nudge 5:0,0", "--nudge names place 5 twice"),
+    ("--sheet 55x90 --grid 4x3 --nudge 5:0,90.5", too_far),
+    ("--sheet 55x90 --grid 4x3 --nudge 5:-55.01,0", too_far),
+    ("--nudge 0:1,1", "--nudge needs --sheet"),
+    (
+      "--sheet 55x90 --grid 4x3 --nudge 5:-3,0",
+      "--nudge brings places 4 and 5 within the gap at 20%: move them apart, or lower --scale",
+    ),
+  )
+
+  with_tool(() => {
+    write_stone(round_lobe, round_lobe_inlet)
+    expect run_sheet("--slices 3 {options}") == refusal(2, message)
+    expect saved("out/sheet-reflected.ppm").is_empty()
+  })
+}
+
+// Both pictures of a small sheet, whose run has to succeed.
+fn pebble_sheets(options: Str) -> List<u8> {
+  expect run_command(
+    "pebble.json out --cells 12 --sheet 90x120 --dpi 15 --grid 3x2 {options}"
+  ).exit_code == 0
+  saved("out/sheet-reflected.ppm") + saved("out/sheet-transmitted.ppm")
+}
+
+test "nudges of zero change nothing, and nor does the order of others" with scenarios {
+  with_tool(() => {
+    plain = pebble_sheets("--spin 20")
+    expect pebble_sheets("--spin 20 --nudge 4:0,0 --nudge 0:-0,0.0") == plain
+
+    nudged = pebble_sheets("--spin 20 --nudge 0:60,0 --nudge 2:-60,9")
+    expect nudged != plain
+    expect pebble_sheets("--spin 20 --nudge 2:-60,9 --nudge 0:60,0") == nudged
+  })
+}
+
+test "a smaller --scale or --gap makes room for a nudge, but no nudge allows a larger --scale"
+    with scenarios {
+  with_tool(() => {
+    write_stone(round_lobe, round_lobe_inlet)
+    options = "--slices 1 --sheet 27.5x60 --dpi 10 --grid 2x1"
+    expect run_sheet("{options} --nudge 1:2,0 --scale 20").stderr.contains("--nudge brings")
+    expect run_sheet("{options} --nudge 1:2,0 --scale 16").exit_code == 0
+    expect run_sheet("{options} --nudge 1:2,0 --scale 20 --gap 1").exit_code == 0
+    expect run_sheet("{options} --nudge 1:0,30 --scale 21")
+      == refusal(2, "--scale can be 20% at most on this sheet")
   })
 }

@@ -1,0 +1,37 @@
+// The moves that --nudge asks for.
+import vectors { vec2 }
+import ./outline { Point }
+
+pub data Nudge { place: Size, offset: Point }
+
+pub Nudge is Shown {
+  fn text(self) -> Text { "{@place}:{@offset.x},{@offset.y}" }
+}
+
+pub Nudge is FromText {
+  misfit = "must be a place and millimeters to the right and down, such as 5:4,-2.5"
+
+  fn read(text: Str) -> Nudge? {
+    (place, offset) = text.cut(':')
+    (right, down) = (try offset).cut(',')
+    Nudge {
+      place: try Size.of(try place.to_int()),
+      offset: vec2(try right.to_float(), try (try down).to_float()),
+    }
+  }
+}
+
+pub type Mistake = unknown_place(Size) | repeated_place(Size) | too_far(place: Size)
+
+// How far each nudged place's slice moves, on a sheet of this size.
+pub fn by_place(nudges: [Nudge], size: Point, place_count: Size) -> Map<Int, Point> {
+  var offsets = Map<Int, Point>()
+  for Nudge { place, offset } in nudges {
+    if place >= place_count { fail Mistake.unknown_place(place) }
+    if offsets.has(place) { fail Mistake.repeated_place(place) }
+    if offset.x.abs() > size.x or offset.y.abs() > size.y { fail Mistake.too_far(place) }
+    offsets[place] = offset
+  }
+
+  offsets
+}
