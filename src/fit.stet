@@ -73,6 +73,9 @@ fn first_clash_at(plan: Layout, shapes: [Outline], site: Site, widest: F64, limi
 
 // The first two places whose slices the nudges make clash, at a scale that fits without them.
 pub fn crowded_places(plan: Layout, shapes: [Outline], scale: Percent) -> (Int, Int)? {
+  // Nudges of zero never spoil a sheet, however tight it is.
+  claim if (every _, offset in plan.nudges { offset == Point.zero() }) { result is none }
+
   for first in 0..plan.place_count() {
     for second in first + 1..plan.place_count() {
       (site, other) = (plan.site_of(first), plan.site_of(second))

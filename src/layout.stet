@@ -46,12 +46,14 @@ fn Layout.half_rows(self, site: Site) -> Int {
   2 * site.row + if is_dropped { 2 } else { 1 }
 }
 
-// On any other tile, a site has the same place, at the same height on that tile.
+// On any other tile, a site has the same place, at the same height on that tile, and the same
+// nudge.
 pub proof fn tiles_are_alike(layout: Layout, site: Site, other: Site, right: Int, down: Int) {
   require other.column == site.column + right * layout.columns
   require other.row == site.row + down * layout.rows
   claim layout.place_at(other) == layout.place_at(site)
   claim layout.half_rows(other) == layout.half_rows(site) + 2 * down * layout.rows
+  claim identical(layout.nudge_at(other), layout.nudge_at(site))
 
   // The place goes by these two remainders alone.
   tiles_keep_remainder(site.column, other.column, right, layout.columns)
@@ -72,7 +74,16 @@ pub fn Layout.center(self, site: Site) -> Point {
 pub fn Layout.nudge_at(self, site: Site) -> Point { @nudges.get(@place_at(site)) else Point.zero() }
 
 // Where the middle of a site's slice goes.
-pub fn Layout.middle(self, site: Site) -> Point { @center(site) + @nudge_at(site) }
+pub fn Layout.middle(self, site: Site) -> Point {
+  // A slice moves by its own place's nudge, and by no other's.
+  claim if @nudges.get(@place_at(site)) is some(offset) {
+    identical(result, @without_nudges().center(site) + offset)
+  } else {
+    identical(result, @without_nudges().center(site) + Point.zero())
+  }
+
+  @center(site) + @nudge_at(site)
+}
 
 // The farthest that any slice is nudged up or down.
 pub fn Layout.largest_vertical_nudge(self) -> F64 {

@@ -217,6 +217,11 @@ fn run(options: Options) {
     Console.print never called and io.save never called and io.make_folders never called
   }
 
+  // The sheet that's drawn has just the nudges that were asked for.
+  claim before sheet.Sheet.photograph(drawn) {
+    nudge.are_as_asked(drawn.request.plan.nudges, options.nudges)
+  }
+
   request = sheet_request(options)
   grown = grow_stone(options)
   slices = cut_stone(grown, options)

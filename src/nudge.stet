@@ -23,8 +23,26 @@ pub Nudge is FromText {
 
 pub type Mistake = unknown_place(Size) | repeated_place(Size) | too_far(place: Size)
 
+// Each nudge has its own place's offset, and no other place has one.
+pub spec fn are_as_asked(offsets: Map<Int, Point>, nudges: [Nudge]) -> Bool {
+  (every asked in nudges {
+    offsets.get(asked.place) is some(offset) and identical(offset, asked.offset)
+  })
+    and every place, _ in offsets {
+      any asked in nudges { asked.place == place }
+    }
+}
+
 // How far each nudged place's slice moves, on a sheet of this size.
 pub fn by_place(nudges: [Nudge], size: Point, place_count: Size) -> Map<Int, Point> {
+  claim if succeeds { are_as_asked(result, nudges) }
+  claim fails == any index, asked in nudges {
+    asked.place >= place_count
+      or asked.offset.x.abs() > size.x
+      or asked.offset.y.abs() > size.y
+      or any earlier in 0..index { nudges[earlier].place == asked.place }
+  }
+
   var offsets = Map<Int, Point>()
   for Nudge { place, offset } in nudges {
     if place >= place_count { fail Mistake.unknown_place(place) }

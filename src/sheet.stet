@@ -27,7 +27,7 @@ pub type Refusal =
 
 pub type Sheet {
   pub readonly stone: read Stone,
-  request: Request,
+  pub readonly request: Request,
   shapes: List<Outline>,
   scale: Percent,
 }
@@ -46,6 +46,11 @@ pub fn arrange(stone: Stone, slices: [Slice], request: Request) -> Sheet {
     fit.largest_scale(request.plan.without_nudges(), result.shapes) is some(largest)
       and result.scale == (request.scale else largest)
       and result.scale <= largest
+  }
+
+  // The nudges have passed the check of the gap, at the scale that's drawn.
+  claim if succeeds {
+    fit.crowded_places(request.plan, result.shapes, result.scale) is none
   }
 
   shapes = parallel.map(slices, slice => outline.measure(stone, slice)).filter_map(shape => shape)
