@@ -161,8 +161,11 @@ fn model_clashes(plan: Layout, shapes: [Outline], edges: [List<Point>], scale: F
     for other in 0..81 * slices.size {
       (tile, other_place) = (other % 81, other / 81)
       if tile == 40 and other_place == place { continue }
+      corner = plan.size * vec2(F64(tile % 9 - 4), F64(tile / 9 - 4))
+      apart = (corner + slices[other_place].0 - center).length()
+      if apart > 2.0 * outline.largest_radius(shapes) * scale + plan.gap { continue }
       for point in slices[other_place].2 {
-        at = point + plan.size * vec2(F64(tile % 9 - 4), F64(tile / 9 - 4))
+        at = corner + point
         if (at - center).length() > shape.box.radius() * scale + plan.gap { continue }
         if shape.holds((at - center).rotate(vec2(turn.x, -turn.y)) / scale) { return true }
         if edge.any(own => (own - at).length() < plan.gap) { return true }
