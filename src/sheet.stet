@@ -53,6 +53,10 @@ pub fn arrange(stone: Stone, slices: [Slice], request: Request) -> Sheet {
     fit.crowded_places(request.plan, result.shapes, result.scale) is none
   }
 
+  claim if fails :crowded(_, _) {
+    any _, offset in request.plan.nudges { offset != Point.zero() }
+  }
+
   shapes = parallel.map(slices, slice => outline.measure(stone, slice)).filter_map(shape => shape)
   if shapes.is_empty() { fail Refusal.no_outlines }
   if shapes.size > request.plan.place_count() { fail Refusal.too_few_places(shapes.size) }
