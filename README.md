@@ -51,6 +51,7 @@ After the table it prints `pixels: 2480x3508, places: 32, slices: 5, scale: 50%`
 | `--gap MM` | 3 | The least paper between two outlines, from 0 to 100 |
 | `--paper COLOR` | `white` | As in a recipe. It shows around the slices and through their holes, in both lights |
 | `--scale PERCENT` | see below | A whole percent, where 100 is life size. It can't be more than the default |
+| `--nudge PLACE:RIGHT,DOWN` | | Moves one place's slice by so many millimeters. Give it once for each place to move |
 
 These need `--sheet`, and `--size` can't be used with it.
 
@@ -60,6 +61,22 @@ is centered by the box around its outline. What runs off one edge comes back at 
 
 The default scale rises from 1%, to 10000% at most, until the next percent would bring two outlines
 within the gap, on one sheet or across tiled ones. It goes by their real shapes, so they can nest.
+
+### Nudging a slice
+
+Small slices leave bare patches, which can line up in stripes. This moves the slice in place 0 by
+9 mm to the left and 1.5 mm up, and the one in place 6 by 12 mm to the right:
+
+    tmp/agate recipes/carnelian.json tmp/nudged --sheet 150x100 --slices 7 \
+      --grid 3x3 --nudge 0:-9,-1.5 --nudge 6:12,0
+
+Places are numbered from 0 in reading order. The distances are on the paper, whatever the scale and
+the spin, and count from where the slice would have been, after any half-drop. They may be as much
+as the sheet's width and height, either way. The scale stays as it is without nudges, here 47%.
+
+**The gap still holds.** If the nudges would leave two outlines within it, on one sheet or across
+tiled ones, the run is refused, and the message names the two places. Move them apart, or lower
+`--scale`. To let them come closer, lower `--gap`, and give `--scale` so that the slices don't grow.
 
 ## A recipe
 
@@ -135,12 +152,16 @@ It's also proved that a run grows one stone, from the recipe and `--cells` alone
 picture and sheet is taken of it (src/main.stet). A run that's refused once its options are read
 saves nothing, and has nothing on standard output.
 
-Proved of a sheet (src/sheet.stet and src/layout.stet):
+Proved of a sheet (src/sheet.stet, src/layout.stet, src/nudge.stet and src/fit.stet):
 
 - It has a place for each outline that was found.
 - Its scale is the one that `--scale` asks for, or else the default, and is never above the default.
-  Reading that option and finding the default are only tested.
-- Its places and their half-drops repeat from tile to tile. Drawing them is only tested.
+  That's found without the nudges. Reading the option and finding the default are only tested.
+- Its places, half-drops and nudges repeat from tile to tile. Drawing them is only tested.
+- It has just the nudges that were read from the options, in whatever order. A slice's position is
+  its place's center plus that place's own nudge, if any. Drawing it there is only tested.
+- Nudges that are all zero are never refused for the gap. Others are checked against the gap on
+  every run, and that check is only tested.
 
 The proofs don't rule out a crash.
 
@@ -156,8 +177,9 @@ Only tested:
   says, that coats leave no holes, and that a floor is drawn from its own chamber's level.
 - Where the slices lie, that floors are level in the lit pictures at any angle, that slices repeat
   from run to run and from series to series, the lighting, the summary, and the files.
-- That a sheet's outlines keep their gap, and that measuring them costs under a fiftieth of the
-  scale (src/fit.tests). That it has no seam, and that its slices are whole, unmirrored and to scale,
-  and look as in their own pictures (src/sheet.tests).
+- That a sheet's outlines keep their gap, nudged or not, that nudges which clear it are accepted, and
+  that measuring outlines costs under a fiftieth of the scale (src/fit.tests). That it has no seam,
+  and that its slices are whole, unmirrored and to scale, and look as in their own pictures
+  (src/sheet.tests). That nudges of zero leave the pictures as they are.
 
 The ranges of a recipe and of the options are checked as they're read.
