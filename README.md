@@ -123,45 +123,55 @@ at or beyond the wall and no floor has come into the channel.
 
 ## What's proved, and what's tested
 
-Proved of the finished stone's cells (`grow` in src/stone.stet, and src/cells.stet):
+The stone is grown on a grid of cells. Proved of those (src/stone.stet and src/cells.stet):
 
-- Each band's cell had an open path to an inlet as its layer began, so a chamber that has been cut
-  off never gets another. Nothing is cut off while water still touches it.
-- Each filled cell records one episode of the history, and no step overwrites it.
-- A quiet episode is level. Whenever it filled a cell, it had filled all the water that's no higher
-  in that chamber, even if the chamber split during the episode.
+- A cell gets a band only while it has an open path to an inlet, so a chamber that has been cut off
+  never gets another. Nothing is cut off while water still touches it.
+- Each filled cell records one episode of the history, and is never overwritten.
+- A floor is level. Whenever it filled a cell, it had filled all the water that's no higher in that
+  chamber, even if the chamber split as the floor rose.
 - Crystals grow only in chambers that were cut off, and record the episode that closed them.
-- The sides of the grid are rock, and water passes only between cells that share a face, and never
-  through a thin wall that was found between them.
-- The episodes run in order, each as a coat or a floor as the recipe says, until no water is left.
-- No coat fills a cell on an inlet's axis before it has grown by what the axis needs there
-  (src/channel.stet). Finding those cells, and how much that is, is only tested.
+- Water passes only between cells that share a face. It never leaves the grid, or crosses a thin
+  wall that was found between two cells.
+- The stone's list of episodes has the recipe's order, kinds and thicknesses, and ends early only if
+  no water is left. That each one then lays its coat or its floor is only tested.
+- A coat doesn't fill a cell on an inlet's axis until it's thick enough to reach the axis there
+  (src/channel.stet). Finding those cells and that thickness is only tested, so when an inlet seals
+  isn't proved.
 
-Pictures are finer than the cells. A point goes by the eight cells around it, less any that are
-across a wall. If those are all rock or bands, it may go by a cell that their water drew back into,
-up to eight cells on. Proved of what each point is made of (src/matter.stet):
+Pictures are finer than the cells, so each point is judged by its neighbors: the eight cells around
+it, less any that are across a wall. In a narrow corner, where those are all rock or bands, a cell
+that their water drew back into counts too, up to eight cells away. Proved of each point
+(src/matter.stet):
 
-- It's rock just if it's outside the cavity, or all of those cells around it are rock.
-- It's a band only if such a cell still had water in that episode, and a crystal only if such a cell
-  was cut off. If the nearest cell is open or holds a crystal, and isn't across a wall, it has to be
-  that one.
-- Its place in a floor, which chooses its stripe, is its height above one of that episode's starting
-  levels, and is never more than the floor's thickness.
+- It's rock exactly when it's outside the cavity, or all its neighbors are rock.
+- It's a band only if a neighbor still had water in that band's episode, and a crystal only if a
+  neighbor was cut off. If the nearest cell is a neighbor, and is open or holds a crystal, that cell
+  alone counts.
+- In a floor, its stripe goes by its height above one of that episode's starting levels. That height
+  is never more than the floor's thickness.
 
-It's also proved that a run grows one stone, from the recipe and `--cells` alone, and that every
-picture and sheet is taken of it (src/main.stet). A run that's refused once its options are read
-saves nothing, and has nothing on standard output.
+Proved of a run (src/main.stet):
 
-Proved of a sheet (src/sheet.stet, src/layout.stet, src/nudge.stet and src/fit.stet):
+- It grows one stone, from the recipe and `--cells` alone, and every picture and sheet is of that
+  stone.
+- If it's refused (exit code 2) once its options are read, it saves nothing, and prints nothing on
+  standard output.
 
-- It has a place for each outline that was found.
+Proved of a sheet's layout (src/sheet.stet, src/layout.stet, src/nudge.stet and src/fit.stet):
+
+- It has at least as many places as slices.
 - Its scale is the one that `--scale` asks for, or else the default, and is never above the default.
-  That's found without the nudges. Reading the option and finding the default are only tested.
-- Its places, half-drops and nudges repeat from tile to tile. Drawing them is only tested.
-- It has just the nudges that were read from the options, in whatever order. A slice's position is
-  its place's center plus that place's own nudge, if any. Drawing it there is only tested.
+  Nudges don't change the default.
+- Its places, half-drops and nudges repeat from tile to tile.
+- It has just the nudges that were given, in whatever order. Each slice's position is its place's
+  center, plus that place's own nudge if it has one.
 - Nudges that are all zero are never refused for the gap. Others are checked against the gap on
-  every run, and that check is only tested.
+  every run.
+
+The work around that layout is only tested: reading the options' numbers, keeping every slice that
+has an outline, finding the default scale and the places' centers, measuring the gap, and drawing
+each slice at its position and scale.
 
 The proofs don't rule out a crash.
 
