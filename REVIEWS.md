@@ -63,3 +63,74 @@ NOTES.md allows each of these, but they could spoil a paper.
   folders that can't be used, and four runs at once into one folder.
 
 Not rerun: the largest picture, the largest sheet and `--cells 400`.
+
+## 2027-01-08, a second review, at a9e916d
+
+One more bug, where a channel's side opens into a lobe or another channel. The code hasn't changed
+since the review above, so its bug is still open too.
+
+### Bug: a coat grows across an opening in a channel's side, and cuts a chamber off early
+
+    {
+      "lobes": [{ "center": [0, 0, 0], "radius": 25 }, { "center": [22, 0, 45], "radius": 15 }],
+      "lumpiness": 0,
+      "inlets": [{ "from": [0, 0, 65], "to": [0, 0, 10], "radius": 8 }],
+      "history": [{ "thickness": 3, "color": "firebrick" }]
+    }
+
+Run it with `--slices 1 --thickness 0.01`. On its way to the first lobe, the channel breaks into the
+second, through an opening that's 6.4 mm wide and 10.8 mm tall. A coat of 0.01 shows it bare.
+
+**The right answer:** nothing is cut off, and there are no crystals. The opening's middle is 3.18 mm
+from the nearest rock, so even a full 3 mm coat wouldn't reach it. And NOTES.md says that coats are
+thinner near a channel, which here makes this one about 1.1 mm. Rule 2 says that a chamber that's
+still connected is never cut off.
+
+**What it did:** the coat spans the opening, where there's no wall for it to grow on. The second
+lobe, 10.7% of the cavity, is cut off and lined with crystals. It's cut off at `--cells` 100, 160
+and 240.
+
+- **The same cavity gives two stones.** Add a lobe of radius 8 at [0, 0, 45], which lies wholly
+  within the channel. The bare cavity's picture is the same, but now nothing is cut off. In coats of
+  0.25 mm, the opening closes after 7.5 mm with that lobe, and after 2.25 mm without it.
+- **An inlet of the usual width does it too.** Move the second lobe to [16, 0, 42], and give the
+  inlet a radius of 2 and a `from` of [0, 0, 55]. The lobe is cut off after 2 mm of coats, or after
+  4.25 mm with a lobe of radius 2 within the channel at [0, 0, 42]. A 2.5 mm coat cuts off 11.8% or
+  nothing, even at `--cells 400`.
+- **So do two channels that overlap.** With the first lobe alone, run inlets of radius 3 from z = 45
+  down to z = 10, at x = -2.9 and x = 2.9. A 0.5 mm coat puts a partition right across the slot
+  between them, which is 1.5 mm wide.
+
+### For the owner to decide
+
+- **A buried inlet goes on thinning the coats, and can keep a chamber from getting crystals.**
+  NOTES.md allows this, since it doesn't say that the channel has to be running. Take smooth lobes
+  of radius 25 at [0, 0, 0] and 15 at [0, 0, -38], and an inlet of radius 2 from [0, 0, 27] to
+  [0, 0, 10]. After a 4 mm floor, a 14 mm coat closes the neck in its 6th millimeter, and the lower
+  lobe gets crystals. Now add an inlet of radius 2 from [0, 0, -55] to [0, 0, -10], and make the
+  floor 8 mm, which gives the same level and buries that inlet before any coat. The bands still
+  funnel toward it, the neck stays open, and there are no crystals.
+
+### What else was tried, with no fault found
+
+- 200 random smooth stones at `--cells 64`, with two to five lobes, one to three inlets, and floors
+  among the coats. Each episode's shares were the same with the lobes or the inlets in reverse
+  order, with the stone mirrored, given a quarter turn, moved 9000 mm or made ten times as large,
+  and with the last two episodes left off. Splitting each episode in two moved no share by over 1.7%
+  of the cavity.
+- By eye: rings, rows, slabs and heaps of 12 to 100 lobes, smooth and lumpy, none of which took over
+  21 s for a small slice. Small lobes among a large one's knobs, floors and coats by turns in two
+  basins, crystals of 0.01 and 14 mm, and 40 mm slices of a bare lobe and of one with only crystals.
+- 24 forms of a CSS color, in a recipe and for `--paper`. Recipes with a byte order mark, in UTF-16,
+  or with a repeated, misspelled or null key. Options before and between the two names.
+- The widest `--spacing` that's accepted left no slice blank, in both samples at three angles.
+- 40 runs that were killed on the way left no picture cut short, though six left a hidden
+  `.saving~` file. A save that failed partway exited with 3, and kept the earlier picture.
+- The largest inputs, which the review above left out, on four cores:
+
+  | Run | Seconds | GB |
+  |-|-|-|
+  | Carnelian at `--size 10000`, one slice | 280 | 3.0 |
+  | Carnelian on a sheet of 10000x10000 pixels, 400 slices in 400 places | 158 | 4.5 |
+  | Carnelian at `--cells 400`, 999 small slices | 63 | 1.8 |
+  | One round lobe at `--cells 400`, a little over README.md's "a minute or two" | 153 | 3.6 |
