@@ -188,6 +188,22 @@ test "a floor doesn't count toward sealing an inlet" {
     == ["1 55.7% none", "2 1.8% none", "3 30.4% none", "4 0.5% 11.6%", "5 none none", all_closed]
 }
 
+test "a coat doesn't span an opening in a channel's side, with or without a lobe in the channel" {
+  beside = Lobe { center: [22.0, 0.0, 45.0], radius: 15.0 }
+  within = Lobe { center: [0.0, 0.0, 45.0], radius: 8.0 }
+  inlet = Inlet { from: [0.0, 0.0, 65.0], to: [0.0, 0.0, 10.0], radius: 8.0 }
+  lobes = [wide_lobe, beside, within]
+  expect summary_rows(lobes[..each(2, 3)], [inlet], [flowing(3.0)], 75)
+    == ["1 27.9% none", "still open: 72.1%, never reached: none"]
+}
+
+test "an opening in a channel's side closes from its rim" {
+  lobes = [Lobe { ..wide_lobe, radius: 12.0 }, Lobe { center: [12.0, 0.0, 24.0], radius: 10.0 }]
+  inlet = Inlet { ..top_inlet, from: [0.0, 0.0, 32.0], radius: 3.0 }
+  expect summary_rows(lobes, [inlet], [flowing(2.6), flowing(4.0)], 70)
+    == ["1 47.1% none", "2 31.1% 6.4%", "still open: 15.4%, never reached: none"]
+}
+
 // A smooth stone with a red coat and an ivory floor.
 fn write_stone(lobes: Str, inlets: Str) {
   history =

@@ -759,6 +759,15 @@ test "a narrow neck between large lobes stays open until the coat is as thick as
   expect stone.cells.contents.any(content => content is :hollow(_)) == is_closed
 }
 
+test "the slot between two channels that overlap closes from its edges" {
+  // The slot is 1.53 mm wide, and coats grow there at 0.37 of their usual pace.
+  (thickness, is_closed) = each((0.5, false), (2.0, false), (2.1, true))
+  inlets =
+    [-2.9, 2.9].map(x => recipe.Inlet { from: [x, 0.0, 25.0], to: [x, 0.0, 5.0], radius: 3.0 })
+  stone = grow(Cavity(recipe.Recipe { ..ball([flowing(thickness)]), inlets }, 40))
+  expect (stone.matter_at(Vector { x: 0.0, y: 0.0, z: 18.0 }) is :band(_)) == is_closed
+}
+
 test "a lobe behind a wall that's thinner than a cell stays bare" {
   fed = ball([quiet(6.0), flowing(2.0)])
   sealed = recipe.Lobe { center: [18.3, 0.0, 0.0], radius: 8.0 }
