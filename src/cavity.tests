@@ -1,4 +1,4 @@
-import ./samples { Blob, Sketch, ball, direction, dumbbell, flowing }
+import ./samples { Blob, Graze, Sketch, ball, direction, dumbbell, flowing }
 
 test "in a smooth ball, clearance is the distance to the wall" {
   cavity = Cavity(ball([flowing(1.0)]), 20)
@@ -152,5 +152,69 @@ test "however smooth lobes overlap, clearance is the distance to the nearest wal
       // The model's nearest point may be 0.4 mm to one side, or a step along an edge.
       expect clearance - 1e-6 <= (nearest - at).length() <= clearance.hypot(0.4) + 0.03
     }
+  }
+}
+
+// Points in and around each channel, from end to end. A third of them are on its side or its axis.
+fn points_near_channels(design: Recipe) -> List<Vector> {
+  design.inlets.flat_map(inlet => List.filled_by(120, index => {
+    offset = direction(index * 49 % 120, 120) * inlet.radius
+    side = offset.cross(inlet.span()).normalize_or_zero() * inlet.radius
+    inlet.point(F64(index) / 119.0)
+      + [Vector.zero(), side, side * 0.8, side * 1.2, offset, offset * 2.0][index % 6]
+  }))
+}
+
+// How deep the shallowest point on a sphere is in any lobe or channel. The points that it tries
+// leave none of the sphere farther away than a twentieth of its radius.
+fn least_depth_around(cavity: Cavity, at: Vector, radius: F64) -> F64 {
+  var least = F64.infinity()
+  for way in ways {
+    least = min(least, -cavity.distance_outside(at + way * radius))
+  }
+
+  least
+}
+
+const ways: List<Vector> = List.filled_by(3000, ray => direction(ray, 3000))
+
+test "wherever channels meet smooth lobes or each other, clearance is the distance to rock" (
+  graze: Graze,
+) {
+  design = each(graze.recipe(), graze.sketch.recipe())
+  cavity = Cavity(Recipe { ..design, lumpiness: 0.0 }, 20)
+  for at in points_near_channels(cavity.recipe) {
+    clearance = cavity.clearance(at)
+    expect (clearance > 0.0) == (cavity.distance_outside(at) < 0.0)
+    if clearance <= 0.0 { continue }
+
+    // A ball of that radius holds no rock, and touches some.
+    expect -1e-6 <= least_depth_around(cavity, at, clearance) <= clearance / 20.0 + 1e-6
+  }
+}
+
+// This goes only by which side of the wall each point is on.
+fn has_rock_within(cavity: Cavity, at: Vector, distance: F64) -> Bool {
+  for step in reverse 1..=40 {
+    radius = distance * F64(step) / 40.0
+    if ways.any(way => cavity.clearance(at + way * radius) <= 0.0) { return true }
+  }
+
+  false
+}
+
+// Points all over the middle of a channel's side.
+fn points_on_side(inlet: Inlet) -> List<Vector> {
+  List.filled_by(400, index => {
+    outward = direction(index * 151 % 400, 400).cross(inlet.span()).normalize_or_zero()
+    inlet.point(0.1 + F64(index) / 1000.0) + outward * inlet.radius
+  })
+}
+
+test "among lumps too, no coat starts in an opening far from its rim" (graze: Graze) {
+  cavity = Cavity(graze.recipe(), 20)
+  for at in points_on_side(cavity.recipe.inlets[0]) {
+    clearance = cavity.clearance(at)
+    if clearance > 0.0 { expect has_rock_within(cavity, at, 3.0 * clearance + 0.1) }
   }
 }

@@ -79,6 +79,41 @@ pub fn Sketch.recipe(self) -> Recipe {
   }
 }
 
+// The plan of a cavity in which a channel's side breaks into a lobe, and into a second channel.
+pub data Graze { sketch: Sketch, lobe: Blob, channel: Blob, lean: Small }
+
+pub fn Graze.recipe(self) -> Recipe {
+  design = @sketch.recipe()
+  inlet = Inlet {
+    from: [F64(@lean), 0.0, 24.0],
+    to: [0.0, 0.0, 0.0],
+    radius: 2.5 + F64(@lobe.x) / 4.0,
+  }
+
+  (lobe_radius, channel_radius) = (4.0 + F64(@lobe.size) / 2.0, 2.2 + F64(@channel.size) / 9.0)
+  contact = inlet.beside(@channel, channel_radius)
+  way = direction(10 * @channel.x + @lean, 100) * 5.0
+  Recipe {
+    ..design,
+    lobes: [
+      Lobe { center: inlet.to, radius: 6.0 },
+      Lobe { center: position(inlet.beside(@lobe, lobe_radius)), radius: lobe_radius },
+    ],
+    inlets: [
+      inlet,
+      Inlet { from: position(contact + way), to: position(contact - way), radius: channel_radius },
+    ],
+  }
+}
+
+// The center of a ball that overlaps the channel's side by 0.05 to 1.4 mm.
+fn Inlet.beside(self, plan: Blob, radius: F64) -> Vector {
+  outward = direction(45 + plan.y, 100).cross(@span()).normalize_or_zero()
+  @point(0.3) + outward * (@radius + radius - 0.05 - 0.15 * F64(plan.z))
+}
+
+pub fn position(at: Vector) -> recipe.Position { [at.x, at.y, at.z] }
+
 // One of `count` directions that are spread evenly over a sphere, from the lowest to the highest.
 pub fn direction(index: Int, count: Int) -> Vector {
   z = F64(2 * index + 1) / F64(count) - 1.0

@@ -2,14 +2,12 @@
 import ./cavity { Cavity, Detail }
 import ./cells { Layer }
 import ./recipe { Inlet, Lobe, Position, Recipe, Vector, vector }
-import ./samples { Blob, Small, ball, direction, flowing, quiet }
+import ./samples { Blob, Small, ball, direction, flowing, position, quiet }
 import ./stone { Stone, grow }
 
 type Coarse = Int where 16 <= it <= 40
 
 const rounding = 1e-6
-
-fn position(at: Vector) -> Position { [at.x, at.y, at.z] }
 
 // Each layer of each coat, and what the coats add up to once it's laid.
 fn coat_layers(cavity: Cavity) -> List<(Layer, F64)> {

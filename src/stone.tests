@@ -1,4 +1,6 @@
-import ./samples { Blob, Sketch, Small, ball, blob, direction, dumbbell, flowing, quiet }
+import ./samples {
+  Blob, Graze, Sketch, Small, ball, blob, direction, dumbbell, flowing, position, quiet,
+}
 
 // The center of each cell whose content passes the test.
 fn Stone.centers(self, is_wanted: fn(Cell) -> Bool) -> List<Vector> {
@@ -766,6 +768,21 @@ test "the slot between two channels that overlap closes from its edges" {
     [-2.9, 2.9].map(x => recipe.Inlet { from: [x, 0.0, 25.0], to: [x, 0.0, 5.0], radius: 3.0 })
   stone = grow(Cavity(recipe.Recipe { ..ball([flowing(thickness)]), inlets }, 40))
   expect (stone.matter_at(Vector { x: 0.0, y: 0.0, z: 18.0 }) is :band(_)) == is_closed
+}
+
+test "a lobe that adds nothing to a smooth cavity changes no cell" (
+  graze: Graze,
+  place: Small,
+  is_narrower: Bool,
+) {
+  design = recipe.Recipe { ..graze.recipe(), lumpiness: 0.0 }
+  within = design.inlets.map(inlet => recipe.Lobe {
+    center: position(inlet.point(0.3 + F64(place) / 13.0)),
+    radius: if is_narrower { 0.9 * inlet.radius } else { inlet.radius },
+  })
+
+  padded = recipe.Recipe { ..design, lobes: design.lobes + within }
+  expect grow(Cavity(padded, 20)).cells.contents == grow(Cavity(design, 20)).cells.contents
 }
 
 test "a lobe behind a wall that's thinner than a cell stays bare" {
