@@ -28,6 +28,8 @@
 12. On a saved sheet, each nudged slice is exactly where it was asked to be, and no other has moved.
 13. A run whose nudges are all zero gives the same pictures as one without `--nudge`.
 14. Nudging never changes the scale. The default is the one that the sheet has without nudges.
+15. A coat grows only from rock, bands or floors that are really there. So a lobe that adds nothing
+    to a smooth cavity doesn't change the table.
 
 ## Other rules
 - Water passes only between cells that share a face. A wall between lobes or inlets stops it however
@@ -42,6 +44,8 @@
 - A coat has its exact thickness on smooth walls, knobs and floors. Among lumps it's approximate,
   which gives the scallops: between knobs it's divided by about 1 + `lumpiness`. On the lumpiest
   walls it falls to a quarter in places, and a rare spot is up to about 40% too thick.
+- An opening in a channel's side, into a lobe or another channel, closes from its rim as any neck
+  does. Among lumps, a coat on a thin rim can be two or three times too thick in a rare spot.
 - Coats are thinner near an inlet's channel, and grow at 0.08 of their usual pace on its axis.
 - A channel closes at the place where the coats reach its axis, all the way across. What lies
   between there and `from` keeps its water.

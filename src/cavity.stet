@@ -7,7 +7,7 @@ import random
 import vectors { vec3 }
 import extra/space
 import extra/space/bvh
-import ./balls { Ball }
+import ./balls { Ball, Tube }
 import ./bisection
 import ./grid { Grid, Side, Walls }
 import ./noise
@@ -39,20 +39,25 @@ pub type Cavity {
   first_center: Vector,
   knobs: List<Knob>,
   knob_tree: bvh.Tree,
-  nearest_knobs: List<u32?>,  // for each cell that's in or near a lobe
+  nearest_knobs: List<u32?>,  // for each cell that's in or near a room
 }
 
 pub data NarrowInlet { index: Int, cell_size: F64 }
 
-// How far a point is inside one lobe, roughly. It's negative outside.
-fn depth_in_lobe(design: Recipe, index: Int, at: Vector) -> F64 {
+// A lobe's radius, as its lumps make it at this offset from its center.
+fn swollen_radius(design: Recipe, index: Int, offset: Vector) -> F64 {
   lobe = design.lobes[index]
-  offset = at - vector(lobe.center)
   swell = 2.0 * noise.solid(
     noise.reseed(design.seed, index),
     offset * (swells_per_radius / lobe.radius),
   ) - 1.0
-  lobe.radius * (1.0 + most_swell * design.lumpiness * swell) - offset.length()
+  lobe.radius * (1.0 + most_swell * design.lumpiness * swell)
+}
+
+// How far a point is inside one lobe, roughly. It's negative outside.
+fn depth_in_lobe(design: Recipe, index: Int, at: Vector) -> F64 {
+  offset = at - vector(design.lobes[index].center)
+  swollen_radius(design, index, offset) - offset.length()
 }
 
 // No lump makes a point deeper in the lobe than this, which is quicker to work out.
@@ -75,24 +80,6 @@ fn depth_in_lobes(design: Recipe, at: Vector) -> F64 {
   deepest * depth_scale(design)
 }
 
-// How far a point is from the lobes' wall, or `limit` if that's less. This can be much more than
-// its depth in any one of them, since a lobe has no wall inside another.
-fn clearance_in_lobes(design: Recipe, at: Vector, limit: F64) -> F64 {
-  least = depth_in_lobes(design, at)
-  if least <= 0.0 or least >= limit { return min(least, limit) }
-
-  // Each lobe counts as the ball that gives the point the same depth.
-  reach = limit / depth_scale(design)
-  var cluster = List<Ball>()
-  for index, lobe in design.lobes {
-    if most_depth_in(lobe, at) <= -reach { continue }
-    center = vector(lobe.center) - at
-    cluster.push(Ball { center, radius: center.length() + depth_in_lobe(design, index, at) })
-  }
-
-  max(least, balls.distance_out(cluster, reach) * depth_scale(design))
-}
-
 fn distance_from_axis(inlet: Inlet, at: Vector) -> F64 { (at - inlet.closest_point(at)).length() }
 
 fn depth_in_inlets(design: Recipe, at: Vector) -> F64 {
@@ -102,6 +89,62 @@ fn depth_in_inlets(design: Recipe, at: Vector) -> F64 {
   }
 
   deepest
+}
+
+// A lobe as seen from a point: the ball around its center that gives the point the same depth.
+fn centered_ball(design: Recipe, index: Int, at: Vector) -> Ball {
+  center = vector(design.lobes[index].center) - at
+  Ball { center, radius: swollen_radius(design, index, -center) }
+}
+
+// That ball, swung around the point to slope as the lumpy wall does. Where a channel grazes a lobe,
+// a slight slope moves the opening's rim a long way.
+fn sloping_ball(design: Recipe, index: Int, at: Vector) -> Ball {
+  Ball { center, radius } = centered_ball(design, index, at)
+  step = 1e-3 * radius
+  nearby = vec3(
+    swollen_radius(design, index, vec3(step, 0.0, 0.0) - center),
+    swollen_radius(design, index, vec3(0.0, step, 0.0) - center),
+    swollen_radius(design, index, vec3(0.0, 0.0, step) - center),
+  )
+
+  inward = center.normalize_or_zero() + (nearby - vec3(radius, radius, radius)) / step
+  Ball { center: inward.normalize_or_zero() * center.length(), radius }
+}
+
+// A ball for each lobe that's within reach of a point.
+fn lobes_around(design: Recipe, at: Vector, reach: F64, ball_for: fn(Int) -> Ball) -> List<Ball> {
+  var cluster = List<Ball>()
+  for index, lobe in design.lobes {
+    if most_depth_in(lobe, at) > -reach { cluster.push(ball_for(index)) }
+  }
+
+  cluster
+}
+
+// The channels, as seen from a point.
+fn channels_around(design: Recipe, at: Vector) -> List<Tube> {
+  design.inlets.map(inlet => {
+    Tube { from: vector(inlet.from) - at, to: vector(inlet.to) - at, radius: inlet.radius }
+  })
+}
+
+// How far a point is from the rooms' wall, or `limit` if that's less. This can be much more than
+// its depth in any one of them, since a room has no wall inside another.
+fn clearance_in_rooms(design: Recipe, at: Vector, limit: F64) -> F64 {
+  least = max(depth_in_lobes(design, at), depth_in_inlets(design, at))
+  if least <= 0.0 or least >= limit { return min(least, limit) }
+
+  reach = limit / depth_scale(design)
+  centered = lobes_around(design, at, reach, index => centered_ball(design, index, at))
+  lobes_exit = balls.nearest_exit(centered, [], reach) else return limit
+  in_lobes = max(least, lobes_exit.length() * depth_scale(design))
+  if depth_in_inlets(design, at + lobes_exit) <= 0.0 { return in_lobes }
+
+  // That way out only leads into a channel. Its wall has no knobs, so this distance isn't scaled.
+  sloping = lobes_around(design, at, limit, index => sloping_ball(design, index, at))
+  exit = balls.nearest_exit(sloping, channels_around(design, at), limit) else return limit
+  max(in_lobes, exit.length())
 }
 
 fn Room.holds(self, design: Recipe, at: Vector) -> Bool {
@@ -215,7 +258,7 @@ fn Cavity.find_nearest_knobs(self) -> List<u32?> {
 }
 
 fn Cavity.nearest_knob(self, at: Vector) -> u32? {
-  if depth_in_lobes(@recipe, at) < -2.0 * @cell_size { return none }
+  if @distance_outside(at) > 2.0 * @cell_size { return none }
   nearest = try @knob_tree.nearest(at, F64.infinity(), knob => @knobs[knob].closest_point(at))
   u32(nearest.item)
 }
@@ -352,7 +395,13 @@ pub fn Cavity.exact_clearance(self, at: Vector) -> F64 {
 }
 
 fn Cavity.clearance_given(self, at: Vector, from_knobs: F64) -> F64 {
-  max(clearance_in_lobes(@recipe, at, from_knobs), depth_in_inlets(@recipe, at))
+  clearance = clearance_in_rooms(@recipe, at, from_knobs)
+  if clearance < from_knobs or depth_in_inlets(@recipe, at) <= 0.0 { return clearance }
+
+  // The channels are cut through any knob that's in their way.
+  exit = balls.nearest_exit([], channels_around(@recipe, at), F64.infinity())
+    else panic("the channels have a wall")
+  max(clearance, exit.length())
 }
 
 // Roughly how far a point is outside the lobes and the inlets, whatever their knobs.

@@ -188,7 +188,9 @@ const middle: Position = [0.0, 0.0, 0.0]
 
 test "a chamber is cut off past the end of an inlet that's still open" {
   inlet = Inlet { from: [0.0, 0.0, 25.0], to: [0.0, 0.0, 23.0], radius: 2.0 }
-  grown = grow_wide_ball([inlet], [flowing(6.0), flowing(3.0), flowing(9.0)], each(52, 53))
+
+  // The neck closes 4 mm past `to`, after 9.01 mm of coats from the rim of the channel's opening.
+  grown = grow_wide_ball([inlet], [flowing(6.5), flowing(3.0), flowing(8.5)], each(52, 53))
   expect last_layer_at(grown, middle) is some(Layer { episode: 1, .. })
   expect last_layer_at(grown, inlet.to) is none
 }
