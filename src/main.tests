@@ -204,6 +204,20 @@ test "an opening in a channel's side closes from its rim" {
     == ["1 47.1% none", "2 31.1% 6.4%", "still open: 15.4%, never reached: none"]
 }
 
+test "a floor that stops just below a channel's water cuts nothing off" {
+  inlet = Inlet { from: [-70.0, 0.0, -25.0], to: [0.0, 0.0, 15.0], radius: 2.0 }
+  history = [flowing(5.0), quiet(28.8), flowing(17.0)]
+  expect summary_rows([Lobe { ..wide_lobe, radius: 60.0 }], [inlet], history, 80)
+    == ["1 22.9% none", "2 13.6% none", "3 45.9% none", "still open: 17.6%, never reached: none"]
+}
+
+test "after a floor just below its channel's water, an inlet seals at 12.5 times its radius" {
+  inlet = Inlet { from: [-29.0, 0.0, -10.0], to: [0.0, 0.0, 6.0], radius: 1.0 }
+  history = [flowing(2.5), quiet(11.9), flowing(9.85), flowing(0.3), flowing(2.0)]
+  expect summary_rows([wide_lobe], [inlet], history, 72)
+    == ["1 26.9% none", "2 13.2% none", "3 51.8% none", "4 0.9% 7.2%", "5 none none", all_closed]
+}
+
 // A smooth stone with a red coat and an ivory floor.
 fn write_stone(lobes: Str, inlets: Str) {
   history =
