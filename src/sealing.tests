@@ -217,6 +217,57 @@ test "a floor in a channel leaves the coats less far to go" {
   expect last_layer_at(grown, inlet.from) is some(Layer { episode: 2, .. })
 }
 
+fn is_floor_at(grown: Stone, at: Vector) -> Bool {
+  grown.matter_at(at) is :band(band) and grown.cavity.recipe.history[band.episode].water is :quiet
+}
+
+// Whether a floor is drawn in a channel, anywhere beneath its axis.
+fn has_floor_in(grown: Stone, inlet: Inlet) -> Bool {
+  for index in 0..41 * 41 {
+    var at = inlet.point(F64(index / 41) / 40.0)
+    at.z -= inlet.radius * F64(index % 41) / 40.0
+    if is_floor_at(grown, at) { return true }
+  }
+
+  false
+}
+
+// The deepest floor after a coat that stops 0.1 to 0.3 mm short of a channel, and of burying it.
+fn floor_just_below(inlet: Inlet, coat: F64, detail: Detail) -> recipe.Episode? {
+  for step in reverse 1..=35 {
+    design = Recipe { ..ball([flowing(coat), quiet(0.2 * F64(step))]), inlets: [inlet] }
+    trial = grow(Cavity(design, detail))
+    if last_layer_at(trial, inlet.from) is none and not has_floor_in(trial, inlet) {
+      return quiet(0.2 * F64(step) - 0.1)
+    }
+  }
+
+  none
+}
+
+test "a floor that lays nothing in a channel doesn't change when its inlet seals" (
+  from: Blob,
+  to: Blob,
+  first_coat: Small,
+) {
+  // The inlet starts on either side of the wall, and most of them rise.
+  inlet = Inlet {
+    from: [0.6 * F64(from.x) - 12.0, 0.0, -0.2 * F64(from.z)],
+    to: [F64(to.x) - 4.0, 0.0, 7.0 - F64(to.z)],
+    radius: 1.7 + F64(from.size) / 9.0,
+  }
+
+  (coat, detail) = (6.0 - F64(first_coat) / 3.0, Detail(16 + to.size))
+  history = [flowing(coat), floor_just_below(inlet, coat, detail) else return, flowing(60.0)]
+  grown = grow(Cavity(Recipe { ..ball(history), inlets: [inlet] }, detail))
+  needed = 12.5 * grown.cavity.clearance(vector(inlet.from))
+  expect last_layer_at(grown, inlet.from) == layer_that_reaches(grown.cavity, needed)
+
+  // The pictures show it open for just as long.
+  expect grown.matter_at(vector(inlet.from)) is :band(band)
+    and (coat + band.growth - needed).abs() < rounding
+}
+
 test "a narrow inlet that seals doesn't close a wider one that shares its mouth" {
   narrow = Inlet { from: [0.0, 0.0, 25.0], to: [6.0, 0.0, 12.0], radius: 1.1 }
   wide = Inlet { ..narrow, to: middle, radius: 1.5 }
