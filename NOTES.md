@@ -6,6 +6,10 @@
   the slice's position nor the scale may give way, so the run is refused with exit code 2, and the
   message names `--nudge` and the two places. To get closer, give the settled `--scale` and a
   smaller `--gap`. Slices can never overlap.
+- Has a floor "come into a channel" if it's only in the part that's inside a lobe? It's taken to
+  have: a channel is all that's within the radius of the axis, as far as `to`. Such a floor counts
+  by its level all along the channel, as the ticket asks. So it can seal a level or falling inlet
+  early, though it lays nothing at `from`.
 
 ## Rules that must always hold
 1. A chamber gets no new bands once it has lost its connection to an inlet.
@@ -30,6 +34,8 @@
 14. Nudging never changes the scale. The default is the one that the sheet has without nudges.
 15. A coat grows only from rock, bands or floors that are really there. So a lobe that adds nothing
     to a smooth cavity doesn't change the table.
+16. With `from` at or beyond the wall, and no floor in its channel, an inlet seals when the coats add
+    up to 12.5 times its radius.
 
 ## Other rules
 - Water passes only between cells that share a face. A wall between lobes or inlets stops it however
@@ -56,6 +62,8 @@
 - A cell that two axes pass through stays open until the coats have reached both.
 - A floor buries an inlet once it covers `from`, which it judges by the center of the nearest cell.
   It fills the other cells of a channel by their centers too.
+- A floor that lays nothing in a channel doesn't change when that inlet seals. That goes for a `from`
+  inside a lobe too, even if the floor is nearer to it than the wall is.
 - Coats also grow from a floor that has come into a channel, so they reach the axis sooner. At
   `from` that seals the inlet. Farther on, rule 2 comes first: water passes over them until the gap
   above closes, as any neck does.

@@ -80,7 +80,9 @@ fn depth_in_lobes(design: Recipe, at: Vector) -> F64 {
   deepest * depth_scale(design)
 }
 
-fn distance_from_axis(inlet: Inlet, at: Vector) -> F64 { (at - inlet.closest_point(at)).length() }
+pub fn distance_from_axis(inlet: Inlet, at: Vector) -> F64 {
+  (at - inlet.closest_point(at)).length()
+}
 
 fn depth_in_inlets(design: Recipe, at: Vector) -> F64 {
   var deepest = -F64.infinity()

@@ -2,8 +2,11 @@
 // centers of its cells can't say. They go by points on the axis too.
 part of stone
 
-// How many steps the search for an axis's throats takes over the length of the inlet's radius.
+// How many steps a search along an axis takes over the length of the inlet's radius.
 const steps_per_radius = 32.0
+
+// How many steps the search for a floor takes from the axis to each side of the channel.
+const steps_aside = 8
 
 // Lengths that differ by less than this share are taken to be equal.
 const rounding_share = 1e-10
@@ -13,7 +16,7 @@ type Role =
   | closes      // The coat that reaches the spot fills the cell, even short of its center.
 
 // A spot on an inlet's axis that has a say in when a coat fills a cell.
-data Gauge { cell: Int, spot: Spot, role: Role }
+data Gauge { cell: Int, at: Vector, spot: Spot, role: Role }
 
 // No layer of the coat filled a cell on an axis before it had reached the axis there.
 spec fn spares_axes(before: [Cell], after: [Cell], coat: Course, gauges: [Gauge]) -> Bool {
@@ -33,7 +36,9 @@ fn channel_gauges(cavity: Cavity, inlet: Inlet) -> List<Gauge> {
   var gauges = List<Gauge>()
   narrowest = throat_clearances(cavity, inlet)
   for cell, clearance in narrowest {
-    gauges.push(Gauge { cell, spot: axis_spot(cavity.center(cell).z, clearance), role: :closes })
+    center = cavity.center(cell)
+    spot = axis_spot(center.z, clearance)
+    gauges.push(Gauge { cell, at: inlet.closest_point(center), spot, role: :closes })
   }
 
   along = cavity.cells_along(vector(inlet.from), vector(inlet.to))
@@ -43,8 +48,8 @@ fn channel_gauges(cavity: Cavity, inlet: Inlet) -> List<Gauge> {
     at = if is_mouth { vector(inlet.from) } else { inlet.closest_point(cavity.center(cell)) }
     clearance = min(axis_clearance(cavity, inlet, at), narrowest.get(cell) else F64.infinity())
     spot = axis_spot(at.z, clearance)
-    gauges.push(Gauge { cell, spot, role: :holds_open })
-    if is_mouth { gauges.push(Gauge { cell, spot, role: :closes }) }
+    gauges.push(Gauge { cell, at, spot, role: :holds_open })
+    if is_mouth { gauges.push(Gauge { cell, at, spot, role: :closes }) }
   }
 
   gauges
@@ -99,4 +104,69 @@ fn throat_clearances(cavity: Cavity, inlet: Inlet) -> Map<Int, F64> {
   }
 
   narrowest
+}
+
+// A channel that a floor laid nothing in, and how far its `from` is from the bare wall.
+data MissedChannel { inlet: Inlet, mouth_clearance: F64 }
+
+// The least that counts as a point's distance from the floor. The floor's level may pass through
+// the bands that line the channel, but there's no floor there for a coat to grow on. This rises
+// from 0 at the channel's side, so coats from the real floor don't reach the axis until the inlet
+// has sealed.
+fn MissedChannel.least_from_floor(self, at: Vector) -> F64 {
+  @mouth_clearance * (1.0 - distance_from_axis(@inlet, at) / @inlet.radius)
+}
+
+// The running inlets whose channels get nothing from a floor that rises this far from these bases.
+fn missed_channels(
+  cavity: Cavity,
+  cells: Cells,
+  earlier: [Course],
+  bases: [F64?],
+  thickness: F64,
+) -> List<MissedChannel> {
+  var missed = List<MissedChannel>()
+  for index, inlet in cavity.recipe.inlets {
+    feeder = cells.feeders[cells.mouths[index]] else continue
+    level = (bases[index] else panic("a chamber with water has a bottom")) + thickness
+    comes_in = level >= inlet.from[2]
+      or points_at_level(inlet, level).any(at => is_under_water(cavity, cells, earlier, at, feeder))
+    if comes_in { continue }
+    mouth_clearance = axis_clearance(cavity, inlet, vector(inlet.from))
+    missed.push(MissedChannel { inlet, mouth_clearance })
+  }
+
+  missed
+}
+
+// Points all over a level cut through a channel, with one row straight beneath the axis. The cells
+// play no part in choosing them.
+fn points_at_level(inlet: Inlet, level: F64) -> List<Vector> {
+  (start, run) = (Vector { ..vector(inlet.from), z: level }, Vector { ..inlet.span(), z: 0.0 })
+  way = (run.normalize() else Vector { x: 1.0, y: 0.0, z: 0.0 }) * inlet.radius
+  across = Vector { x: -way.y, y: way.x, z: 0.0 }
+  steps = (steps_per_radius * (run.length() / inlet.radius + 2.0)).ceil()
+  var points = List<Vector>()
+  for step in 0..(steps.to_int() else panic("an inlet has a radius")) {
+    for aside in -steps_aside..=steps_aside {
+      at = start
+        + way * (F64(step) / steps_per_radius - 1.0)
+        + across * (F64(aside) / F64(steps_aside))
+      if distance_from_axis(inlet, at) < inlet.radius { points.push(at) }
+    }
+  }
+
+  points
+}
+
+// Whether a point is open, and in the chamber that an inlet feeds.
+fn is_under_water(
+  cavity: Cavity,
+  cells: Cells,
+  courses: [Course],
+  at: Vector,
+  feeder: InletId,
+) -> Bool {
+  around = cavity.cells_around(at) else panic("the grid covers the inlets")
+  around.any(cell => cells.feeders[cell] == feeder) and is_open(cavity, courses, at, feeder)
 }

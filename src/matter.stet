@@ -26,7 +26,7 @@ spec fn lies_level(courses: [Course], band: Band, height: F64, inlet: InletId) -
 }
 
 // The first deposit that would get to a spot, if the inlet's water never left it.
-fn replay(courses: [Course], bare: Spot, inlet: InletId) -> Matter {
+fn replay(courses: [Course], at: Vector, bare: Spot, inlet: InletId) -> Matter {
   claim result is :void(_)
     or (result is :band(band) and lies_level(courses, band, bare.height, inlet))
 
@@ -36,7 +36,7 @@ fn replay(courses: [Course], bare: Spot, inlet: InletId) -> Matter {
       return :band(Band { episode, growth })
     }
 
-    spot.clearance = course.clearance_after(course.thickness, spot, inlet)
+    spot.clearance = course.clearance_after(course.thickness, at, spot, inlet)
   }
 
   :void(spot.clearance)
@@ -172,10 +172,10 @@ fn Stone.matter_beside(self, cell: Int, at: Vector, bare: Spot) -> Matter? {
   match content {
     :rock => none
     :dry => :void(bare.clearance)
-    :water => replay(@courses, bare, @cells.feeders[cell] else panic("all water has an inlet"))
+    :water => replay(@courses, at, bare, @cells.feeders[cell] else panic("all water has an inlet"))
     :band(origin) | :hollow(origin) | :crystal(origin) => {
       end = @end_of(origin.layer)
-      if replay(@courses, bare, origin.inlet) is :band(band) and not band.is_after(end) {
+      if replay(@courses, at, bare, origin.inlet) is :band(band) and not band.is_after(end) {
         return :band(band)
       }
 
@@ -217,7 +217,7 @@ fn Stone.matter_in_seam(self, closing: Layer) -> Matter {
 }
 
 fn Stone.lining(self, origin: Origin, at: Vector, bare: Spot) -> Matter {
-  clearance = @clearance_after(origin, bare)
+  clearance = @clearance_after(origin, at, bare)
   height = crystals.height_above(@cavity.recipe, at, clearance)
   if height <= 0.0 { :crystal(@end_of(origin.layer), clearance) } else { :void(height) }
 }

@@ -217,16 +217,45 @@ test "a floor in a channel leaves the coats less far to go" {
   expect last_layer_at(grown, inlet.from) is some(Layer { episode: 2, .. })
 }
 
+test "a floor counts all along a channel once it's in the water anywhere, at any number of cells" {
+  // After the coat, the water at `from` is 1.52 mm deep below the axis, and the ball's bottom is
+  // near -17.3. A level channel lets the lower floor in within the ball, and a rising one doesn't.
+  (end, depth, is_early) = each((20.0, 15.4, false), (20.0, 15.9, true), (0.0, 15.4, true))
+  inlet = Inlet { from: [-29.0, 0.0, 0.0], to: [10.0, 0.0, end], radius: 3.0 }
+  history = [flowing(8.0), quiet(depth), flowing(29.0), flowing(1.0)]
+  grown = grow_wide_ball([inlet], history, each(40, 41, 53))
+  expect has_floor_in(grown, inlet) == is_early
+  expect last_layer_at(grown, inlet.from)?.episode == if is_early { 2 } else { 3 }
+}
+
+test "a coat on a floor that's just outside a channel grows into it, with its usual thickness" {
+  inlet = Inlet { from: [-25.0, 0.0, 0.0], to: middle, radius: 3.0 }
+  grown = grow_wide_ball([inlet], [quiet(21.5), flowing(10.0)], 53)
+  at = Vector { x: -5.0, y: 0.0, z: -2.5 }
+  expect grown.matter_at(at) is :band(band)
+    and band.episode == 1
+    and (band.growth * grown.cavity.pace(at) - 1.0).abs() < 0.02
+}
+
 fn is_floor_at(grown: Stone, at: Vector) -> Bool {
   grown.matter_at(at) is :band(band) and grown.cavity.recipe.history[band.episode].water is :quiet
 }
 
-// Whether a floor is drawn in a channel, anywhere beneath its axis.
+// Whether a floor is drawn in a channel, on a slice along its axis. That has to be where y = 0, and
+// to run to the right.
 fn has_floor_in(grown: Stone, inlet: Inlet) -> Bool {
-  for index in 0..41 * 41 {
-    var at = inlet.point(F64(index / 41) / 40.0)
-    at.z -= inlet.radius * F64(index % 41) / 40.0
-    if is_floor_at(grown, at) { return true }
+  var at = vector(inlet.from)
+  while at.z > min(inlet.from[2], inlet.to[2]) - inlet.radius {
+    at.x = inlet.from[0] - inlet.radius
+    while at.x < inlet.to[0] + inlet.radius {
+      if (at - inlet.closest_point(at)).length() < inlet.radius and is_floor_at(grown, at) {
+        return true
+      }
+
+      at.x += 0.1
+    }
+
+    at.z -= 0.05
   }
 
   false
@@ -234,12 +263,15 @@ fn has_floor_in(grown: Stone, inlet: Inlet) -> Bool {
 
 // The deepest floor after a coat that stops 0.1 to 0.3 mm short of a channel, and of burying it.
 fn floor_just_below(inlet: Inlet, coat: F64, detail: Detail) -> recipe.Episode? {
-  for step in reverse 1..=35 {
-    design = Recipe { ..ball([flowing(coat), quiet(0.2 * F64(step))]), inlets: [inlet] }
-    trial = grow(Cavity(design, detail))
+  // The coat is at least 0.8 of its thickness at the bottom, so this comes within 0.5 mm of `from`.
+  var depth = inlet.from[2] + 9.5 - 0.8 * coat
+  while depth > 0.2 {
+    trial = grow(Cavity(Recipe { ..ball([flowing(coat), quiet(depth)]), inlets: [inlet] }, detail))
     if last_layer_at(trial, inlet.from) is none and not has_floor_in(trial, inlet) {
-      return quiet(0.2 * F64(step) - 0.1)
+      return quiet(depth - 0.1)
     }
+
+    depth -= 0.2
   }
 
   none
@@ -263,9 +295,10 @@ test "a floor that lays nothing in a channel doesn't change when its inlet seals
   needed = 12.5 * grown.cavity.clearance(vector(inlet.from))
   expect last_layer_at(grown, inlet.from) == layer_that_reaches(grown.cavity, needed)
 
-  // The pictures show it open for just as long.
-  expect grown.matter_at(vector(inlet.from)) is :band(band)
-    and (coat + band.growth - needed).abs() < rounding
+  // The pictures show it open until then, too.
+  younger = history[..2] + [flowing(needed - coat - rounding)]
+  unsealed = grow(Cavity(Recipe { ..ball(younger), inlets: [inlet] }, detail))
+  expect unsealed.matter_at(vector(inlet.from)) is :void(gap) and 0.0 < gap < rounding
 }
 
 test "a narrow inlet that seals doesn't close a wider one that shares its mouth" {

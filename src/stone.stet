@@ -3,7 +3,7 @@ part channel, matter, proofs/stone
 
 import parallel
 import ./bisection
-import ./cavity { Cavity, scoured_pace }
+import ./cavity { Cavity, distance_from_axis, scoured_pace }
 import ./cells {
   Cell, Cells, Layer, Origin, all_date_before, all_were_fed, closed_cells_are_sealed, is_level,
   was_waterway, were_joined,
@@ -21,7 +21,7 @@ const cells_per_layer = 0.5
 type Front = coat | floor(bases: List<F64?>)
 
 // An episode, as it ran.
-data Course { front: Front, thickness: F64, layer_count: u32 }
+data Course { front: Front, thickness: F64, layer_count: u32, missed: List<MissedChannel> = [] }
 
 // A point that's still open, and roughly how far it is from the nearest wall.
 data Spot { height: F64, pace: F64, clearance: F64 }
@@ -52,12 +52,15 @@ fn Course.growth_to_reach(self, spot: Spot, inlet: InletId) -> F64? {
   }
 }
 
-fn Course.clearance_after(self, growth: F64, spot: Spot, inlet: InletId) -> F64 {
+fn Course.clearance_after(self, growth: F64, at: Vector, spot: Spot, inlet: InletId) -> F64 {
   match @front {
     :coat => spot.clearance - growth * spot.pace
     :floor(bases) => {
       base = bases[inlet] else return spot.clearance
-      min(spot.clearance, spot.height - base - growth)
+      var from_floor = spot.height - base - growth
+      if from_floor >= spot.clearance { return spot.clearance }
+      for channel in @missed { from_floor = max(from_floor, channel.least_from_floor(at)) }
+      min(spot.clearance, from_floor)
     }
   }
 }
@@ -140,13 +143,13 @@ fn run_history(cavity: Cavity, edit cells: Cells, edit spots: List<Spot>) -> Lis
     )
     spots.parallel_each((cell, edit spot) => {
       if cells.feeders[cell] is some(inlet) {
-        spot.clearance = course.clearance_after(course.thickness, spot, inlet)
+        spot.clearance = course.clearance_after(course.thickness, cavity.center(cell), spot, inlet)
       }
     })
 
     for edit gauge in gauges {
       if cells.feeders[gauge.cell] is some(inlet) {
-        gauge.spot.clearance = course.clearance_after(course.thickness, gauge.spot, inlet)
+        gauge.spot.clearance = course.clearance_after(course.thickness, gauge.at, gauge.spot, inlet)
       }
     }
 
@@ -160,14 +163,16 @@ fn plan_course(cavity: Cavity, cells: Cells, earlier: [Course], episode: Episode
   claim result.follows(episode)
   claim if result.front is :floor(bases) { has_one_base_per_chamber(cells, bases) }
 
-  layers = (episode.thickness / (cells_per_layer * cavity.cell_size)).ceil()
-  Course {
-    front: match episode.water {
-      :flowing => :coat
-      :quiet => :floor(floor_bases(cavity, cells, earlier))
-    },
-    thickness: episode.thickness,
-    layer_count: u32(layers.to_int() else panic("a cell has a size")),
+  thickness = episode.thickness
+  layers = (thickness / (cells_per_layer * cavity.cell_size)).ceil()
+  layer_count = u32(layers.to_int() else panic("a cell has a size"))
+  match episode.water {
+    :flowing => Course { front: :coat, thickness, layer_count }
+    :quiet => {
+      bases = floor_bases(cavity, cells, earlier)
+      missed = missed_channels(cavity, cells, earlier, bases, thickness)
+      Course { front: :floor(bases), thickness, layer_count, missed }
+    }
   }
 }
 
@@ -183,18 +188,19 @@ fn open_cells(grid: Grid, spots: [Spot]) -> List<Bool> {
 fn Stone.is_in_lining(self, cell: Int) -> Bool {
   :hollow(origin) = @cells.contents[cell] else return false
   at = @cavity.center(cell)
-  crystals.height_above(@cavity.recipe, at, @clearance_after(origin, bare_spot(@cavity, at))) <= 0.0
+  crystals.height_above(@cavity.recipe, at, @clearance_after(origin, at, bare_spot(@cavity, at)))
+    <= 0.0
 }
 
 // How far a spot in the bare cavity is from the wall, once the origin's layer has been laid.
-fn Stone.clearance_after(self, origin: Origin, bare: Spot) -> F64 {
+fn Stone.clearance_after(self, origin: Origin, at: Vector, bare: Spot) -> F64 {
   var spot = bare
   for course in @courses[..origin.layer.episode] {
-    spot.clearance = course.clearance_after(course.thickness, spot, origin.inlet)
+    spot.clearance = course.clearance_after(course.thickness, at, spot, origin.inlet)
   }
 
   last = @courses[origin.layer.episode]
-  last.clearance_after(last.growth(origin.layer.step), spot, origin.inlet)
+  last.clearance_after(last.growth(origin.layer.step), at, spot, origin.inlet)
 }
 
 fn has_water(cells: Cells) -> Bool {
@@ -251,7 +257,7 @@ fn chamber_bottoms(cavity: Cavity, cells: Cells, courses: [Course]) -> List<F64?
 // Whether a point beside an inlet's water is clear of the rock and of every deposit so far.
 fn is_open(cavity: Cavity, courses: [Course], at: Vector, inlet: InletId) -> Bool {
   spot = bare_spot(cavity, at)
-  spot.clearance > 0.0 and replay(courses, spot, inlet) is :void(_)
+  spot.clearance > 0.0 and replay(courses, at, spot, inlet) is :void(_)
 }
 
 // Whatever isn't as it was had been water, and now records this episode.

@@ -135,25 +135,26 @@ fn Stone.is_coated_on_axis(self, cell: Int) -> Bool {
 
 // Whether a coat filled a cell while it was still short of the center, by less than a cell.
 fn Stone.was_filled_short(self, cell: Int) -> Bool {
+  at = @cavity.center(cell)
   @cells.contents[cell] is :band(origin)
     and @courses[origin.layer.episode].front is :coat
     and 0.0
-      < @clearance_after(origin, bare_spot(@cavity, @cavity.center(cell)))
+      < @clearance_after(origin, at, bare_spot(@cavity, at))
       < @cavity.cell_size * (1.0 + @cavity.recipe.lumpiness)
 }
 
 // Whether a point would hold this, had it shared a cell's water for as long as that lasted.
 fn Stone.water_would_leave(self, cell: Int, at: Vector, matter: Matter) -> Bool {
   (content, bare) = (@cells.contents[cell], bare_spot(@cavity, at))
-  if @cells.feeders[cell] is some(inlet) { return matter == replay(@courses, bare, inlet) }
+  if @cells.feeders[cell] is some(inlet) { return matter == replay(@courses, at, bare, inlet) }
   :band(origin) | :hollow(origin) | :crystal(origin) = content else return false
   if matter is :band(band) {
-    return matter == replay(@courses, bare, origin.inlet)
+    return matter == replay(@courses, at, bare, origin.inlet)
       and not band.is_after(@end_of(origin.layer))
   }
 
   content is not :band(_)
-    and @clearance_after(origin, bare) > 0.0
+    and @clearance_after(origin, at, bare) > 0.0
     and matter == @lining(origin, at, bare)
 }
 
