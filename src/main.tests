@@ -505,3 +505,19 @@ test "a smaller --scale or --gap makes room for a nudge, but no nudge allows a l
       == refusal(2, "--scale can be 20% at most on this sheet")
   })
 }
+
+fn leftover_warning(name: Str) -> Text {
+  "agate: the folder has slices that are left from an earlier run, starting with {name}\n"
+}
+
+test "a shorter series warns of the slices that are left from a longer one" with scenarios {
+  with_tool(() => {
+    write_stone(round_lobe, `{"from": [0, 0, 25], "to": [0, 0, 0], "radius": 2}`)
+    expect run_command("pebble.json out --slices 5 {small}").stderr == ""
+    options = "--cells 52 --slices 3 --size 16"
+    expect run_command("stone.json out {options}") == CommandResult {
+      stdout: run_command("stone.json fresh {options}").stdout,
+      stderr: leftover_warning("slice-004-reflected.ppm"),
+    }
+  })
+}
