@@ -80,6 +80,8 @@
   back pass more light than it would.
 - Only a thin rind of rock is kept, so a pillar of rock between lobes can have a hole in it.
 - A run replaces pictures of the same name, and leaves any others in the folder.
+- Only a file or a link with a name that a run could write, from `slice-001` to `slice-999`, counts
+  as left from an earlier run. If the folder can't be listed, a line says so, and the exit code is 0.
 - The summary counts cells, so a band that's much thinner than a cell may be listed as "none" and
   still be drawn.
 - A sheet's sides, `--dpi`, `--spin` and `--gap` may have fractions. Half a pixel is rounded up.

@@ -11,7 +11,8 @@ picture: polished on dark cloth, and backlit on a light table.
 
 The first run takes under half a minute, and writes `slice-001-reflected.ppm`,
 `slice-001-transmitted.ppm` and so on, all in one frame and at one scale. It also prints how much of
-the cavity each episode filled and cut off.
+the cavity each episode filled and cut off. If the folder also holds slices that are left from an
+earlier run, a line on standard error names the first of them. Nothing is deleted.
 
 | Option | Default | Meaning |
 |-|-|-|

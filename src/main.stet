@@ -193,16 +193,53 @@ fn save(folder: Path, name: Str, picture: Picture) {
   Console.print(name)
 }
 
+fn photo_names(stem: Str) -> [Text; 2] { ["{stem}-reflected.ppm", "{stem}-transmitted.ppm"] }
+
+fn slice_stem(number: Int) -> Text { "slice-{number.zero_pad(3)}" }
+
 fn save_photos(folder: Path, stem: Str, photos: Photos) {
-  save(folder, "{stem}-reflected.ppm", photos.reflected)
-  save(folder, "{stem}-transmitted.ppm", photos.transmitted)
+  names = photo_names(stem)
+  save(folder, names[0], photos.reflected)
+  save(folder, names[1], photos.transmitted)
+}
+
+// The number of the slice that has a picture of this name, if any has.
+fn slice_number(name: Str) -> SliceCount? {
+  number = try SliceCount.of(try (try name.split('-').get(1)).to_int())
+  if photo_names(slice_stem(number)).has(name) { number } else { none }
+}
+
+// The first picture in the folder, in name order, of a slice that a series of this size hasn't.
+fn first_leftover(folder: Path, slice_count: Size) -> Text? {
+  for entry in io.list(folder) {
+    number = slice_number(entry.name) else continue
+    if number > slice_count and entry.stat.kind is :file | :link { return entry.name }
+  }
+
+  none
+}
+
+// The series is saved by now, so nothing here fails the run.
+fn warn_of_leftovers(folder: Path, slice_count: Size) {
+  leftover = first_leftover(folder, slice_count) catch e {
+    io.print_error("agate: couldn't check the folder for older slices: {e}")
+    return
+  }
+
+  if leftover is some(name) {
+    io.print_error(
+      "agate: the folder has slices that are left from an earlier run, starting with {name}"
+    )
+  }
 }
 
 fn save_slices(grown: Stone, slices: [Slice], folder: Path) {
   io.make_folders(folder)
   for index, slice in slices {
-    save_photos(folder, "slice-{(index + 1).zero_pad(3)}", light.photograph(grown, slice))
+    save_photos(folder, slice_stem(index + 1), light.photograph(grown, slice))
   }
+
+  warn_of_leftovers(folder, slices.size)
 }
 
 fn save_sheet(page: Sheet, folder: Path) {
