@@ -565,3 +565,15 @@ test "whatever a folder holds, a series names the first slice that it didn't wri
     }
   })
 }
+
+fn stray_inlet_refusal(index: Int) -> CommandResult {
+  refusal(2, "water from inlets[{index}] reaches no lobe: run it farther into one")
+}
+
+test "an inlet that misses every lobe is refused" with scenarios {
+  with_tool(() => {
+    write_stone(round_lobe, `{"from": [0, 0, 45], "to": [0, 0, 32], "radius": 2}`)
+    expect run_command("stone.json out --cells 60 --slices 1 --size 100") == stray_inlet_refusal(0)
+    expect saved("out/slice-001-reflected.ppm").is_empty()
+  })
+}
