@@ -1,4 +1,5 @@
 // These tests run the real main on a simulated machine.
+import json
 import server/scenarios { CommandResult, read_file_bytes, run_command, write_file }
 import ./recipe { Episode, Inlet, Lobe }
 import ./samples { flowing, quiet }
@@ -575,5 +576,51 @@ test "an inlet that misses every lobe is refused" with scenarios {
     write_stone(round_lobe, `{"from": [0, 0, 45], "to": [0, 0, 32], "radius": 2}`)
     expect run_command("stone.json out --cells 60 --slices 1 --size 100") == stray_inlet_refusal(0)
     expect saved("out/slice-001-reflected.ppm").is_empty()
+  })
+}
+
+// An upright channel, in steps of 4 mm from a lobe's center.
+type Step = Int where 0 <= it <= 4
+data Rod { x: Step, from: Step, to: Step }
+
+// At 2.6 mm in radius, channels a step apart overlap well. Diagonal ones have a thin wall between.
+fn Rod.inlet(self) -> Inlet {
+  x = 4.0 * F64(@x)
+  Inlet { from: [x, 0.0, 4.0 * F64(@from)], to: [x, 0.0, 4.0 * F64(@to)], radius: 2.6 }
+}
+
+fn Rod.steps_squared_to(self, other: Rod) -> Int {
+  above = min(@from, @to) - max(other.from, other.to)
+  below = min(other.from, other.to) - max(@from, @to)
+  (@x - other.x).pow(2) + max(0, max(above, below)).pow(2)
+}
+
+test "a recipe is refused just if an inlet leads to no lobe, by its end, its side or other channels" (
+  rods: [Rod; 3],
+) with scenarios {
+  // The first lobe overlaps channels up to two steps away, and the second meets nothing.
+  lobes: List<Lobe> = [
+    Lobe { ..wide_lobe, radius: 6.3 },
+    Lobe { center: [9.0, 8.0, 9.0], radius: 4.0 },
+  ]
+  var joined = rods.filter(rod => rod.steps_squared_to(Rod { x: 0, from: 0, to: 0 }) <= 4)
+  for _ in rods {
+    joined = rods.filter(rod => joined.any(other => rod.steps_squared_to(other) <= 1))
+  }
+
+  inlets = rods.map(rod => rod.inlet())
+  with_tool(() => {
+    write_file("rods.json", json.encode(Recipe {
+      lobes,
+      lumpiness: 0.0,
+      inlets,
+      history: [flowing(1.0)],
+    }))
+
+    ended = run_command("rods.json out --cells 24 --slices 1 --size 2")
+    match rods.find_where(rod => not joined.has(rod)) {
+      some(first) => expect ended == stray_inlet_refusal(first)
+      none => expect ended.exit_code == 0 and not ended.stdout.contains("never reached: none")
+    }
   })
 }
