@@ -100,7 +100,8 @@ Lengths are in millimeters, from 0.01 to 10000, and z points up.
 - `lumpiness` (0 to 1, default 0.6) dents their walls, and `seed` (default 1) chooses the dents,
   the fine stripes and the crystals.
 - `inlets` are channels. Water enters at `from`, which belongs at or beyond the wall, and runs to
-  `to`, inside a lobe. Their radius chooses the size of the hollow, as described below.
+  `to`, inside a lobe. Their radius chooses the size of the hollow, as described below. An inlet is
+  refused if its water can reach no lobe, by its end, by its side or through another channel.
 - `history` lists the episodes in order. `water` is `flowing` (the default) or `quiet`, `thickness`
   is that of the coat or the floor, `color` is as in CSS, and `cloudiness` (0 to 1, default 0.3)
   makes a band milky and dims it when backlit. A floor rises by its thickness from the lowest point

@@ -406,6 +406,8 @@ fn Cavity.clearance_given(self, at: Vector, from_knobs: F64) -> F64 {
   max(clearance, exit.length())
 }
 
+pub fn Cavity.is_in_a_lobe(self, at: Vector) -> Bool { depth_in_lobes(@recipe, at) > 0.0 }
+
 // Roughly how far a point is outside the lobes and the inlets, whatever their knobs.
 pub fn Cavity.distance_outside(self, at: Vector) -> F64 {
   -max(depth_in_lobes(@recipe, at), depth_in_inlets(@recipe, at))

@@ -69,6 +69,24 @@ fn bare_spot(cavity: Cavity, at: Vector) -> Spot {
   Spot { height: at.z, pace: cavity.pace(at), clearance: cavity.clearance(at) }
 }
 
+// The first inlet whose water gets to no cell of any lobe, in the bare cavity.
+pub fn first_stray_inlet(cavity: Cavity) -> Int? {
+  is_bare = parallel.filled_by(cavity.grid.cell_count(), cell => {
+    cavity.grid.is_inner(cell) and cavity.clearance(cavity.center(cell)) > 0.0
+  })
+
+  var strays = cavity.mouths()
+  feeders = flood.find_feeders(cavity.grid, is_bare, strays)
+  for cell, feeder in feeders {
+    if feeder is not none and cavity.is_in_a_lobe(cavity.center(cell)) {
+      strays.retain(mouth => feeders[mouth] != feeder)
+      if strays.is_empty() { break }
+    }
+  }
+
+  cavity.mouths().find_where(mouth => strays.has(mouth))
+}
+
 spec fn floors_are_level(grid: Grid, contents: [Cell], history: [Episode]) -> Bool {
   every episode: u32 {
     if episode < history.size and history[episode].water is :quiet {
