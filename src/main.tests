@@ -624,3 +624,11 @@ test "a recipe is refused just if an inlet leads to no lobe, by its end, its sid
     }
   })
 }
+
+test "an unknown name in a recipe is named" with scenarios {
+  with_tool(() => {
+    write_file("bad.json", pebble.trim().replace(`"red"`, `"red", "opacity": 0.5`))
+    expect run_command("bad.json out")
+      == refusal(2, `bad.json: "history[0]": line 6: opacity isn't allowed here`)
+  })
+}
