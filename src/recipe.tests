@@ -35,3 +35,28 @@ test complaint {
   inlets, `"inlets":[]`       => `"inlets": must have an inlet`
   history, `"history":[]`     => `"history": must have an episode`
 }
+
+test "an unknown name is given with its line, at any level and however it's spelled" {
+  (known, place) = each(
+    (`"lobes"`, ""),
+    (`"center"`, `"lobes[0]": `),
+    (`"to"`, `"inlets[0]": `),
+    (`"color"`, `"history[0]": `),
+  )
+  (written, shown) = each(
+    (`"opacity"`, "opacity"),
+    (`"opa\u0063ity"`, "opacity"),
+    (`".my.notes"`, ".my.notes"),
+    (`"the name at column 9"`, `"the name at column 9"`),
+    (`"opacité"`, `"opacité"`),
+    (`"a \"b\"\nc"`, `"a \"b\"\nc"`),
+    (`""`, `""`),
+  )
+  expect complaint(known, "\n{written}:\n[1],{known}")
+    == "{place}line 2: {shown} isn't allowed here"
+}
+
+test "a near miss keeps its suggestion, however it's spelled" {
+  expect complaint("color", each("colour", `colo\u0075r`))
+    == `"history[0]": line 1: colour isn't allowed here. Did you mean color?`
+}
