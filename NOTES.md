@@ -76,6 +76,7 @@
   outside the stone, and a color with transparency.
 - An inlet reaches a lobe if its water gets to a cell whose center is in one. So one that barely
   grazes a lobe may be refused at some `--cells`, and accepted at others.
+- An unknown name in a recipe is refused, and named with its line. A very long one is cut short.
 - Slices may be thicker than their spacing, since the saw removes nothing. A `--thickness` that's
   more than the stone's depth and its margins counts as just that.
 - The front eighth of a backlit slice counts for half. That keeps bands crisp, and lets rock at the

@@ -1,6 +1,7 @@
 // The maker's description of a stone. Lengths are in millimeters, and z points up.
 import colors { Color }
 import json { Json }
+import system
 import vectors
 import extra/space/shapes
 
@@ -51,7 +52,24 @@ pub data Recipe {
 
 Recipe is Json
 
-pub fn parse(source: [u8]) -> Recipe { json.decode_strict<Recipe>(source) }
+pub fn parse(source: [u8]) -> Recipe {
+  json.decode_strict<Recipe>(source) catch e { fail with_unknown_name(e) }
+}
+
+// The library keeps most unknown names out of its message, which might go to a log. But its full
+// path ends with the name, as the recipe spells it.
+fn with_unknown_name(take error: json.Error) -> json.Error {
+  reason = error.reason.unquoted()
+  (line, some(after)) = reason.cut_text(": the name at column ") else return error
+  (_, some(verdict)) = after.cut(' ') else return error
+  parent = error.logged_path()
+  spelling = if parent.is_empty() { error.path[..] } else { error.path.trim_prefix("{parent}.") }
+  name = json.unquote("\"{spelling}\"") else spelling  // A long name may be cut within an escape.
+  json.Error {
+    ..error,
+    reason: "{system.unquoted_line(line)}: {name} {system.unquoted_line(verdict)}",
+  }
+}
 
 pub fn vector(position: Position) -> Vector {
   vectors.vec3<F64>(position[0], position[1], position[2])

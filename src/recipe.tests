@@ -49,7 +49,7 @@ test "an unknown name is given with its line, at any level and however it's spel
     (`".my.notes"`, ".my.notes"),
     (`"the name at column 9"`, `"the name at column 9"`),
     (`"opacité"`, `"opacité"`),
-    (`"a \"b\"\nc"`, `"a \"b\"\nc"`),
+    (`"a \"b\"\nc"`, `"a \x22b\x22\x0ac"`),
     (`""`, `""`),
   )
   expect complaint(known, "\n{written}:\n[1],{known}")
