@@ -1,11 +1,6 @@
 # Notes
 
 ## Open questions
-- What should a nudge do that would make two outlines overlap, or come closer than the gap? The
-  ticket for `--nudge` doesn't list that among its refusals, but doesn't lift rule 9 either. Neither
-  the slice's position nor the scale may give way, so the run is refused with exit code 2, and the
-  message names `--nudge` and the two places. To get closer, give the settled `--scale` and a
-  smaller `--gap`. Slices can never overlap.
 - Has a floor "come into a channel" if it's only in the part that's inside a lobe? It's taken to
   have: a channel is all that's within the radius of the axis, as far as `to`. Such a floor counts
   by its level all along the channel, as the ticket asks. So it can seal a level or falling inlet
@@ -53,6 +48,8 @@
 - An opening in a channel's side, into a lobe or another channel, closes from its rim as any neck
   does. Among lumps, a coat on a thin rim can be two or three times too thick in a rare spot.
 - Coats are thinner near an inlet's channel, and grow at 0.08 of their usual pace on its axis.
+- The wall is where the rock is. A `from` that another channel surrounds is inside the wall, so its
+  inlet lasts until the coats add up to 12.5 times its distance from rock.
 - A channel closes at the place where the coats reach its axis, all the way across. What lies
   between there and `from` keeps its water.
 - A cell along an axis may count as open though its center is drawn as a band. One at the place

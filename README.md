@@ -28,6 +28,8 @@ An inlet seals after the same coats at any `--cells`, to within a layer (half a 
 few cells is a fair trial of its radius. The cells decide when any other passage has closed, so keep
 `--cells` the same for slices of one stone.
 
+A slice through many channels that overlap can take several times as long to draw.
+
 Bands stay sharp at any `--size`. The exit code is 2 for a bad recipe or option, and 3 if a picture
 can't be saved. A closed pipe, as with `| head`, ends the run with 141 before the series is done.
 
@@ -122,6 +124,10 @@ at or beyond the wall and no floor has come into the channel.
 - Past `to` there's no channel, and the passage closes as any neck does. So a short inlet's chamber
   may be cut off while the inlet is still open. To avoid that, run `to` into the hollow.
 - A floor buries an inlet once it covers `from`, even if the channel's upper half still looks open.
+- A floor that stays below a channel's water doesn't change when the inlet seals. One that comes
+  into the channel anywhere, even inside a lobe, can seal it sooner.
+- Coats stay thinner along a channel that's buried or sealed. So bands still funnel toward it, and
+  a neck that it runs through stays open for longer.
 
 ## What's proved, and what's tested
 
@@ -180,11 +186,14 @@ The proofs don't rule out a crash.
 Only tested:
 
 - Where each cell lies, which ones surround a point and which is nearest, the cavity's shape, and
-  that it fits inside the grid. Finding the thin walls, and the distance to the nearest wall.
+  that it fits inside the grid. Finding the thin walls, and the distance to the nearest rock, wherever
+  lobes and channels meet. That a lobe which adds nothing to a smooth cavity changes no cell.
 - How much each episode lays: which heights a floor starts from and reaches, and how thick a coat
   or a lining is. Among lumps, a coat's thickness is only approximate (see NOTES.md).
 - That a channel closes in the layer in which the coats reach its axis, at any `--cells`, and so the
-  rule of 12.5 (src/sealing.tests).
+  rule of 12.5. That a floor outside the channel doesn't change this (src/sealing.tests).
+- That just the inlets which reach no lobe are refused, that an unknown name in a recipe is named,
+  and the warning of slices from an earlier run.
 - That each cell's center is drawn as what the cell records, or in the last of a channel as NOTES.md
   says, that coats leave no holes, and that a floor is drawn from its own chamber's level.
 - Where the slices lie, that floors are level in the lit pictures at any angle, that slices repeat
