@@ -29,8 +29,8 @@
 14. Nudging never changes the scale. The default is the one that the sheet has without nudges.
 15. A coat grows only from rock, bands or floors that are really there. So a lobe that adds nothing
     to a smooth cavity doesn't change the table.
-16. With `from` at or beyond the wall, and no floor in its channel, an inlet seals when the coats add
-    up to 12.5 times its radius.
+16. With `from` at or beyond the wall, and no floor in its channel, an inlet seals when the coats
+    add up to 12.5 times its radius.
 
 ## Other rules
 - Water passes only between cells that share a face. A wall between lobes or inlets stops it however
@@ -59,8 +59,8 @@
 - A cell that two axes pass through stays open until the coats have reached both.
 - A floor buries an inlet once it covers `from`, which it judges by the center of the nearest cell.
   It fills the other cells of a channel by their centers too.
-- A floor that lays nothing in a channel doesn't change when that inlet seals. That goes for a `from`
-  inside a lobe too, even if the floor is nearer to it than the wall is.
+- A floor that lays nothing in a channel doesn't change when that inlet seals. That goes for a
+  `from` inside a lobe too, even if the floor is nearer to it than the wall is.
 - Coats also grow from a floor that has come into a channel, so they reach the axis sooner. At
   `from` that seals the inlet. Farther on, rule 2 comes first: water passes over them until the gap
   above closes, as any neck does.
@@ -81,7 +81,7 @@
 - Only a thin rind of rock is kept, so a pillar of rock between lobes can have a hole in it.
 - A run replaces pictures of the same name, and leaves any others in the folder.
 - Only a file or a link with a name that a run could write, from `slice-001` to `slice-999`, counts
-  as left from an earlier run. If the folder can't be listed, a line says so, and the exit code is 0.
+  as left from an earlier run. If the folder can't be listed, a line says so, with exit code 0.
 - The summary counts cells, so a band that's much thinner than a cell may be listed as "none" and
   still be drawn.
 - A sheet's sides, `--dpi`, `--spin` and `--gap` may have fractions. Half a pixel is rounded up.
