@@ -124,8 +124,10 @@ at or beyond the wall and no floor has come into the channel.
 - Past `to` there's no channel, and the passage closes as any neck does. So a short inlet's chamber
   may be cut off while the inlet is still open. To avoid that, run `to` into the hollow.
 - A floor buries an inlet once it covers `from`, even if the channel's upper half still looks open.
-- A floor that stays below a channel's water doesn't change when the inlet seals. One that comes
-  into the channel anywhere, even inside a lobe, can seal it sooner.
+  It fills a channel's cells by their centers, so it's the cell nearest to `from` that decides.
+- A floor that stays below a channel's water doesn't change when the inlet seals, even if it's
+  nearer to `from` than the wall is. One that comes into the channel can seal it sooner. A channel
+  runs as far as `to`, so a floor that enters it only inside a lobe has come into it.
 - Coats stay thinner along a channel that's buried or sealed. So bands still funnel toward it, and
   a neck that it runs through stays open for longer.
 
