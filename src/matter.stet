@@ -17,7 +17,7 @@ pub data Band { episode: Int, growth: F64 }
 // A place in a floor is just the height above the floor's base, and is within its thickness.
 spec fn lies_level(courses: [Course], band: Band, height: F64, inlet: InletId) -> Bool {
   0 <= band.episode < courses.size
-    and if courses[band.episode].front is :floor(bases) {
+    and if courses[band.episode].front is :floor(Floor { bases, .. }) {
       inlet < bases.size
         and bases[inlet] is some(base)
         and identical(band.growth, height - base)

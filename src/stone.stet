@@ -16,12 +16,15 @@ import ./recipe { Episode, Inlet, Vector, vector }
 // No layer is thicker than this share of a cell, so a passage is seen to close when it does.
 const cells_per_layer = 0.5
 
-// How an episode's deposit spreads. A floor rises from a height of its own in each inlet's
-// chamber, and an inlet that feeds no chamber has none.
-type Front = coat | floor(bases: List<F64?>)
+// How an episode's deposit spreads.
+type Front = coat | floor(Floor)
+
+// A floor rises from a height of its own in each inlet's chamber, and an inlet that feeds no
+// chamber has none.
+data Floor { bases: List<F64?>, missed: List<MissedChannel> }
 
 // An episode, as it ran.
-data Course { front: Front, thickness: F64, layer_count: u32, missed: List<MissedChannel> = [] }
+data Course { front: Front, thickness: F64, layer_count: u32 }
 
 // A point that's still open, and roughly how far it is from the nearest wall.
 data Spot { height: F64, pace: F64, clearance: F64 }
@@ -48,18 +51,18 @@ spec fn follow_history(courses: [Course], history: [Episode]) -> Bool {
 fn Course.growth_to_reach(self, spot: Spot, inlet: InletId) -> F64? {
   match @front {
     :coat => spot.clearance / spot.pace
-    :floor(bases) => spot.height - (try bases[inlet])
+    :floor(floor) => spot.height - (try floor.bases[inlet])
   }
 }
 
 fn Course.clearance_after(self, growth: F64, at: Vector, spot: Spot, inlet: InletId) -> F64 {
   match @front {
     :coat => spot.clearance - growth * spot.pace
-    :floor(bases) => {
-      base = bases[inlet] else return spot.clearance
+    :floor(floor) => {
+      base = floor.bases[inlet] else return spot.clearance
       var from_floor = spot.height - base - growth
       if from_floor >= spot.clearance { return spot.clearance }
-      for channel in @missed { from_floor = max(from_floor, channel.least_from_floor(at)) }
+      for channel in floor.missed { from_floor = max(from_floor, channel.least_from_floor(at)) }
       min(spot.clearance, from_floor)
     }
   }
@@ -179,7 +182,7 @@ fn run_history(cavity: Cavity, edit cells: Cells, edit spots: List<Spot>) -> Lis
 
 fn plan_course(cavity: Cavity, cells: Cells, earlier: [Course], episode: Episode) -> Course {
   claim result.follows(episode)
-  claim if result.front is :floor(bases) { has_one_base_per_chamber(cells, bases) }
+  claim if result.front is :floor(floor) { has_one_base_per_chamber(cells, floor.bases) }
 
   thickness = episode.thickness
   layers = (thickness / (cells_per_layer * cavity.cell_size)).ceil()
@@ -189,7 +192,7 @@ fn plan_course(cavity: Cavity, cells: Cells, earlier: [Course], episode: Episode
     :quiet => {
       bases = floor_bases(cavity, cells, earlier)
       missed = missed_channels(cavity, cells, earlier, bases, thickness)
-      Course { front: :floor(bases), thickness, layer_count, missed }
+      Course { front: :floor(Floor { bases, missed }), thickness, layer_count }
     }
   }
 }
@@ -240,8 +243,8 @@ fn floor_bases(cavity: Cavity, cells: Cells, courses: [Course]) -> List<F64?> {
   claim has_one_base_per_chamber(cells, result)
 
   // A floor that's laid on a floor starts at its exact level, so that thin ones add up.
-  bottoms = if courses.last() is some(last) and last.front is :floor(bases) {
-    bases.map(base => base.map(height => height + last.thickness))
+  bottoms = if courses.last() is some(last) and last.front is :floor(floor) {
+    floor.bases.map(base => base.map(height => height + last.thickness))
   } else {
     chamber_bottoms(cavity, cells, courses)
   }
@@ -290,7 +293,7 @@ spec fn only_water_changed(before: [Cell], after: [Cell], episode: u32) -> Bool 
 
 fn run_episode(edit cells: Cells, episode: u32, course: Course, spots: [Spot], gauges: [Gauge]) {
   proved require all_date_before(cells.contents, episode, 0)
-  proved require if course.front is :floor(bases) { has_one_base_per_chamber(cells, bases) }
+  proved require if course.front is :floor(floor) { has_one_base_per_chamber(cells, floor.bases) }
   claim only_water_changed(old cells.contents, cells.contents, episode)
   claim if course.front is :floor(_) { is_level(cells.grid, cells.contents, episode) } by {
     floor_ends_level(old cells, cells.contents, episode)
@@ -375,7 +378,7 @@ fn reached_cells(
 // How many tiers of cells the floor has covered in each inlet's chamber.
 fn reached_tiers(cells: Cells, course: Course, growth: F64, spots: [Spot]) -> List<Int> {
   claim result.size == cells.mouths.size
-  claim if course.front is :floor(bases) and bases.size == result.size {
+  claim if course.front is :floor(Floor { bases, .. }) and bases.size == result.size {
     every a, first in bases {
       every b, second in bases {
         if identical(first, second) { result[a] == result[b] }
