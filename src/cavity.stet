@@ -9,7 +9,7 @@ import extra/space
 import extra/space/bvh
 import ./balls { Ball, Tube }
 import ./bisection
-import ./grid { Grid, Side, Walls }
+import ./grid { Grid, Walls }
 import ./noise
 import ./recipe { Inlet, Lobe, Recipe, Vector, vector }
 
@@ -20,9 +20,6 @@ pub type Detail = Int where 8 <= it <= 400
 const most_swell = 0.3
 const swells_per_radius = 1.4
 const knobs_per_lobe = 900
-
-// The cells of rock on each side of the cavity.
-const border = 2
 
 // How fast bands grow in the middle of an inlet's current, as a share of their usual pace.
 pub const scoured_pace = 0.08
@@ -35,8 +32,6 @@ data Knob { center: Vector, radius: F64 }
 pub type Cavity {
   pub readonly recipe: Recipe,
   pub readonly grid: Grid,
-  pub readonly cell_size: F64,
-  first_center: Vector,
   knobs: List<Knob>,
   knob_tree: bvh.Tree,
   nearest_knobs: List<u32?>,  // for each cell that's in or near a room
@@ -236,13 +231,10 @@ pub fn Cavity.new(design: Recipe, detail: Detail) -> Cavity {
     fail NarrowInlet { index, cell_size }
   }
 
-  counts = (bounds.size() / cell_size).map(count => count.round() + F64(2 * border))
   knobs = scatter_knobs(design)
   var cavity = Cavity {
     recipe: design,
-    grid: Grid { width: side(counts.x), depth: side(counts.y), height: side(counts.z) },
-    cell_size,
-    first_center: bounds.center() - (counts - 1.0) * (cell_size / 2.0),
+    grid: grid.covering(bounds, cell_size),
     knob_tree: bvh.new(knobs.map(knob => box_around(knob.center, knob.radius))),
     knobs,
     nearest_knobs: [],
@@ -253,25 +245,23 @@ pub fn Cavity.new(design: Recipe, detail: Detail) -> Cavity {
   cavity
 }
 
-fn side(count: F64) -> Side { Side(count.to_int() else panic("a cavity has a size")) }
-
 fn Cavity.find_nearest_knobs(self) -> List<u32?> {
-  parallel.filled_by(@grid.cell_count(), cell => @nearest_knob(@center(cell)))
+  parallel.filled_by(@grid.cell_count(), cell => @nearest_knob(@grid.center(cell)))
 }
 
 fn Cavity.nearest_knob(self, at: Vector) -> u32? {
-  if @distance_outside(at) > 2.0 * @cell_size { return none }
+  if @distance_outside(at) > 2.0 * @grid.cell_size { return none }
   nearest = try @knob_tree.nearest(at, F64.infinity(), knob => @knobs[knob].closest_point(at))
   u32(nearest.item)
 }
 
 fn Cavity.walls_after(self, cell: Int) -> Walls {
-  at = @center(cell)
+  at = @grid.center(cell)
   if room_at(@recipe, at) is none { return Walls {} }
   Walls {
-    x: @has_wall_between(at, Vector { ..at, x: at.x + @cell_size }),
-    y: @has_wall_between(at, Vector { ..at, y: at.y + @cell_size }),
-    z: @has_wall_between(at, Vector { ..at, z: at.z + @cell_size }),
+    x: @has_wall_between(at, Vector { ..at, x: at.x + @grid.cell_size }),
+    y: @has_wall_between(at, Vector { ..at, y: at.y + @grid.cell_size }),
+    z: @has_wall_between(at, Vector { ..at, z: at.z + @grid.cell_size }),
   }
 }
 
@@ -293,92 +283,17 @@ pub fn Cavity.has_wall_between(self, from: Vector, to: Vector) -> Bool {
   false
 }
 
-pub fn Cavity.center(self, cell: Int) -> Vector {
-  (x, y, z) = @grid.coordinates(cell)
-  @first_center + vec3(F64(x), F64(y), F64(z)) * @cell_size
-}
-
 // The cell at which each inlet's water enters.
 pub fn Cavity.mouths(self) -> List<Size> {
   @recipe.inlets.map(inlet => {
-    around = @cells_around(vector(inlet.from)) else panic("the grid covers the inlets")
+    around = @grid.cells_around(vector(inlet.from)) else panic("the grid covers the inlets")
     Size(around[0])
-  })
-}
-
-// Along one axis, the cell that's nearest to a place, and then the one on its other side.
-fn nearest_two(place: F64, count: Side) -> [Int; 2]? {
-  below = try place.floor().to_int(0, count - 2)
-  if place - F64(below) < 0.5 { [below, below + 1] } else { [below + 1, below] }
-}
-
-// The eight cells whose centers surround a point, or none if it's beyond the grid. The nearest
-// comes first, and then those that share a face with it, an edge, and a corner.
-pub fn Cavity.cells_around(self, at: Vector) -> [Int; 8]? {
-  place = (at - @first_center) / @cell_size
-  x = try nearest_two(place.x, @grid.width)
-  y = try nearest_two(place.y, @grid.depth)
-  z = try nearest_two(place.z, @grid.height)
-  var around = [0; 8]
-  for rank, corner in [0, 1, 2, 4, 3, 5, 6, 7] {
-    around[rank] = @grid.cell(x[corner % 2], y[corner / 2 % 2], z[corner / 4])
-  }
-
-  around
-}
-
-// The cells whose centers are in a ball.
-pub fn Cavity.cells_within(self, middle: Vector, radius: F64) -> List<Int> {
-  space.Bounds { low, high } =
-    box_around((middle - @first_center) / @cell_size, radius / @cell_size)
-  var within = List<Int>()
-  for z in index_in(low.z, @grid.height)..=index_in(high.z, @grid.height) {
-    for y in index_in(low.y, @grid.depth)..=index_in(high.y, @grid.depth) {
-      for x in index_in(low.x, @grid.width)..=index_in(high.x, @grid.width) {
-        cell = @grid.cell(x, y, z)
-        if (@center(cell) - middle).length() <= radius { within.push(cell) }
-      }
-    }
-  }
-
-  within
-}
-
-// Along one axis, the cell that's nearest to a place, even one beyond the grid.
-fn index_in(place: F64, count: Side) -> Int { place.round().to_int_clamped(0, count - 1) }
-
-// The cells that a line passes through, in order, or none if it leaves the grid. Each shares a face
-// with the next, even where the line crosses an edge or a corner.
-pub fn Cavity.cells_along(self, from: Vector, to: Vector) -> List<Int>? {
-  (first, last) = ((try @cells_around(from))[0], (try @cells_around(to))[0])
-  (start, end) = (@grid.coordinates(first), @grid.coordinates(last))
-  (offset, span) = ((from - @center(first)) / @cell_size, (to - from) / @cell_size)
-  crossings = face_crossings(offset.x, span.x, end.0 - start.0, @grid.cell(1, 0, 0))
-    + face_crossings(offset.y, span.y, end.1 - start.1, @grid.cell(0, 1, 0))
-    + face_crossings(offset.z, span.z, end.2 - start.2, @grid.cell(0, 0, 1))
-  var along: List<Int> = [first]
-  for index, crossing in crossings.sorted_by(crossing => crossing.share) {
-    along.push(along[index] + crossing.step)
-  }
-
-  along
-}
-
-// A line enters a cell after this share of its length, and the cell's number changes by `step`.
-data Crossing { share: F64, step: Int }
-
-// The crossings along one of the grid's axes. The line starts at `offset` from a cell's center,
-// runs for `span`, and ends `count` cells on. All three are in cells, and may be negative.
-fn face_crossings(offset: F64, span: F64, count: Int, stride: Int) -> List<Crossing> {
-  List.filled_by(count.abs(), index => Crossing {
-    share: (F64(count.sign()) * (F64(index) + 0.5) - offset) / span,
-    step: count.sign() * stride,
   })
 }
 
 // How far a point is from the bare wall. It's 0 or less in the rock.
 pub fn Cavity.clearance(self, at: Vector) -> F64 {
-  around = @cells_around(at) else return -F64.infinity()
+  around = @grid.cells_around(at) else return -F64.infinity()
   var from_knobs = F64.infinity()
   for cell in around {
     if @nearest_knobs[cell] is some(index) {

@@ -29,48 +29,13 @@ test "an inlet that's narrower than the cells is refused" {
 
 test "every mouth is open, and the sides of the grid are rock" (sketch: Sketch) {
   cavity = Cavity(sketch.recipe(), 20)
-  expect cavity.mouths().all(mouth => cavity.clearance(cavity.center(mouth)) > 0.0)
+  expect cavity.mouths().all(mouth => cavity.clearance(cavity.grid.center(mouth)) > 0.0)
   for cell in 0..cavity.grid.cell_count() {
     (x, y, z) = cavity.grid.coordinates(cell)
     is_inner = 0 < x < cavity.grid.width - 1
       and 0 < y < cavity.grid.depth - 1
       and 0 < z < cavity.grid.height - 1
-    expect is_inner or cavity.clearance(cavity.center(cell)) <= 0.0
-  }
-}
-
-test "eight different cells surround a point, and the nearest is first" (x: i8, y: i8, z: i8) {
-  cavity = Cavity(ball([flowing(1.0)]), 16)
-  at = vec3(F64(x), F64(y), F64(z)) / 13.0
-  around = cavity.cells_around(at) else panic("the grid covers the ball")
-  offsets = around.map(cell => (cavity.center(cell) - at).max_abs_component() / cavity.cell_size)
-  expect Set.of(around).size == 8
-  expect offsets[0] < 0.5001 and offsets.all(offset => offset < 1.0001)
-}
-
-test "the cells along a line lie on it, and lead by their faces from one end to the other" (
-  ends: [Blob; 2],
-  is_odd: Bool,
-) {
-  // The cells are 1 mm wide, so many lines run along their faces and through their corners.
-  inlet = Inlet {
-    from: [0.0, 0.0, if is_odd { 9.0 } else { 8.0 }],
-    to: [0.0, 0.0, 5.0],
-    radius: 2.0,
-  }
-
-  cavity = Cavity(Recipe { ..ball([flowing(1.0)]), inlets: [inlet] }, if is_odd { 21 } else { 20 })
-  [from, to] = ends.map(
-    end => (vec3(F64(end.x), F64(end.y), F64(end.z)) - 4.0) * F64(end.size) / 5.0
-  ) else panic("a line has two ends")
-  along = cavity.cells_along(from, to) else panic("the grid covers the ball")
-  expect along.first() == cavity.cells_around(from).map(around => around[0])
-  expect along.last() == cavity.cells_around(to).map(around => around[0])
-  expect Set.of(along).size == along.size
-  line = List.filled_by(1001, step => from.mix(to, F64(step) / 1000.0))
-  for index, cell in along {
-    expect index == 0 or cavity.grid.neighbors(Size(cell)).has(along[index - 1])
-    expect line.any(at => (cavity.center(cell) - at).max_abs_component() < 0.51)
+    expect is_inner or cavity.clearance(cavity.grid.center(cell)) <= 0.0
   }
 }
 
@@ -79,7 +44,7 @@ test "exact clearance is the clearance at a cell's center, and is the same on an
 ) {
   (coarse, fine) = (Cavity(sketch.recipe(), 20), Cavity(sketch.recipe(), 23))
   for cell in 0..fine.grid.cell_count() {
-    at = fine.center(cell)
+    at = fine.grid.center(cell)
     expect max(coarse.exact_clearance(at), 0.0) == max(fine.clearance(at), 0.0)
   }
 }

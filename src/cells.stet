@@ -74,7 +74,9 @@ pub spec fn Cells.is_out_of_reach(self, cell: Int) -> Bool {
 
 // Lets the water into an empty cavity.
 pub fn Cells.new(grid: Grid, is_open: [Bool], mouths: [Size]) -> Cells {
-  claim result.contents.size == is_open.size and result.mouths == mouths and result.grid == grid
+  claim result.contents.size == is_open.size
+    and result.mouths == mouths
+    and identical(result.grid, grid)
   claim every cell, content in result.contents {
     if is_open[cell] {
       content is :water or (content is :dry and result.is_out_of_reach(cell))
@@ -96,7 +98,9 @@ pub fn Cells.lay(edit self, layer: Layer, is_due: [Bool]) {
   require is_due.size == @contents.size
   proved require all_date_before(@contents, layer.episode, layer.step)
   claim all_date_before(@contents, layer.episode, layer.step + 1)
-  claim @contents.size == (old @contents).size and @mouths == old @mouths and @grid == old @grid
+  claim @contents.size == (old @contents).size
+    and @mouths == old @mouths
+    and identical(@grid, old @grid)
 
   // Only water changes, so no filled cell is overwritten, and no closed chamber gets a band.
   claim every cell, before in old @contents {
@@ -133,7 +137,9 @@ pub fn Cells.lay_floor(edit self, layer: Layer, tops: [Int]) {
   require tops.size == @mouths.size
   proved require all_date_before(@contents, layer.episode, layer.step)
   claim all_date_before(@contents, layer.episode, layer.step + 1)
-  claim @contents.size == (old @contents).size and @mouths == old @mouths and @grid == old @grid
+  claim @contents.size == (old @contents).size
+    and @mouths == old @mouths
+    and identical(@grid, old @grid)
   claim every cell, before in old @contents {
     if before is not :water { @contents[cell] == before }
   }
@@ -160,7 +166,9 @@ pub fn Cells.lay_floor(edit self, layer: Layer, tops: [Int]) {
 // Grows crystals in the due cells that are in chambers that were cut off.
 pub fn Cells.crystallize(edit self, is_due: [Bool]) {
   require is_due.size == @contents.size
-  claim @contents.size == (old @contents).size and @mouths == old @mouths and @grid == old @grid
+  claim @contents.size == (old @contents).size
+    and @mouths == old @mouths
+    and identical(@grid, old @grid)
   claim every cell, before in old @contents {
     if before is :hollow(origin) and is_due[cell] {
       @contents[cell] == :crystal(origin)

@@ -36,16 +36,16 @@ fn channel_gauges(cavity: Cavity, inlet: Inlet) -> List<Gauge> {
   var gauges = List<Gauge>()
   narrowest = throat_clearances(cavity, inlet)
   for cell, clearance in narrowest {
-    center = cavity.center(cell)
+    center = cavity.grid.center(cell)
     spot = axis_spot(center.z, clearance)
     gauges.push(Gauge { cell, at: inlet.closest_point(center), spot, role: :closes })
   }
 
-  along = cavity.cells_along(vector(inlet.from), vector(inlet.to))
+  along = cavity.grid.cells_along(vector(inlet.from), vector(inlet.to))
     else panic("the grid covers the inlets")
   for index, cell in along {
     is_mouth = index == 0
-    at = if is_mouth { vector(inlet.from) } else { inlet.closest_point(cavity.center(cell)) }
+    at = if is_mouth { vector(inlet.from) } else { inlet.closest_point(cavity.grid.center(cell)) }
     clearance = min(axis_clearance(cavity, inlet, at), narrowest.get(cell) else F64.infinity())
     spot = axis_spot(at.z, clearance)
     gauges.push(Gauge { cell, at, spot, role: :holds_open })
@@ -94,11 +94,11 @@ fn is_narrowing(cavity: Cavity, inlet: Inlet, share: F64) -> Bool {
 fn throat_clearances(cavity: Cavity, inlet: Inlet) -> Map<Int, F64> {
   var narrowest = Map<Int, F64>()
   way = inlet.span().normalize_or_zero()
-  half_cell = 0.501 * cavity.cell_size * (way.x.abs() + way.y.abs() + way.z.abs())
+  half_cell = 0.501 * cavity.grid.cell_size * (way.x.abs() + way.y.abs() + way.z.abs())
   for throat in find_throats(cavity, inlet) {
     clearance = axis_clearance(cavity, inlet, throat)
-    for cell in cavity.cells_within(throat, inlet.radius) {
-      if (cavity.center(cell) - throat).dot(way).abs() > half_cell { continue }
+    for cell in cavity.grid.cells_within(throat, inlet.radius) {
+      if (cavity.grid.center(cell) - throat).dot(way).abs() > half_cell { continue }
       narrowest[cell] = min(clearance, narrowest.get(cell) else clearance)
     }
   }
@@ -167,6 +167,6 @@ fn is_under_water(
   at: Vector,
   feeder: InletId,
 ) -> Bool {
-  around = cavity.cells_around(at) else panic("the grid covers the inlets")
+  around = cavity.grid.cells_around(at) else panic("the grid covers the inlets")
   around.any(cell => cells.feeders[cell] == feeder) and is_open(cavity, courses, at, feeder)
 }

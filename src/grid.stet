@@ -1,13 +1,24 @@
 // A box of cells, numbered along x, then y, then z. Gravity points down the z axis, so the cells of
 // one tier are all at the same height.
-part proofs/grid
+part geometry, proofs/grid
+
+import vectors { vec3 }
+import extra/space
+import ./recipe { Vector }
 
 pub type Side = Int where 1 <= it <= 1024
 
 // Whether a wall that's thinner than a cell parts a cell from the next one along each axis.
 pub data Walls { x: Bool = false, y: Bool = false, z: Bool = false }
 
-pub data Grid { width: Side, depth: Side, height: Side, walls: List<Walls> = [] }
+pub data Grid {
+  width: Side,
+  depth: Side,
+  height: Side,
+  cell_size: F64 = 1.0,  // in millimeters
+  first_center: Vector = Vector.zero(),
+  walls: List<Walls> = [],
+}
 
 pub fn Grid.cell_count(self) -> Size { @width * @depth * @height }
 

@@ -105,7 +105,7 @@ fn Scene.mineral(self, at: Vector) -> Mineral? { @palette.mineral(@stone.matter_
 // Enough that a pixel's rays together skip no more than a cell. That's hardest at the back, where
 // the samples are three times as far apart as they are on average.
 fn Scene.samples_per_ray(self) -> Int {
-  needed = 3.0 * @slice.thickness / @stone.cavity.cell_size / F64(ray_offsets.size)
+  needed = 3.0 * @slice.thickness / @stone.cavity.grid.cell_size / F64(ray_offsets.size)
   max(fewest_samples_per_ray, needed.ceil().to_int() else panic("a cell has a size"))
 }
 
@@ -145,7 +145,7 @@ fn Scene.look_into_hollow(self, entry: Vector, first_clearance: F64) -> Rgb? {
 
 // How far beneath an open point of the face the first solid is, if it's in the slice.
 fn Scene.wall_depth(self, entry: Vector, first_clearance: F64) -> F64? {
-  cell_size = @stone.cavity.cell_size
+  cell_size = @stone.cavity.grid.cell_size
   var depth = 0.0, clearance = first_clearance
   while depth < @slice.thickness {
     // Clearance can be far more than the distance to the wall, so no step is longer than a cell.

@@ -166,7 +166,8 @@ test "a hole in any slice shows the first thing beneath it, or the cloth if it g
       }
 
       // A ray may miss a lump that it grazes for less than a cell.
-      beyond = List.filled_by(101, step => depth + scene.stone.cavity.cell_size * F64(step) / 100.0)
+      beyond =
+        List.filled_by(101, step => depth + scene.stone.cavity.grid.cell_size * F64(step) / 100.0)
       if beyond.any(deeper => scene.is_void_at(entry, deeper)) { continue }
       if scene.stone.matter_at(entry + scene.slice.axes.inward * depth) is :band(band) {
         expect shown != cloth and (shown.b > shown.r) == (band.episode % 2 == 1)
@@ -189,7 +190,7 @@ test "in a slice of any thickness, a pixel is dimmed by any solid that's two cel
 ) {
   thickness = 0.5 * 3.0.powi(size)
   sketch_scene(sketch, tilt, thickness, scene => {
-    depths = List.filled_by(200, step => F64(step) * scene.stone.cavity.cell_size / 8.0)
+    depths = List.filled_by(200, step => F64(step) * scene.stone.cavity.grid.cell_size / 8.0)
     for pixel in 0..12 * 12 {
       (x, y) = (pixel % 12, pixel / 12)
       entries = ray_offsets.map(((right, down)) => scene.slice.point(F64(x) + right, F64(y) + down))

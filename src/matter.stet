@@ -81,12 +81,12 @@ spec fn Stone.is_solid(self, cell: Int) -> Bool {
 
 // A cell on the other side of a wall has no say in what a point holds.
 fn Stone.is_in_sight(self, cell: Int, at: Vector) -> Bool {
-  not @cavity.has_wall_between(at, @cavity.center(cell))
+  not @cavity.has_wall_between(at, @cavity.grid.center(cell))
 }
 
 // The cell is one of the eight around a point, with no wall between them.
 spec fn Stone.is_beside(self, cell: Int, at: Vector) -> Bool {
-  @cavity.cells_around(at) is some(around) and around.has(cell) and @is_in_sight(cell, at)
+  @cavity.grid.cells_around(at) is some(around) and around.has(cell) and @is_in_sight(cell, at)
 }
 
 // As the cells around a corner were filled, their water drew back to this one in so many steps.
@@ -116,7 +116,7 @@ pub fn Stone.matter_at(self, at: Vector) -> Matter {
   // A band only appears in a chamber that still had water in its episode, and a crystal in one that
   // was cut off. That goes by a cell beside the point, or by one that its corner opens into.
   claim if result is :band(_) | :crystal(_, _) {
-    @cavity.cells_around(at) is some(around)
+    @cavity.grid.cells_around(at) is some(around)
       and ((any cell in around { @is_in_sight(cell, at) and @allows(cell, result) })
         or ((every cell in around { @is_solid(cell) or not @is_in_sight(cell, at) })
           and @corner_allows(at, result)))
@@ -124,14 +124,14 @@ pub fn Stone.matter_at(self, at: Vector) -> Matter {
 
   // Nothing shows through a band: where the nearest cell is in sight and isn't solid, no other cell
   // has a say.
-  claim if @cavity.cells_around(at) is some(around)
+  claim if @cavity.grid.cells_around(at) is some(around)
       and not @is_solid(around[0])
       and @is_in_sight(around[0], at) {
     @allows(around[0], result)
   }
 
   // Rock is drawn just outside the cavity, and where all the cells in sight are rock.
-  claim if @cavity.cells_around(at) is some(around) and bare_spot(@cavity, at) returns bare {
+  claim if @cavity.grid.cells_around(at) is some(around) and bare_spot(@cavity, at) returns bare {
     (result is :rock)
       == (bare.clearance <= 0.0 or every cell in around {
         @cells.contents.get(cell) is some(:rock) or not @is_in_sight(cell, at)
@@ -141,7 +141,7 @@ pub fn Stone.matter_at(self, at: Vector) -> Matter {
   // A floor and its stripes are drawn square to gravity, and never above its level.
   claim @is_drawn_level(result, at.z)
 
-  around = @cavity.cells_around(at) else return :rock
+  around = @cavity.grid.cells_around(at) else return :rock
   spot = bare_spot(@cavity, at)
   if spot.clearance <= 0.0 { return :rock }
 

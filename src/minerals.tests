@@ -4,7 +4,7 @@ test "rock is drawn throughout the largest knobs, and only as a thin rind outsid
   lumpy = Cavity(recipe.Recipe { ..ball([flowing(1.0)]), lumpiness: 1.0 }, 24)
   palette = Palette(lumpy)
   for cell in 0..lumpy.grid.cell_count() {
-    at = lumpy.center(cell)
+    at = lumpy.grid.center(cell)
     if lumpy.distance_outside(at) <= 0.0 { expect palette.mineral(:rock, at) is not none }
     if lumpy.distance_outside(at) > 0.5 { expect palette.mineral(:rock, at) is none }
   }

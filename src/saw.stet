@@ -61,11 +61,11 @@ pub fn Slice.point(self, x: F64, y: F64) -> Vector {
 fn extent(cavity: Cavity, axes: Axes) -> space.Bounds<F64> {
   var bounds = space.Bounds.empty<F64>()
   for cell in 0..cavity.grid.cell_count() {
-    at = cavity.center(cell)
+    at = cavity.grid.center(cell)
     if cavity.distance_outside(at) < 0.0 { bounds = bounds.expand_to_point(axes.to_view(at)) }
   }
 
-  bounds.expand(cavity.cell_size / 2.0)
+  bounds.expand(cavity.grid.cell_size / 2.0)
 }
 
 // Returns the slices from the nearest to the farthest, centered on the middle of the stone.

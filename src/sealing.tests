@@ -14,7 +14,7 @@ fn coat_layers(cavity: Cavity) -> List<(Layer, F64)> {
   var layers = List<(Layer, F64)>(), total = 0.0
   for index, episode in cavity.recipe.history {
     if episode.water is :quiet { continue }
-    count = (episode.thickness / (0.5 * cavity.cell_size)).ceil()
+    count = (episode.thickness / (0.5 * cavity.grid.cell_size)).ceil()
     for step in 0..(count.to_int() else panic("a cell has a size")) {
       total += episode.thickness / count
       layers.push((Layer { episode: u32(index), step: u32(step) }, total))
@@ -30,7 +30,7 @@ fn layer_that_reaches(cavity: Cavity, total: F64) -> Layer? {
 
 // The layer that filled or cut off the cell that's nearest to a point, or none if it has water.
 fn last_layer_at(grown: Stone, at: Position) -> Layer? {
-  around = grown.cavity.cells_around(vector(at)) else panic("the grid covers the cavity")
+  around = grown.cavity.grid.cells_around(vector(at)) else panic("the grid covers the cavity")
   match grown.cells.contents[around[0]] {
     :band(origin) | :hollow(origin) | :crystal(origin) => origin.layer
     :water => none
@@ -42,9 +42,10 @@ fn last_layer_at(grown: Stone, at: Position) -> Layer? {
 fn ran_along(grown: Stone, inlet: Inlet, layer: Layer) -> Bool {
   points = List.filled_by(101, step => vector(inlet.from).mix(vector(inlet.to), F64(step) / 100.0))
   points.all(at => {
-    around = grown.cavity.cells_around(at) else panic("the grid covers the inlets")
+    around = grown.cavity.grid.cells_around(at) else panic("the grid covers the inlets")
     around.any(cell => {
-      (grown.cavity.center(cell) - at).max_abs_component() < 0.5001 * grown.cavity.cell_size
+      (grown.cavity.grid.center(cell) - at).max_abs_component()
+          < 0.5001 * grown.cavity.grid.cell_size
         and grown.cells.contents[cell].had_water_in(layer)
     })
   })

@@ -75,13 +75,13 @@ fn bare_spot(cavity: Cavity, at: Vector) -> Spot {
 // The first inlet whose water gets to no cell of any lobe, in the bare cavity.
 pub fn first_stray_inlet(cavity: Cavity) -> Int? {
   is_bare = parallel.filled_by(cavity.grid.cell_count(), cell => {
-    cavity.grid.is_inner(cell) and cavity.clearance(cavity.center(cell)) > 0.0
+    cavity.grid.is_inner(cell) and cavity.clearance(cavity.grid.center(cell)) > 0.0
   })
 
   var strays = cavity.mouths()
   feeders = flood.find_feeders(cavity.grid, is_bare, strays)
   for cell, feeder in feeders {
-    if feeder is not none and cavity.is_in_a_lobe(cavity.center(cell)) {
+    if feeder is not none and cavity.is_in_a_lobe(cavity.grid.center(cell)) {
       strays.retain(mouth => feeders[mouth] != feeder)
       if strays.is_empty() { break }
     }
@@ -99,7 +99,7 @@ spec fn floors_are_level(grid: Grid, contents: [Cell], history: [Episode]) -> Bo
 }
 
 pub fn grow(take cavity: Cavity) -> Stone {
-  claim identical(result.cavity, cavity) and result.cells.grid == cavity.grid
+  claim identical(result.cavity, cavity) and identical(result.cells.grid, cavity.grid)
   claim result.cells.mouths == cavity.mouths()
   claim result.cells.contents.size == cavity.grid.cell_count()
 
@@ -110,7 +110,7 @@ pub fn grow(take cavity: Cavity) -> Stone {
 
   // Elsewhere, a cell is rock just if its center is outside the cavity.
   claim every cell, content in result.cells.contents {
-    if cavity.grid.is_inner(cell) and bare_spot(cavity, cavity.center(cell)) returns spot {
+    if cavity.grid.is_inner(cell) and bare_spot(cavity, cavity.grid.center(cell)) returns spot {
       (content is not :rock) == (spot.clearance > 0.0)
     }
   }
@@ -128,8 +128,10 @@ pub fn grow(take cavity: Cavity) -> Stone {
   // What each quiet episode laid is square to gravity.
   claim floors_are_level(cavity.grid, result.cells.contents, cavity.recipe.history)
 
-  var spots =
-    parallel.filled_by(cavity.grid.cell_count(), cell => bare_spot(cavity, cavity.center(cell)))
+  var spots = parallel.filled_by(
+    cavity.grid.cell_count(),
+    cell => bare_spot(cavity, cavity.grid.center(cell)),
+  )
   var cells = Cells(cavity.grid, open_cells(cavity.grid, spots), cavity.mouths())
   courses = run_history(cavity, edit cells, edit spots)
   spec unlined = cells.contents
@@ -144,7 +146,7 @@ fn run_history(cavity: Cavity, edit cells: Cells, edit spots: List<Spot>) -> Lis
   claim follow_history(result, cavity.recipe.history)
   claim result.size == cavity.recipe.history.size or not has_water(cells)
   claim all_date_before(cells.contents, result.size, 0)
-  claim cells.grid == old cells.grid and cells.mouths == old cells.mouths
+  claim identical(cells.grid, old cells.grid) and cells.mouths == old cells.mouths
   claim has_same_rock(old cells.contents, cells.contents)
   claim floors_are_level(cells.grid, cells.contents, cavity.recipe.history)
 
@@ -164,7 +166,8 @@ fn run_history(cavity: Cavity, edit cells: Cells, edit spots: List<Spot>) -> Lis
     )
     spots.parallel_each((cell, edit spot) => {
       if cells.feeders[cell] is some(inlet) {
-        spot.clearance = course.clearance_after(course.thickness, cavity.center(cell), spot, inlet)
+        spot.clearance =
+          course.clearance_after(course.thickness, cavity.grid.center(cell), spot, inlet)
       }
     })
 
@@ -185,7 +188,7 @@ fn plan_course(cavity: Cavity, cells: Cells, earlier: [Course], episode: Episode
   claim if result.front is :floor(floor) { has_one_base_per_chamber(cells, floor.bases) }
 
   thickness = episode.thickness
-  layers = (thickness / (cells_per_layer * cavity.cell_size)).ceil()
+  layers = (thickness / (cells_per_layer * cavity.grid.cell_size)).ceil()
   layer_count = u32(layers.to_int() else panic("a cell has a size"))
   match episode.water {
     :flowing => Course { front: :coat, thickness, layer_count }
@@ -208,7 +211,7 @@ fn open_cells(grid: Grid, spots: [Spot]) -> List<Bool> {
 
 fn Stone.is_in_lining(self, cell: Int) -> Bool {
   :hollow(origin) = @cells.contents[cell] else return false
-  at = @cavity.center(cell)
+  at = @cavity.grid.center(cell)
   crystals.height_above(@cavity.recipe, at, @clearance_after(origin, at, bare_spot(@cavity, at)))
     <= 0.0
 }
@@ -260,10 +263,10 @@ fn chamber_bottoms(cavity: Cavity, cells: Cells, courses: [Course]) -> List<F64?
   var bottoms = List<F64?>.filled(cells.mouths.size, none)
   for cell, feeder in cells.feeders {
     inlet = feeder else continue
-    center = cavity.center(cell)
+    center = cavity.grid.center(cell)
 
     // Search only the heights that would be lower than the bottom so far.
-    (low, high) = (center.z - cavity.cell_size, min(center.z, bottoms[inlet] else center.z))
+    (low, high) = (center.z - cavity.grid.cell_size, min(center.z, bottoms[inlet] else center.z))
     if low >= high { continue }
     surface =
       bisection.find_end(high, low, z => is_open(cavity, courses, Vector { ..center, z }, inlet))
@@ -303,7 +306,7 @@ fn run_episode(edit cells: Cells, episode: u32, course: Course, spots: [Spot], g
     spares_axes(old cells.contents, cells.contents, course, gauges)
   }
 
-  claim cells.grid == old cells.grid and cells.mouths == old cells.mouths
+  claim identical(cells.grid, old cells.grid) and cells.mouths == old cells.mouths
 
   for step in 0..course.layer_count {
     invariant if course.front is :coat {

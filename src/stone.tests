@@ -6,7 +6,7 @@ import ./samples {
 fn Stone.centers(self, is_wanted: fn(Cell) -> Bool) -> List<Vector> {
   var centers = List<Vector>()
   for cell, content in @cells.contents {
-    if is_wanted(content) { centers.push(@cavity.center(cell)) }
+    if is_wanted(content) { centers.push(@cavity.grid.center(cell)) }
   }
 
   centers
@@ -19,7 +19,7 @@ fn Stone.band(self, episode: u32) -> List<Vector> {
 test "flowing water coats a ball in shells of the given thicknesses" {
   stone = grow(Cavity(ball([flowing(2.0), flowing(3.0)]), 20))
   for cell, content in stone.cells.contents {
-    at = stone.cavity.center(cell)
+    at = stone.cavity.grid.center(cell)
     if at.z > -3.0 { continue }  // The inlet thins the bands above here.
     depth = 10.0 - at.length()
     match content {
@@ -125,8 +125,8 @@ test "later episodes change nothing but water" (sketch: Sketch) {
 
 // Whether a cell is on an inlet's axis, and a coat covered its center while it counted as open.
 fn Stone.is_coated_on_axis(self, cell: Int) -> Bool {
-  (at, design) = (@cavity.center(cell), @cavity.recipe)
-  half_diagonal = 0.867 * @cavity.cell_size
+  (at, design) = (@cavity.grid.center(cell), @cavity.recipe)
+  half_diagonal = 0.867 * @cavity.grid.cell_size
   design.inlets.any(inlet => (inlet.closest_point(at) - at).length() < half_diagonal)
     and @matter_at(at) is :band(band)
     and design.history[band.episode].water is :flowing
@@ -135,12 +135,12 @@ fn Stone.is_coated_on_axis(self, cell: Int) -> Bool {
 
 // Whether a coat filled a cell while it was still short of the center, by less than a cell.
 fn Stone.was_filled_short(self, cell: Int) -> Bool {
-  at = @cavity.center(cell)
+  at = @cavity.grid.center(cell)
   @cells.contents[cell] is :band(origin)
     and @courses[origin.layer.episode].front is :coat
     and 0.0
       < @clearance_after(origin, at, bare_spot(@cavity, at))
-      < @cavity.cell_size * (1.0 + @cavity.recipe.lumpiness)
+      < @cavity.grid.cell_size * (1.0 + @cavity.recipe.lumpiness)
 }
 
 // Whether a point would hold this, had it shared a cell's water for as long as that lasted.
@@ -161,11 +161,11 @@ fn Stone.water_would_leave(self, cell: Int, at: Vector, matter: Matter) -> Bool 
 // The center of a cell that was filled short was still open. So it shows what the water beside it
 // went on to leave, or else it's a gap that closed with the last of those cells.
 fn Stone.expect_center_to_outlast(self, cell: Int, filled: Layer) {
-  at = @cavity.center(cell)
+  at = @cavity.grid.center(cell)
   matter = @matter_at(at)
   if matter is :band(band) { expect not @end_of(filled).is_after(band) }
 
-  around = @cavity.cells_around(at) else panic("only inner cells are filled")
+  around = @cavity.grid.cells_around(at) else panic("only inner cells are filled")
   beside = around.filter(other => @is_in_sight(other, at))
   if beside.any(other => @water_would_leave(other, at, matter)) { return }
 
@@ -198,7 +198,7 @@ fn expect_matter_to_match_cells(sketch: Sketch) {
     }
 
     if stone.is_coated_on_axis(cell) { continue }
-    matter = stone.matter_at(stone.cavity.center(cell))
+    matter = stone.matter_at(stone.cavity.grid.center(cell))
     match content {
       :rock => expect matter is :rock
       :dry | :water | :hollow(_) => expect matter is :void(_)
@@ -220,7 +220,7 @@ fn center_filled_short(sketch: Sketch) -> (u32, Matter) {
   stone = grow(Cavity(sketch.recipe(), 20))
   for cell, content in stone.cells.contents {
     if content is :band(origin) and stone.was_filled_short(cell) {
-      return (origin.layer.episode, stone.matter_at(stone.cavity.center(cell)))
+      return (origin.layer.episode, stone.matter_at(stone.cavity.grid.center(cell)))
     }
   }
 
@@ -302,7 +302,7 @@ fn has_support(cells: Cells, cell: Int, layer: Layer) -> Bool {
 fn has_thin_rock(cavity: Cavity, cell: Int) -> Bool {
   for near in 0..21 * 21 * 21 {
     steps = Vector { x: F64(near % 21), y: F64(near / 21 % 21), z: F64(near / 21 / 21) } - 10.0
-    if cavity.clearance(cavity.center(cell) + steps * (cavity.cell_size / 20.0)) <= 0.0 {
+    if cavity.clearance(cavity.grid.center(cell) + steps * (cavity.grid.cell_size / 20.0)) <= 0.0 {
       return true
     }
   }
@@ -341,8 +341,8 @@ fn Stone.expect_band_on_axis(self, episode: Int, bottom: F64, top: F64) {
     @matter_at(Vector { x: 0.0, y: 0.0, z }) is :band(band) and band.episode == episode
   })
 
-  expect heights.first() is some(lowest) and (lowest - bottom).abs() <= @cavity.cell_size / 3.0
-  expect heights.last() is some(highest) and (highest - top).abs() <= @cavity.cell_size / 3.0
+  expect heights.first() is some(lowest) and (lowest - bottom).abs() <= @cavity.grid.cell_size / 3.0
+  expect heights.last() is some(highest) and (highest - top).abs() <= @cavity.grid.cell_size / 3.0
 }
 
 // A smooth ball, 25 mm in radius, whose inlet runs from its top down to a height.
@@ -388,11 +388,11 @@ fn expect_floors_to_rise_from_the_lowest_water(sketch: Sketch) {
     var lowest_centers = Map<InletId, F64>()
     for cell, feeder in stone.cells_before(index, 20).feeders {
       inlet = feeder else continue
-      at = stone.cavity.center(cell)
+      at = stone.cavity.grid.center(cell)
 
       // Cells are numbered from the bottom up, so a chamber's first is its lowest.
       rise = at.z - lowest_centers.get_or_insert(inlet, at.z)
-      (least, most) = (rise - rounding, rise + stone.cavity.cell_size + rounding)
+      (least, most) = (rise - rounding, rise + stone.cavity.grid.cell_size + rounding)
       match stone.cells.contents[cell] {
         :band(origin) if origin.layer.episode == index and stone.is_coated_on_axis(cell) =>
           expect least <= episode.thickness
@@ -471,7 +471,8 @@ test "on a smooth, wide bottom, a floor is drawn at its level to a third of a ce
   }
 
   expect stone.matter_at(bottom) is :band(band) and band.episode == history.size
-  expect (stone.lowest_void().z - bottom.z - floor.thickness).abs() <= stone.cavity.cell_size / 3.0
+  expect (stone.lowest_void().z - bottom.z - floor.thickness).abs()
+    <= stone.cavity.grid.cell_size / 3.0
 }
 
 fn expect_thin_floors_to_add_up(sketch: Sketch) {
@@ -482,7 +483,7 @@ fn expect_thin_floors_to_add_up(sketch: Sketch) {
   thick = grow(Cavity(recipe.Recipe { ..design, history: earlier + [quiet(12.0 * 0.23)] }, 20))
   for cell, content in thick.cells.contents {
     if content is not :band(Origin { layer: Layer { episode: 1, .. }, .. }) { continue }
-    at = thick.cavity.center(cell)
+    at = thick.cavity.grid.center(cell)
     if thick.is_coated_on_axis(cell) {
       expect stone.cells.contents[cell] is :band(origin) and origin.layer.episode >= 1
       expect stone.matter_at(at) == thick.matter_at(at)
@@ -543,7 +544,7 @@ test "the corner above a floor is filled by the next coat" {
 
 // For each cell that isn't rock, a point that's about as far as can be from any cell's center.
 fn Stone.points_between_cells(self) -> List<Vector> {
-  offset = Vector { x: 0.45, y: -0.48, z: 0.42 } * @cavity.cell_size
+  offset = Vector { x: 0.45, y: -0.48, z: 0.42 } * @cavity.grid.cell_size
   @centers(content => content is not :rock).map(center => center + offset)
 }
 
@@ -563,7 +564,10 @@ test "a lumpy chamber that stays open has no crystals, and no gaps between its c
   stone = grow(Cavity(design, 24))
   pockets = stone.centers(content => content is :hollow(_) | :crystal(_))
   for at in stone.points_between_cells() {
-    if pockets.any(pocket => (pocket - at).length() < 3.0 * stone.cavity.cell_size) { continue }
+    if pockets.any(pocket => (pocket - at).length() < 3.0 * stone.cavity.grid.cell_size) {
+      continue
+    }
+
     matter = stone.matter_at(at)
     expect matter is not :crystal(_, _)
     if stone.cavity.clearance(at) < 1.8 * stone.cavity.pace(at) { expect matter is not :void(_) }
@@ -572,7 +576,7 @@ test "a lumpy chamber that stays open has no crystals, and no gaps between its c
 
 // Whether a point was still open after all the cells around it were solid.
 fn Stone.is_in_corner(self, at: Vector) -> Bool {
-  around = @cavity.cells_around(at) else return false
+  around = @cavity.grid.cells_around(at) else return false
   spot = bare_spot(@cavity, at)
   spot.clearance > 0.0 and around.all(cell => @matter_beside(cell, at, spot) is none)
 }
@@ -635,7 +639,7 @@ test "a floor that buries the neck between two fed balls goes on at one level in
     heights.first_where(z => stone.matter_at(Vector { x, y: 0.0, z }) is :void(_)) else 9.0
   })
 
-  expect levels[0] == levels[1] and (levels[0] - 7.0).abs() <= stone.cavity.cell_size / 3.0
+  expect levels[0] == levels[1] and (levels[0] - 7.0).abs() <= stone.cavity.grid.cell_size / 3.0
 }
 
 // The first point that's drawn as this episode's band on a ray from the origin, to 0.01 mm.
@@ -675,7 +679,7 @@ fn expect_coats_to_have_their_thickness(design: recipe.Recipe) {
       } else {
         // Only a pocket that was cut off goes without the coat.
         expect pockets.any(
-          at => at.dot(way) > 0.0 and at.cross(way).length() < 2.0 * stone.cavity.cell_size
+          at => at.dot(way) > 0.0 and at.cross(way).length() < 2.0 * stone.cavity.grid.cell_size
         )
       }
     }

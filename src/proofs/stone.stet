@@ -1,7 +1,7 @@
 part of stone
 
 spec fn has_no_new_water(before: Cells, after: Cells) -> Bool {
-  after.grid == before.grid
+  identical(after.grid, before.grid)
     and after.mouths == before.mouths
     and after.feeders.size == before.feeders.size
     and every cell, feeder in after.feeders { feeder is none or before.feeders[cell] is not none }
