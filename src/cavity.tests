@@ -1,3 +1,4 @@
+import ./recipe { Inlet, Lobe }
 import ./samples { Blob, Graze, Sketch, ball, direction, dumbbell, flowing }
 
 test "in a smooth ball, clearance is the distance to the wall" {
@@ -46,24 +47,6 @@ test "exact clearance is the clearance at a cell's center, and is the same on an
   for cell in 0..fine.grid.cell_count() {
     at = fine.grid.center(cell)
     expect max(coarse.exact_clearance(at), 0.0) == max(fine.clearance(at), 0.0)
-  }
-}
-
-test "a wall is found between two points just if there's rock between them" (blobs: [Blob; 3]) {
-  // The lobes lie along x and end on whole numbers, so many of the points are on their edges.
-  lobes =
-    blobs.map(blob => Lobe { center: [F64(2 * blob.x), 0.0, 0.0], radius: F64(1 + blob.size) })
-  inlet = Inlet { from: [0.0, 0.0, 0.0], to: [0.0, 0.0, 0.0], radius: 5.0 }
-  cavity = Cavity(Recipe { ..ball([flowing(1.0)]), lobes, inlets: [inlet] }, 8)
-  points = List.filled_by(60, step => vec3(F64(step) / 2.0, 0.0, 0.0))
-  is_rock = points.map(at => cavity.distance_outside(at) >= 0.0)
-  for last in 0..points.size {
-    for first in 0..last {
-      if is_rock[first] or is_rock[last] { continue }
-      has_rock = is_rock[first..last].has(true)
-      expect cavity.has_wall_between(points[first], points[last]) == has_rock
-      expect cavity.has_wall_between(points[last], points[first]) == has_rock
-    }
   }
 }
 
@@ -135,7 +118,7 @@ fn points_near_channels(design: Recipe) -> List<Vector> {
 fn least_depth_around(cavity: Cavity, at: Vector, radius: F64) -> F64 {
   var least = F64.infinity()
   for way in ways {
-    least = min(least, -cavity.distance_outside(at + way * radius))
+    least = min(least, -rooms.distance_outside(cavity.recipe, at + way * radius))
   }
 
   least
@@ -150,7 +133,7 @@ test "wherever channels meet smooth lobes or each other, clearance is the distan
   cavity = Cavity(Recipe { ..design, lumpiness: 0.0 }, 20)
   for at in points_near_channels(cavity.recipe) {
     clearance = cavity.clearance(at)
-    expect (clearance > 0.0) == (cavity.distance_outside(at) < 0.0)
+    expect (clearance > 0.0) == (rooms.distance_outside(cavity.recipe, at) < 0.0)
     if clearance <= 0.0 { continue }
 
     // A ball of that radius holds no rock, and touches some.

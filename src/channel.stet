@@ -114,7 +114,7 @@ data MissedChannel { inlet: Inlet, mouth_clearance: F64 }
 // from 0 at the channel's side, so coats from the real floor don't reach the axis until the inlet
 // has sealed.
 fn MissedChannel.least_from_floor(self, at: Vector) -> F64 {
-  @mouth_clearance * (1.0 - distance_from_axis(@inlet, at) / @inlet.radius)
+  @mouth_clearance * (1.0 - @inlet.distance_from_axis(at) / @inlet.radius)
 }
 
 // The running inlets whose channels get nothing from a floor that rises this far from these bases.
@@ -152,7 +152,7 @@ fn points_at_level(inlet: Inlet, level: F64) -> List<Vector> {
       at = start
         + way * (F64(step) / steps_per_radius - 1.0)
         + across * (F64(aside) / F64(steps_aside))
-      if distance_from_axis(inlet, at) < inlet.radius { points.push(at) }
+      if inlet.distance_from_axis(at) < inlet.radius { points.push(at) }
     }
   }
 

@@ -81,7 +81,7 @@ spec fn Stone.is_solid(self, cell: Int) -> Bool {
 
 // A cell on the other side of a wall has no say in what a point holds.
 fn Stone.is_in_sight(self, cell: Int, at: Vector) -> Bool {
-  not @cavity.has_wall_between(at, @cavity.grid.center(cell))
+  not rooms.has_wall_between(@cavity.recipe, at, @cavity.grid.center(cell))
 }
 
 // The cell is one of the eight around a point, with no wall between them.

@@ -1,10 +1,11 @@
 // How each kind of matter takes the light.
 import shading { Rgb, rgb, white }
 import extra/space
-import ./cavity { Cavity, outer_bounds }
+import ./cavity { Cavity }
 import ./crystals
 import ./noise
 import ./recipe { Vector }
+import ./rooms { Standoff }
 import ./stone { Band, Matter }
 
 // The usual thickness of the fine stripes within an episode's band, in millimeters.
@@ -95,7 +96,7 @@ fn Texture.kept(self) -> F64 { 0.3 + 0.45 * @coarse + 0.25 * @grit }
 const steepest_rind = (0.45 + 0.25 * 5.0) * noise.steepest
 
 fn Palette.crust(self, at: Vector) -> Mineral? {
-  depth = @cavity.distance_outside(at)
+  depth = rooms.distance_outside(@cavity.recipe, at)
   if depth > @rind { return none }
   texture = @texture(at)
   if depth > @rind * texture.kept() { return none }
@@ -107,17 +108,21 @@ fn Palette.crust(self, at: Vector) -> Mineral? {
 // No part of the stone is nearer to a point than this, though it may be several times as far. It's
 // 0 or less just in the rind and all that it encloses.
 pub fn Palette.least_distance(self, at: Vector) -> F64 {
-  kept = @rind * @texture(at).kept()
+  (design, kept) = (@cavity.recipe, @rind * @texture(at).kept())
+  standoffs = [rooms.standoff_from_lobes(design, at), rooms.standoff_from_inlets(design, at)]
   var least = F64.infinity()
-  for (depth, steepest) in @cavity.distances_outside(at) {
-    least = min(least, max((depth - @rind) / steepest, (depth - kept) / (steepest + steepest_rind)))
+  for Standoff { distance, steepest } in standoffs {
+    beyond_rind = max((distance - @rind) / steepest, (distance - kept) / (steepest + steepest_rind))
+    least = min(least, beyond_rind)
   }
 
   least
 }
 
 // A box that holds the whole stone, with its rind.
-pub fn Palette.bounds(self) -> space.Bounds<F64> { outer_bounds(@cavity.recipe).expand(@rind) }
+pub fn Palette.bounds(self) -> space.Bounds<F64> {
+  rooms.outer_bounds(@cavity.recipe).expand(@rind)
+}
 
 // Returns none where a slice has nothing: in its hollows, and outside its rind.
 pub fn Palette.mineral(self, matter: Matter, at: Vector) -> Mineral? {

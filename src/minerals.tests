@@ -5,7 +5,10 @@ test "rock is drawn throughout the largest knobs, and only as a thin rind outsid
   palette = Palette(lumpy)
   for cell in 0..lumpy.grid.cell_count() {
     at = lumpy.grid.center(cell)
-    if lumpy.distance_outside(at) <= 0.0 { expect palette.mineral(:rock, at) is not none }
-    if lumpy.distance_outside(at) > 0.5 { expect palette.mineral(:rock, at) is none }
+    if rooms.distance_outside(lumpy.recipe, at) <= 0.0 {
+      expect palette.mineral(:rock, at) is not none
+    }
+
+    if rooms.distance_outside(lumpy.recipe, at) > 0.5 { expect palette.mineral(:rock, at) is none }
   }
 }

@@ -27,6 +27,8 @@ pub fn Inlet.closest_point(self, at: Vector) -> Vector {
   shapes.closest_point_on_segment(at, vector(@from), vector(@to))
 }
 
+pub fn Inlet.distance_from_axis(self, at: Vector) -> F64 { (at - @closest_point(at)).length() }
+
 // Flowing water coats the walls, and quiet water settles into a level floor.
 pub type Water = flowing | quiet
 

@@ -3,6 +3,7 @@ import vectors { vec3 }
 import extra/space
 import ./cavity { Cavity }
 import ./recipe { Length, Vector }
+import ./rooms
 import ./stone { Stone }
 
 pub type Degrees = F64 where -360.0 <= it <= 360.0, "must be from -360 to 360"
@@ -62,7 +63,9 @@ fn extent(cavity: Cavity, axes: Axes) -> space.Bounds<F64> {
   var bounds = space.Bounds.empty<F64>()
   for cell in 0..cavity.grid.cell_count() {
     at = cavity.grid.center(cell)
-    if cavity.distance_outside(at) < 0.0 { bounds = bounds.expand_to_point(axes.to_view(at)) }
+    if rooms.distance_outside(cavity.recipe, at) < 0.0 {
+      bounds = bounds.expand_to_point(axes.to_view(at))
+    }
   }
 
   bounds.expand(cavity.grid.cell_size / 2.0)

@@ -3,7 +3,7 @@ part channel, matter, proofs/stone
 
 import parallel
 import ./bisection
-import ./cavity { Cavity, distance_from_axis, scoured_pace }
+import ./cavity { Cavity, scoured_pace }
 import ./cells {
   Cell, Cells, Layer, Origin, all_date_before, all_were_fed, closed_cells_are_sealed, is_level,
   was_waterway, were_joined,
@@ -12,6 +12,7 @@ import ./crystals
 import ./flood { InletId }
 import ./grid { Grid }
 import ./recipe { Episode, Inlet, Vector, vector }
+import ./rooms
 
 // No layer is thicker than this share of a cell, so a passage is seen to close when it does.
 const cells_per_layer = 0.5
@@ -81,7 +82,7 @@ pub fn first_stray_inlet(cavity: Cavity) -> Int? {
   var strays = cavity.mouths()
   feeders = flood.find_feeders(cavity.grid, is_bare, strays)
   for cell, feeder in feeders {
-    if feeder is not none and cavity.is_in_a_lobe(cavity.grid.center(cell)) {
+    if feeder is not none and rooms.is_in_a_lobe(cavity.recipe, cavity.grid.center(cell)) {
       strays.retain(mouth => feeders[mouth] != feeder)
       if strays.is_empty() { break }
     }
