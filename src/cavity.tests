@@ -1,3 +1,4 @@
+import vectors { vec3 }
 import ./recipe { Inlet, Lobe }
 import ./samples { Blob, Graze, Sketch, ball, direction, dumbbell, flowing }
 
@@ -40,13 +41,13 @@ test "every mouth is open, and the sides of the grid are rock" (sketch: Sketch) 
   }
 }
 
-test "exact clearance is the clearance at a cell's center, and is the same on any grid" (
+test "a search of all the knobs gives the clearance at a cell's center, on any grid" (
   sketch: Sketch,
 ) {
   (coarse, fine) = (Cavity(sketch.recipe(), 20), Cavity(sketch.recipe(), 23))
   for cell in 0..fine.grid.cell_count() {
     at = fine.grid.center(cell)
-    expect max(coarse.exact_clearance(at), 0.0) == max(fine.clearance(at), 0.0)
+    expect max(coarse.clearance_on_any_grid(at), 0.0) == max(fine.clearance(at), 0.0)
   }
 }
 

@@ -62,7 +62,7 @@ fn axis_spot(height: F64, clearance: F64) -> Spot {
 
 // In the rock this is the radius exactly, even for a point that was rounded off the axis.
 fn axis_clearance(cavity: Cavity, inlet: Inlet, at: Vector) -> F64 {
-  max(inlet.radius, cavity.exact_clearance(at))
+  max(inlet.radius, cavity.clearance_on_any_grid(at))
 }
 
 // The points at which the axis stops getting nearer to the wall. Coats from the wall first reach it
