@@ -16,7 +16,19 @@ type Role =
   | closes      // The coat that reaches the spot fills the cell, even short of its center.
 
 // A spot on an inlet's axis that has a say in when a coat fills a cell.
-data Gauge { cell: Int, at: Vector, spot: Spot, role: Role }
+data Gauge {
+  cell: Int,
+  spot: Spot,
+  height: F64,  // from which a floor is measured. It's the spot's own, except at a throat.
+  role: Role,
+}
+
+fn Gauge.clearance_after(self, course: Course, inlet: InletId) -> F64 {
+  match course.front {
+    :coat => @spot.leeway.clearance_after_coat(course.thickness)
+    :floor(floor) => floor.clearance_after(course.thickness, @spot, @height, inlet)
+  }
+}
 
 // No layer of the coat filled a cell on an axis before it had reached the axis there.
 spec fn spares_axes(before: [Cell], after: [Cell], coat: Course, gauges: [Gauge]) -> Bool {
@@ -25,7 +37,7 @@ spec fn spares_axes(before: [Cell], after: [Cell], coat: Course, gauges: [Gauge]
         and before.get(gauge.cell) is some(:water)
         and after.get(gauge.cell) is some(:band(origin)) {
       origin.layer.step < coat.layer_count
-        and gauge.spot.clearance / gauge.spot.pace <= coat.growth(origin.layer.step)
+        and gauge.spot.leeway.clearance / gauge.spot.leeway.pace <= coat.growth(origin.layer.step)
     }
   }
 }
@@ -36,9 +48,12 @@ fn channel_gauges(cavity: Cavity, inlet: Inlet) -> List<Gauge> {
   var gauges = List<Gauge>()
   narrowest = throat_clearances(cavity, inlet)
   for cell, clearance in narrowest {
+    // Coats from the wall close all of a throat's cells as they reach the axis. But water passes
+    // over those from a floor until the gap above closes, so each cell measures a floor from its
+    // center.
     center = cavity.grid.center(cell)
-    spot = axis_spot(center.z, clearance)
-    gauges.push(Gauge { cell, at: inlet.closest_point(center), spot, role: :closes })
+    spot = axis_spot(inlet.closest_point(center), clearance)
+    gauges.push(Gauge { cell, spot, height: center.z, role: :closes })
   }
 
   along = cavity.grid.cells_along(vector(inlet.from), vector(inlet.to))
@@ -47,17 +62,17 @@ fn channel_gauges(cavity: Cavity, inlet: Inlet) -> List<Gauge> {
     is_mouth = index == 0
     at = if is_mouth { vector(inlet.from) } else { inlet.closest_point(cavity.grid.center(cell)) }
     clearance = min(axis_clearance(cavity, inlet, at), narrowest.get(cell) else F64.infinity())
-    spot = axis_spot(at.z, clearance)
-    gauges.push(Gauge { cell, at, spot, role: :holds_open })
-    if is_mouth { gauges.push(Gauge { cell, at, spot, role: :closes }) }
+    gauge = Gauge { cell, spot: axis_spot(at, clearance), height: at.z, role: :holds_open }
+    gauges.push(gauge)
+    if is_mouth { gauges.push(Gauge { ..gauge, role: :closes }) }
   }
 
   gauges
 }
 
 // Coats that add up to just enough reach this spot, however their sum was rounded.
-fn axis_spot(height: F64, clearance: F64) -> Spot {
-  Spot { height, pace: scoured_pace, clearance: clearance * (1.0 - rounding_share) }
+fn axis_spot(at: Vector, clearance: F64) -> Spot {
+  Spot { at, leeway: Leeway { clearance: clearance * (1.0 - rounding_share), pace: scoured_pace } }
 }
 
 // In the rock this is the radius exactly, even for a point that was rounded off the axis.

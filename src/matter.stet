@@ -26,9 +26,9 @@ spec fn lies_level(courses: [Course], band: Band, height: F64, inlet: InletId) -
 }
 
 // The first deposit that would get to a spot, if the inlet's water never left it.
-fn replay(courses: [Course], at: Vector, bare: Spot, inlet: InletId) -> Matter {
+fn replay(courses: [Course], bare: Spot, inlet: InletId) -> Matter {
   claim result is :void(_)
-    or (result is :band(band) and lies_level(courses, band, bare.height, inlet))
+    or (result is :band(band) and lies_level(courses, band, bare.at.z, inlet))
 
   var spot = bare
   for episode, course in courses {
@@ -36,10 +36,10 @@ fn replay(courses: [Course], at: Vector, bare: Spot, inlet: InletId) -> Matter {
       return :band(Band { episode, growth })
     }
 
-    spot.clearance = course.clearance_after(course.thickness, at, spot, inlet)
+    spot.leeway.clearance = course.clearance_after(course.thickness, spot, inlet)
   }
 
-  :void(spot.clearance)
+  :void(spot.leeway.clearance)
 }
 
 fn Stone.end_of(self, layer: Layer) -> Band {
@@ -133,7 +133,7 @@ pub fn Stone.matter_at(self, at: Vector) -> Matter {
   // Rock is drawn just outside the cavity, and where all the cells in sight are rock.
   claim if @cavity.grid.cells_around(at) is some(around) and bare_spot(@cavity, at) returns bare {
     (result is :rock)
-      == (bare.clearance <= 0.0 or every cell in around {
+      == (bare.leeway.clearance <= 0.0 or every cell in around {
         @cells.contents.get(cell) is some(:rock) or not @is_in_sight(cell, at)
       })
   }
@@ -143,7 +143,7 @@ pub fn Stone.matter_at(self, at: Vector) -> Matter {
 
   around = @cavity.grid.cells_around(at) else return :rock
   spot = bare_spot(@cavity, at)
-  if spot.clearance <= 0.0 { return :rock }
+  if spot.leeway.clearance <= 0.0 { return :rock }
 
   // The nearest cell decides. If it was filled before this point was, the next one does.
   var latest: Layer? = none
@@ -154,51 +154,51 @@ pub fn Stone.matter_at(self, at: Vector) -> Matter {
       latest = origin.layer
     }
 
-    if @matter_beside(cell, at, spot) is some(matter) { return matter }
+    if @matter_beside(cell, spot) is some(matter) { return matter }
   }
 
   // A crevice that's too thin to hold the center of any cell counts as rock.
   closing = latest else return :rock
   beside = around.filter(cell => @is_in_sight(cell, at))
-  @matter_in_corner(beside, at, spot) else @matter_in_seam(closing)
+  @matter_in_corner(beside, spot) else @matter_in_seam(closing)
 }
 
 // What a point holds if it shared a cell's water, or none if the cell was solid before the point.
-fn Stone.matter_beside(self, cell: Int, at: Vector, bare: Spot) -> Matter? {
+fn Stone.matter_beside(self, cell: Int, bare: Spot) -> Matter? {
   claim if result is some(matter) { @allows(cell, matter) } else { @is_solid(cell) }
-  claim if result is some(matter) { matter is not :rock and @is_drawn_level(matter, bare.height) }
+  claim if result is some(matter) { matter is not :rock and @is_drawn_level(matter, bare.at.z) }
 
   content = @cells.contents[cell]
   match content {
     :rock => none
-    :dry => :void(bare.clearance)
-    :water => replay(@courses, at, bare, @cells.feeders[cell] else panic("all water has an inlet"))
+    :dry => :void(bare.leeway.clearance)
+    :water => replay(@courses, bare, @cells.feeders[cell] else panic("all water has an inlet"))
     :band(origin) | :hollow(origin) | :crystal(origin) => {
       end = @end_of(origin.layer)
-      if replay(@courses, at, bare, origin.inlet) is :band(band) and not band.is_after(end) {
+      if replay(@courses, bare, origin.inlet) is :band(band) and not band.is_after(end) {
         return :band(band)
       }
 
-      if content is :band(_) { none } else { @lining(origin, at, bare) }
+      if content is :band(_) { none } else { @lining(origin, bare) }
     }
   }
 }
 
 // A point that outlasted the cells around it is in a corner that's narrower than a cell. It belongs
 // to the chamber that the water drew back into, so the nearest cell on that way decides.
-fn Stone.matter_in_corner(self, beside: [Int], at: Vector, bare: Spot) -> Matter? {
-  proved require every cell in beside { @is_beside(cell, at) }
-  claim if result is some(matter) { @corner_allows(at, matter) }
-  claim if result is some(matter) { matter is not :rock and @is_drawn_level(matter, bare.height) }
+fn Stone.matter_in_corner(self, beside: [Int], bare: Spot) -> Matter? {
+  proved require every cell in beside { @is_beside(cell, bare.at) }
+  claim if result is some(matter) { @corner_allows(bare.at, matter) }
+  claim if result is some(matter) { matter is not :rock and @is_drawn_level(matter, bare.at.z) }
 
   var seen = Set.of(beside), rim = copy beside
   for steps in 0..longest_corner {
-    invariant every cell in rim { @opens_into(at, cell, steps) }
+    invariant every cell in rim { @opens_into(bare.at, cell, steps) }
 
     rim = @cells.follow_retreat(rim, edit seen)
     for cell in rim {
-      if @matter_beside(cell, at, bare) is some(matter) {
-        prove 0 <= cell < @cells.contents.size and @opens_into(at, cell, steps + 1)
+      if @matter_beside(cell, bare) is some(matter) {
+        prove 0 <= cell < @cells.contents.size and @opens_into(bare.at, cell, steps + 1)
         return matter
       }
     }
@@ -216,8 +216,8 @@ fn Stone.matter_in_seam(self, closing: Layer) -> Matter {
   }
 }
 
-fn Stone.lining(self, origin: Origin, at: Vector, bare: Spot) -> Matter {
-  clearance = @clearance_after(origin, at, bare)
-  height = crystals.height_above(@cavity.recipe, at, clearance)
+fn Stone.lining(self, origin: Origin, bare: Spot) -> Matter {
+  clearance = @clearance_after(origin, bare)
+  height = crystals.height_above(@cavity.recipe, bare.at, clearance)
   if height <= 0.0 { :crystal(@end_of(origin.layer), clearance) } else { :void(height) }
 }

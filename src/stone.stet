@@ -1,5 +1,5 @@
 // Runs a recipe's history in its cavity, one thin layer at a time.
-part channel, matter, proofs/stone
+part channel, deposit, matter, proofs/stone
 
 import parallel
 import ./bisection
@@ -17,19 +17,6 @@ import ./rooms
 // No layer is thicker than this share of a cell, so a passage is seen to close when it does.
 const cells_per_layer = 0.5
 
-// How an episode's deposit spreads.
-type Front = coat | floor(Floor)
-
-// A floor rises from a height of its own in each inlet's chamber, and an inlet that feeds no
-// chamber has none.
-data Floor { bases: List<F64?>, missed: List<MissedChannel> }
-
-// An episode, as it ran.
-data Course { front: Front, thickness: F64, layer_count: u32 }
-
-// A point that's still open, and roughly how far it is from the nearest wall.
-data Spot { height: F64, pace: F64, clearance: F64 }
-
 pub type Stone {
   pub readonly cavity: Cavity,
   pub readonly cells: Cells,
@@ -37,40 +24,12 @@ pub type Stone {
 }
   claim follow_history(@courses, @cavity.recipe.history)
 
-// How much of the episode's thickness has been laid by the end of one of its layers.
-fn Course.growth(self, step: u32) -> F64 { @thickness * (F64(step + 1) / F64(@layer_count)) }
-
 spec fn Course.follows(self, episode: Episode) -> Bool {
   (@front is :floor(_)) == (episode.water is :quiet) and identical(@thickness, episode.thickness)
 }
 
 spec fn follow_history(courses: [Course], history: [Episode]) -> Bool {
   courses.size <= history.size and every index, course in courses { course.follows(history[index]) }
-}
-
-// How much growth it takes for the deposit to get to a spot, if it ever does.
-fn Course.growth_to_reach(self, spot: Spot, inlet: InletId) -> F64? {
-  match @front {
-    :coat => spot.clearance / spot.pace
-    :floor(floor) => spot.height - (try floor.bases[inlet])
-  }
-}
-
-fn Course.clearance_after(self, growth: F64, at: Vector, spot: Spot, inlet: InletId) -> F64 {
-  match @front {
-    :coat => spot.clearance - growth * spot.pace
-    :floor(floor) => {
-      base = floor.bases[inlet] else return spot.clearance
-      var from_floor = spot.height - base - growth
-      if from_floor >= spot.clearance { return spot.clearance }
-      for channel in floor.missed { from_floor = max(from_floor, channel.least_from_floor(at)) }
-      min(spot.clearance, from_floor)
-    }
-  }
-}
-
-fn bare_spot(cavity: Cavity, at: Vector) -> Spot {
-  Spot { height: at.z, pace: cavity.pace(at), clearance: cavity.clearance(at) }
 }
 
 // The first inlet whose water gets to no cell of any lobe, in the bare cavity.
@@ -112,7 +71,7 @@ pub fn grow(take cavity: Cavity) -> Stone {
   // Elsewhere, a cell is rock just if its center is outside the cavity.
   claim every cell, content in result.cells.contents {
     if cavity.grid.is_inner(cell) and bare_spot(cavity, cavity.grid.center(cell)) returns spot {
-      (content is not :rock) == (spot.clearance > 0.0)
+      (content is not :rock) == (spot.leeway.clearance > 0.0)
     }
   }
 
@@ -129,20 +88,20 @@ pub fn grow(take cavity: Cavity) -> Stone {
   // What each quiet episode laid is square to gravity.
   claim floors_are_level(cavity.grid, result.cells.contents, cavity.recipe.history)
 
-  var spots = parallel.filled_by(
+  var leeways = parallel.filled_by(
     cavity.grid.cell_count(),
-    cell => bare_spot(cavity, cavity.grid.center(cell)),
+    cell => bare_spot(cavity, cavity.grid.center(cell)).leeway,
   )
-  var cells = Cells(cavity.grid, open_cells(cavity.grid, spots), cavity.mouths())
-  courses = run_history(cavity, edit cells, edit spots)
+  var cells = Cells(cavity.grid, open_cells(cavity.grid, leeways), cavity.mouths())
+  courses = run_history(cavity, edit cells, edit leeways)
   spec unlined = cells.contents
   var stone = Stone { cavity, cells, courses }
-  stone.cells.crystallize(parallel.filled_by(spots.size, cell => stone.is_in_lining(cell)))
+  stone.cells.crystallize(parallel.filled_by(leeways.size, cell => stone.is_in_lining(cell)))
   proof crystals_keep_floors_level(unlined, stone)
   stone
 }
 
-fn run_history(cavity: Cavity, edit cells: Cells, edit spots: List<Spot>) -> List<Course> {
+fn run_history(cavity: Cavity, edit cells: Cells, edit leeways: List<Leeway>) -> List<Course> {
   proved require all_date_before(cells.contents, 0, 0)
   claim follow_history(result, cavity.recipe.history)
   claim result.size == cavity.recipe.history.size or not has_water(cells)
@@ -157,7 +116,7 @@ fn run_history(cavity: Cavity, edit cells: Cells, edit spots: List<Spot>) -> Lis
     if not has_water(cells) { break }
     course = plan_course(cavity, cells, courses, episode)
     spec before = cells.contents
-    run_episode(edit cells, u32(index), course, spots, gauges)
+    run_episode(edit cells, u32(index), course, leeways, gauges)
     proof episode_keeps_floors_level(
       cells.grid,
       before,
@@ -165,16 +124,16 @@ fn run_history(cavity: Cavity, edit cells: Cells, edit spots: List<Spot>) -> Lis
       cavity.recipe.history,
       u32(index),
     )
-    spots.parallel_each((cell, edit spot) => {
+    leeways.parallel_each((cell, edit leeway) => {
       if cells.feeders[cell] is some(inlet) {
-        spot.clearance =
-          course.clearance_after(course.thickness, cavity.grid.center(cell), spot, inlet)
+        spot = Spot { at: cavity.grid.center(cell), leeway }
+        leeway.clearance = course.clearance_after(course.thickness, spot, inlet)
       }
     })
 
     for edit gauge in gauges {
       if cells.feeders[gauge.cell] is some(inlet) {
-        gauge.spot.clearance = course.clearance_after(course.thickness, gauge.at, gauge.spot, inlet)
+        gauge.spot.leeway.clearance = gauge.clearance_after(course, inlet)
       }
     }
 
@@ -206,26 +165,25 @@ spec fn has_same_rock(before: [Cell], after: [Cell]) -> Bool {
     and every cell, content in after { (content is :rock) == (before[cell] is :rock) }
 }
 
-fn open_cells(grid: Grid, spots: [Spot]) -> List<Bool> {
-  parallel.filled_by(spots.size, cell => spots[cell].clearance > 0.0 and grid.is_inner(cell))
+fn open_cells(grid: Grid, leeways: [Leeway]) -> List<Bool> {
+  parallel.filled_by(leeways.size, cell => leeways[cell].clearance > 0.0 and grid.is_inner(cell))
 }
 
 fn Stone.is_in_lining(self, cell: Int) -> Bool {
   :hollow(origin) = @cells.contents[cell] else return false
-  at = @cavity.grid.center(cell)
-  crystals.height_above(@cavity.recipe, at, @clearance_after(origin, at, bare_spot(@cavity, at)))
-    <= 0.0
+  bare = bare_spot(@cavity, @cavity.grid.center(cell))
+  crystals.height_above(@cavity.recipe, bare.at, @clearance_after(origin, bare)) <= 0.0
 }
 
 // How far a spot in the bare cavity is from the wall, once the origin's layer has been laid.
-fn Stone.clearance_after(self, origin: Origin, at: Vector, bare: Spot) -> F64 {
+fn Stone.clearance_after(self, origin: Origin, bare: Spot) -> F64 {
   var spot = bare
   for course in @courses[..origin.layer.episode] {
-    spot.clearance = course.clearance_after(course.thickness, at, spot, origin.inlet)
+    spot.leeway.clearance = course.clearance_after(course.thickness, spot, origin.inlet)
   }
 
   last = @courses[origin.layer.episode]
-  last.clearance_after(last.growth(origin.layer.step), at, spot, origin.inlet)
+  last.clearance_after(last.growth(origin.layer.step), spot, origin.inlet)
 }
 
 fn has_water(cells: Cells) -> Bool {
@@ -282,7 +240,7 @@ fn chamber_bottoms(cavity: Cavity, cells: Cells, courses: [Course]) -> List<F64?
 // Whether a point beside an inlet's water is clear of the rock and of every deposit so far.
 fn is_open(cavity: Cavity, courses: [Course], at: Vector, inlet: InletId) -> Bool {
   spot = bare_spot(cavity, at)
-  spot.clearance > 0.0 and replay(courses, at, spot, inlet) is :void(_)
+  spot.leeway.clearance > 0.0 and replay(courses, spot, inlet) is :void(_)
 }
 
 // Whatever isn't as it was had been water, and now records this episode.
@@ -295,7 +253,13 @@ spec fn only_water_changed(before: [Cell], after: [Cell], episode: u32) -> Bool 
   }
 }
 
-fn run_episode(edit cells: Cells, episode: u32, course: Course, spots: [Spot], gauges: [Gauge]) {
+fn run_episode(
+  edit cells: Cells,
+  episode: u32,
+  course: Course,
+  leeways: [Leeway],
+  gauges: [Gauge],
+) {
   proved require all_date_before(cells.contents, episode, 0)
   proved require if course.front is :floor(floor) { has_one_base_per_chamber(cells, floor.bases) }
   claim only_water_changed(old cells.contents, cells.contents, episode)
@@ -323,55 +287,45 @@ fn run_episode(edit cells: Cells, episode: u32, course: Course, spots: [Spot], g
     layer = Layer { episode, step }
     growth = course.growth(step)
     match course.front {
-      :coat => cells.lay(layer, reached_cells(cells, course, growth, spots, gauges))
-      :floor(_) => cells.lay_floor(layer, reached_tiers(cells, course, growth, spots))
+      :coat => cells.lay(layer, reached_cells(cells, growth, leeways, gauges))
+      :floor(floor) => cells.lay_floor(layer, reached_tiers(cells, floor, growth))
     }
   }
 }
 
-fn Course.reaches(self, growth: F64, spot: Spot, inlet: InletId) -> Bool {
-  @growth_to_reach(spot, inlet) is some(needed) and needed <= growth
-}
-
-// Whether a cell has water, and that water's deposit gets to the spot.
-fn Course.reaches_from(self, cells: Cells, cell: Int, growth: F64, spot: Spot) -> Bool {
-  cells.feeders[cell] is some(inlet) and @reaches(growth, spot, inlet)
+// Whether a cell has water, and a coat with this much growth uses up the leeway.
+fn coat_reaches(cells: Cells, cell: Int, growth: F64, leeway: Leeway) -> Bool {
+  cells.feeders[cell] is not none and leeway.growth_to_coat() <= growth
 }
 
 // The cells that a coat fills. Each goes by its center, unless a gauge says otherwise.
-fn reached_cells(
-  cells: Cells,
-  course: Course,
-  growth: F64,
-  spots: [Spot],
-  gauges: [Gauge],
-) -> List<Bool> {
-  claim result.size == spots.size
+fn reached_cells(cells: Cells, growth: F64, leeways: [Leeway], gauges: [Gauge]) -> List<Bool> {
+  claim result.size == leeways.size
   claim every cell, is_reached in result {
     is_reached
-      == ((course.reaches_from(cells, cell, growth, spots[cell]) or any gauge in gauges {
+      == ((coat_reaches(cells, cell, growth, leeways[cell]) or any gauge in gauges {
         gauge.cell == cell
           and gauge.role is :closes
-          and course.reaches_from(cells, cell, growth, gauge.spot)
+          and coat_reaches(cells, cell, growth, gauge.spot.leeway)
       })
         and every gauge in gauges {
           if gauge.cell == cell and gauge.role is :holds_open {
-            course.reaches_from(cells, cell, growth, gauge.spot)
+            coat_reaches(cells, cell, growth, gauge.spot.leeway)
           }
         })
   }
 
   var is_due =
-    parallel.filled_by(spots.size, cell => course.reaches_from(cells, cell, growth, spots[cell]))
+    parallel.filled_by(leeways.size, cell => coat_reaches(cells, cell, growth, leeways[cell]))
   for gauge in gauges {
-    if gauge.role is :closes and course.reaches_from(cells, gauge.cell, growth, gauge.spot) {
+    if gauge.role is :closes and coat_reaches(cells, gauge.cell, growth, gauge.spot.leeway) {
       is_due[gauge.cell] = true
     }
   }
 
   for gauge in gauges {
     if gauge.role is :holds_open
-        and not course.reaches_from(cells, gauge.cell, growth, gauge.spot) {
+        and not coat_reaches(cells, gauge.cell, growth, gauge.spot.leeway) {
       is_due[gauge.cell] = false
     }
   }
@@ -380,19 +334,19 @@ fn reached_cells(
 }
 
 // How many tiers of cells the floor has covered in each inlet's chamber.
-fn reached_tiers(cells: Cells, course: Course, growth: F64, spots: [Spot]) -> List<Int> {
+fn reached_tiers(cells: Cells, floor: Floor, growth: F64) -> List<Int> {
   claim result.size == cells.mouths.size
-  claim if course.front is :floor(Floor { bases, .. }) and bases.size == result.size {
-    every a, first in bases {
-      every b, second in bases {
+  claim if floor.bases.size == result.size {
+    every a, first in floor.bases {
+      every b, second in floor.bases {
         if identical(first, second) { result[a] == result[b] }
       }
     }
   }
 
-  column = List.filled_by(cells.grid.height, tier => spots[cells.grid.cell(0, 0, tier)])
-  List.filled_by(
-    cells.mouths.size,
-    inlet => column.count(spot => course.reaches(growth, spot, InletId(inlet))),
-  )
+  grid = cells.grid
+  heights = List.filled_by(grid.height, tier => grid.center(grid.cell(0, 0, tier)).z)
+  List.filled_by(cells.mouths.size, inlet => heights.count(height => {
+    floor.growth_to_reach(height, InletId(inlet)) is some(needed) and needed <= growth
+  }))
 }

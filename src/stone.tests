@@ -139,23 +139,23 @@ fn Stone.was_filled_short(self, cell: Int) -> Bool {
   @cells.contents[cell] is :band(origin)
     and @courses[origin.layer.episode].front is :coat
     and 0.0
-      < @clearance_after(origin, at, bare_spot(@cavity, at))
+      < @clearance_after(origin, bare_spot(@cavity, at))
       < @cavity.grid.cell_size * (1.0 + @cavity.recipe.lumpiness)
 }
 
 // Whether a point would hold this, had it shared a cell's water for as long as that lasted.
 fn Stone.water_would_leave(self, cell: Int, at: Vector, matter: Matter) -> Bool {
   (content, bare) = (@cells.contents[cell], bare_spot(@cavity, at))
-  if @cells.feeders[cell] is some(inlet) { return matter == replay(@courses, at, bare, inlet) }
+  if @cells.feeders[cell] is some(inlet) { return matter == replay(@courses, bare, inlet) }
   :band(origin) | :hollow(origin) | :crystal(origin) = content else return false
   if matter is :band(band) {
-    return matter == replay(@courses, at, bare, origin.inlet)
+    return matter == replay(@courses, bare, origin.inlet)
       and not band.is_after(@end_of(origin.layer))
   }
 
   content is not :band(_)
-    and @clearance_after(origin, at, bare) > 0.0
-    and matter == @lining(origin, at, bare)
+    and @clearance_after(origin, bare) > 0.0
+    and matter == @lining(origin, bare)
 }
 
 // The center of a cell that was filled short was still open. So it shows what the water beside it
@@ -578,7 +578,7 @@ test "a lumpy chamber that stays open has no crystals, and no gaps between its c
 fn Stone.is_in_corner(self, at: Vector) -> Bool {
   around = @cavity.grid.cells_around(at) else return false
   spot = bare_spot(@cavity, at)
-  spot.clearance > 0.0 and around.all(cell => @matter_beside(cell, at, spot) is none)
+  spot.leeway.clearance > 0.0 and around.all(cell => @matter_beside(cell, spot) is none)
 }
 
 test "the corners of a closed chamber get crystals, and none of the later bands" {
