@@ -92,7 +92,7 @@ fn grow_stone(options: Options) -> Stone {
     )
   }
 
-  if stone.first_stray_inlet(empty) is some(index) {
+  if stone.first_dead_end_inlet(empty) is some(index) {
     fail Failure.bad_input("water from inlets[{index}] reaches no lobe: run it farther into one")
   }
 

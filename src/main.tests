@@ -567,14 +567,14 @@ test "whatever a folder holds, a series names the first slice that it didn't wri
   })
 }
 
-fn stray_inlet_refusal(index: Int) -> CommandResult {
+fn dead_end_refusal(index: Int) -> CommandResult {
   refusal(2, "water from inlets[{index}] reaches no lobe: run it farther into one")
 }
 
 test "an inlet that misses every lobe is refused" with scenarios {
   with_tool(() => {
     write_stone(round_lobe, `{"from": [0, 0, 45], "to": [0, 0, 32], "radius": 2}`)
-    expect run_command("stone.json out --cells 60 --slices 1 --size 100") == stray_inlet_refusal(0)
+    expect run_command("stone.json out --cells 60 --slices 1 --size 100") == dead_end_refusal(0)
     expect saved("out/slice-001-reflected.ppm").is_empty()
   })
 }
@@ -619,7 +619,7 @@ test "a recipe is refused just if an inlet leads to no lobe, by its end, its sid
 
     ended = run_command("rods.json out --cells 24 --slices 1 --size 2")
     match rods.find_where(rod => not joined.has(rod)) {
-      some(first) => expect ended == stray_inlet_refusal(first)
+      some(first) => expect ended == dead_end_refusal(first)
       none => expect ended.exit_code == 0 and not ended.stdout.contains("never reached: none")
     }
   })

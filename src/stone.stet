@@ -32,22 +32,24 @@ spec fn follow_history(courses: [Course], history: [Episode]) -> Bool {
   courses.size <= history.size and every index, course in courses { course.follows(history[index]) }
 }
 
-// The first inlet whose water gets to no cell of any lobe, in the bare cavity.
-pub fn first_stray_inlet(cavity: Cavity) -> Int? {
-  is_bare = parallel.filled_by(cavity.grid.cell_count(), cell => {
-    cavity.grid.is_inner(cell) and cavity.clearance(cavity.grid.center(cell)) > 0.0
-  })
+// Which cells are open in the bare cavity, given the clearance at each one's center.
+fn open_cells(grid: Grid, clearance_at: fn(Int) -> F64) -> List<Bool> {
+  parallel.filled_by(grid.cell_count(), cell => grid.is_inner(cell) and clearance_at(cell) > 0.0)
+}
 
-  var strays = cavity.mouths()
-  feeders = flood.find_feeders(cavity.grid, is_bare, strays)
+// The first inlet whose water gets to no cell of any lobe, in the bare cavity.
+pub fn first_dead_end_inlet(cavity: Cavity) -> Int? {
+  is_open = open_cells(cavity.grid, cell => cavity.clearance(cavity.grid.center(cell)))
+  var dead_ends = cavity.mouths()
+  feeders = flood.find_feeders(cavity.grid, is_open, dead_ends)
   for cell, feeder in feeders {
     if feeder is not none and rooms.is_in_a_lobe(cavity.recipe, cavity.grid.center(cell)) {
-      strays.retain(mouth => feeders[mouth] != feeder)
-      if strays.is_empty() { break }
+      dead_ends.retain(mouth => feeders[mouth] != feeder)
+      if dead_ends.is_empty() { break }
     }
   }
 
-  cavity.mouths().find_where(mouth => strays.has(mouth))
+  cavity.mouths().find_where(mouth => dead_ends.has(mouth))
 }
 
 spec fn floors_are_level(grid: Grid, contents: [Cell], history: [Episode]) -> Bool {
@@ -92,7 +94,8 @@ pub fn grow(take cavity: Cavity) -> Stone {
     cavity.grid.cell_count(),
     cell => bare_spot(cavity, cavity.grid.center(cell)).leeway,
   )
-  var cells = Cells(cavity.grid, open_cells(cavity.grid, leeways), cavity.mouths())
+  is_open = open_cells(cavity.grid, cell => leeways[cell].clearance)
+  var cells = Cells(cavity.grid, is_open, cavity.mouths())
   courses = run_history(cavity, edit cells, edit leeways)
   spec unlined = cells.contents
   var stone = Stone { cavity, cells, courses }
@@ -163,10 +166,6 @@ fn plan_course(cavity: Cavity, cells: Cells, earlier: [Course], episode: Episode
 spec fn has_same_rock(before: [Cell], after: [Cell]) -> Bool {
   after.size == before.size
     and every cell, content in after { (content is :rock) == (before[cell] is :rock) }
-}
-
-fn open_cells(grid: Grid, leeways: [Leeway]) -> List<Bool> {
-  parallel.filled_by(leeways.size, cell => leeways[cell].clearance > 0.0 and grid.is_inner(cell))
 }
 
 fn Stone.is_in_lining(self, cell: Int) -> Bool {
