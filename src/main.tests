@@ -1,8 +1,14 @@
 // These tests run the real main on a simulated machine.
+import colors
 import json
+import vectors { vec2 }
 import server/scenarios { CommandResult, read_file_bytes, run_command, write_file }
-import ./recipe { Episode, Inlet, Lobe }
+import ./cavity { Detail }
+import ./layout { Layout }
+import ./outline { Point }
+import ./recipe { Episode, Inlet, Length, Lobe }
 import ./samples { flowing, quiet }
+import ./saw { Cuts }
 
 const pebble = `
   {
