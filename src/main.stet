@@ -4,12 +4,12 @@ import io
 import system
 import ./cavity { Cavity }
 import ./failure { Failure }
-import ./light { Photos }
+import ./light
 import ./nudge
 import ./options { Options }
-import ./picture { Picture }
+import ./output
 import ./recipe { Recipe }
-import ./saw { Slice, SliceCount }
+import ./saw { Slice }
 import ./sheet { Sheet }
 import ./sheet_options
 import ./stone { Stone }
@@ -60,64 +60,19 @@ fn cut_stone(grown: Stone, options: Options) -> List<Slice> {
   }
 }
 
-fn save(folder: Path, name: Str, picture: Picture) {
-  io.save("{folder}/{name}", picture.ppm())
-  Console.print(name)
-}
-
-fn photo_names(stem: Str) -> [Text; 2] { ["{stem}-reflected.ppm", "{stem}-transmitted.ppm"] }
-
-fn slice_stem(number: Int) -> Text { "slice-{number.zero_pad(3)}" }
-
-fn save_photos(folder: Path, stem: Str, photos: Photos) {
-  names = photo_names(stem)
-  save(folder, names[0], photos.reflected)
-  save(folder, names[1], photos.transmitted)
-}
-
-// The number of the slice that has a picture of this name, if any has.
-fn slice_number(name: Str) -> SliceCount? {
-  number = try SliceCount.of(try (try name.split('-').get(1)).to_int())
-  if photo_names(slice_stem(number)).has(name) { number } else { none }
-}
-
-// The first picture in the folder, in name order, of a slice that a series of this size hasn't.
-fn first_leftover(folder: Path, slice_count: Size) -> Text? {
-  for entry in io.list(folder) {
-    number = slice_number(entry.name) else continue
-    if number > slice_count and entry.stat.kind is :file | :link { return entry.name }
-  }
-
-  none
-}
-
-// The series is saved by now, so nothing here fails the run.
-fn warn_of_leftovers(folder: Path, slice_count: Size) {
-  leftover = first_leftover(folder, slice_count) catch e {
-    io.print_error("agate: couldn't check the folder for older slices: {e}")
-    return
-  }
-
-  if leftover is some(name) {
-    io.print_error(
-      "agate: the folder has slices that are left from an earlier run, starting with {name}"
-    )
-  }
-}
-
 fn save_slices(grown: Stone, slices: [Slice], folder: Path) {
   io.make_folders(folder)
   for index, slice in slices {
-    save_photos(folder, slice_stem(index + 1), light.photograph(grown, slice))
+    output.save_photos(folder, output.slice_stem(index + 1), light.photograph(grown, slice))
   }
 
-  warn_of_leftovers(folder, slices.size)
+  output.warn_of_leftovers(folder, slices.size)
 }
 
 fn save_sheet(page: Sheet, folder: Path) {
   Console.print(page.describe())
   io.make_folders(folder)
-  save_photos(folder, "sheet", page.photograph())
+  output.save_photos(folder, output.sheet_stem, page.photograph())
 }
 
 fn run(options: Options) {
