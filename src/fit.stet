@@ -5,7 +5,8 @@
 import parallel
 import vectors { vec2 }
 import ./layout { Layout, Site, round_down }
-import ./outline { Outline, Patch, Point }
+import ./outline { Outline, Patch }
+import ./point { Point }
 
 const most_percent = 10_000
 

@@ -139,7 +139,7 @@ fn edge_points(shape: Outline, step: F64) -> List<Point> {
 }
 
 // Whether a point on a slice's edge is in another slice, or within the gap of one on its edge. This
-// goes by the ticket's words, on this sheet and the 80 around it.
+// places the slices as README.md says, on this sheet and the 80 around it.
 fn model_clashes(plan: Layout, shapes: [Outline], edges: [List<Point>], scale: F64) -> Bool {
   var slices = List<(Point, Point, List<Point>)>()
   for place in 0..plan.columns * plan.rows {

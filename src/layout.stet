@@ -2,7 +2,7 @@
 // on past its edges in every direction, and no edge needs any special treatment.
 import vectors { vec2 }
 import extra/space
-import ./outline { Point }
+import ./point { Point }
 import ./saw { Degrees }
 
 pub type Count = Int where 1 <= it <= 20

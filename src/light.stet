@@ -166,14 +166,14 @@ fn Scene.clearance(self, at: Vector) -> F64? {
 
 // Which way the wall near an open point faces, in the viewer's coordinates.
 fn Scene.wall_normal(self, at: Vector) -> Vector {
-  (axes, nudge) = (@slice.axes, @slice.pixel_size / 1000.0)
-  nudged = vec3(
-    @clearance(at + axes.right * nudge) else 0.0,
-    @clearance(at + axes.down * nudge) else 0.0,
-    @clearance(at + axes.inward * nudge) else 0.0,
+  (axes, step) = (@slice.axes, @slice.pixel_size / 1000.0)
+  nearby = vec3(
+    @clearance(at + axes.right * step) else 0.0,
+    @clearance(at + axes.down * step) else 0.0,
+    @clearance(at + axes.inward * step) else 0.0,
   )
 
-  (nudged - vec3(1.0, 1.0, 1.0) * (@clearance(at) else 0.0)).normalize_or_zero()
+  (nearby - vec3(1.0, 1.0, 1.0) * (@clearance(at) else 0.0)).normalize_or_zero()
 }
 
 // Shades a wall under a lamp at the upper left, with a glint where it mirrors the lamp.

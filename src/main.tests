@@ -5,7 +5,7 @@ import vectors { vec2 }
 import server/scenarios { CommandResult, read_file_bytes, run_command, write_file }
 import ./cavity { Detail }
 import ./layout { Layout }
-import ./outline { Point }
+import ./point { Point }
 import ./recipe { Episode, Inlet, Length, Lobe }
 import ./samples { flowing, quiet }
 import ./saw { Cuts }
@@ -530,7 +530,7 @@ test "a shorter series warns of the slices that are left from a longer one" with
 }
 
 // What a folder might hold, in name order, each with the number of the slice that it's named as.
-const strays: List<(Text, Int?)> = [
+const entries: List<(Text, Int?)> = [
   ("notes.txt", none),
   ("old-slice-009-reflected.ppm", none),
   ("sheet-old.ppm", none),
@@ -550,14 +550,14 @@ const strays: List<(Text, Int?)> = [
   ("slice-999-reflected.ppm", 999),
 ]
 
-type Stray = Int where 0 <= it < 17
+type EntryIndex = Int where 0 <= it < 17
 type FewSlices = Int where 1 <= it <= 3
 
 test "whatever a folder holds, a series names the first slice that it didn't write, and removes nothing" (
-  chosen: [Stray; 6],
+  chosen: [EntryIndex; 6],
   count: FewSlices,
 ) with scenarios {
-  held = chosen.sorted().map(index => strays[index])
+  held = chosen.sorted().map(index => entries[index])
   left = held.first_where(((_, number)) => number is some(slice) and slice > count)
   with_tool(() => {
     for (name, _) in held { write_file("out/{name}", "old") }

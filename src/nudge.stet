@@ -1,6 +1,6 @@
 // The moves that --nudge asks for.
 import vectors { vec2 }
-import ./outline { Point }
+import ./point { Point }
 
 pub data Nudge { place: Size, offset: Point }
 

@@ -3,12 +3,10 @@
 // far from the stone to hold any of it, so it finds specks and thin spurs too.
 import vectors { vec2, vec3 }
 import ./minerals { Palette }
+import ./point { Point }
 import ./recipe { Vector }
 import ./saw { Slice }
 import ./stone { Stone }
-
-// Millimeters to the right and down.
-pub type Point = vectors.Vec2<F64>
 
 // The radius of a patch that's too small to divide, as a share of the stone's length.
 const finest_share = 5e-7

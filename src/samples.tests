@@ -1,6 +1,6 @@
 // Recipes and helpers for the other tests.
 import colors
-import ./outline { Point }
+import ./point { Point }
 import ./recipe { Episode, Inlet, Length, Lobe, Recipe, Vector, Water }
 
 pub fn flowing(thickness: Length) -> Episode {

@@ -6,7 +6,8 @@ import vectors { vec2 }
 import ./fit { Percent }
 import ./layout { Layout, Site, round_down }
 import ./light { Exposure, Photos, Scene }
-import ./outline { Outline, Point }
+import ./outline { Outline }
+import ./point { Point }
 import ./saw { Pixels, Slice }
 import ./stone { Stone }
 
@@ -106,9 +107,11 @@ fn Sheet.expose_row(self, scenes: [Scene], y: Int) -> List<Exposure> {
   plan = @request.plan
   reach = outline.largest_radius(@shapes) * @magnification()
   (top, bottom) = (F64(y) * @pixel_size().y - reach, F64(y + 1) * @pixel_size().y + reach)
-  (stray, row_height) = (plan.largest_vertical_nudge(), plan.place_size().y)
+  (largest_nudge, row_height) = (plan.largest_vertical_nudge(), plan.place_size().y)
+  first_row = round_down((top - largest_nudge) / row_height)
+  last_row = round_down((bottom + largest_nudge) / row_height)
   var exposures = List.filled(@request.width, Exposure {})
-  for row in round_down((top - stray) / row_height)..=round_down((bottom + stray) / row_height) {
+  for row in first_row..=last_row {
     for column in 0..plan.columns {
       site = Site { column, row }
       if top <= plan.middle(site).y <= bottom { @expose_site(edit exposures, scenes, site, y) }

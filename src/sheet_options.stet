@@ -6,7 +6,7 @@ import ./failure { Failure }
 import ./layout { Layout }
 import ./nudge { Nudge }
 import ./options { Options }
-import ./outline { Point }
+import ./point { Point }
 import ./saw { Pixels, Slice }
 import ./sheet { Sheet }
 import ./stone { Stone }
