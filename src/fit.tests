@@ -1,34 +1,29 @@
 import vectors { vec2 }
 import ./cavity { Cavity }
-import ./layout { Count, Gap }
 import ./recipe { Inlet, Lobe, Recipe }
-import ./samples { Angle, Shift, Sketch, Small, ball, flowing }
-import ./saw { Cuts }
+import ./samples { Angle, Shift, Sketch, Small, ball, flowing, slices_of, straight }
+import ./saw
 import ./stone
 
 fn with_outlines(design: Recipe, count: saw.SliceCount, check: fn([Outline])) {
   grown = stone.grow(Cavity(design, 28))
-  cuts = Cuts { count, turn: 0.0, tilt: 0.0, spacing: none, thickness: 2.0, size: 1 }
-  check(saw.cut(grown, cuts).filter_map(slice => outline.measure(grown, slice)))
+  check(slices_of(grown, count, size: 1).filter_map(slice => outline.measure(grown, slice)))
 }
 
-fn straight(width: F64, height: F64, gap: Gap, columns: Count = 1, rows: Count = 1) -> Layout {
-  Layout { size: vec2(width, height), columns, rows, repeat: :straight, spin: 0.0, gap }
-}
-
-// Balls 10 mm in radius, one at the origin and one this far to the right and up.
-fn two_balls(x: recipe.Coordinate, z: recipe.Coordinate) -> Recipe {
-  first = ball([flowing(1.0)])
+// A ball 10 mm in radius. Its inlet is all inside it, so that a slice's outline is a disk.
+fn one_ball() -> Recipe {
   inlet = Inlet { from: [0.0, 0.0, 0.0], to: [0.0, 0.0, 0.0], radius: 9.0 }
-  Recipe {
-    ..first,
-    lobes: first.lobes + [Lobe { center: [x, 0.0, z], radius: 10.0 }],
-    inlets: [inlet],
-  }
+  Recipe { ..ball([flowing(1.0)]), inlets: [inlet] }
+}
+
+// That ball, and another that's this far to the right and up.
+fn two_balls(x: recipe.Coordinate, z: recipe.Coordinate) -> Recipe {
+  first = one_ball()
+  Recipe { ..first, lobes: first.lobes + [Lobe { center: [x, 0.0, z], radius: 10.0 }] }
 }
 
 test "a slice keeps clear of its own repeats, across and down" {
-  with_outlines(two_balls(0.0, 0.0), 1, shapes => {
+  with_outlines(one_ball(), 1, shapes => {
     // With its rind, the ball is from 20.3 to 21 mm across.
     expect largest_scale(straight(26.0, 500.0, 5.0), shapes) is some(100..=103)
     expect largest_scale(straight(500.0, 21.0, 0.0), shapes) is some(100..=103)
@@ -36,7 +31,7 @@ test "a slice keeps clear of its own repeats, across and down" {
 }
 
 test "the scale stops at 10000%, and there's none if 1% doesn't fit" {
-  with_outlines(two_balls(0.0, 0.0), 1, shapes => {
+  with_outlines(one_ball(), 1, shapes => {
     expect largest_scale(straight(9000.0, 9000.0, 100.0), shapes) == 10_000
     expect largest_scale(straight(3.3, 3.3, 3.0), shapes) == 1
     expect largest_scale(straight(3.2, 3.3, 3.0), shapes) is none
@@ -215,7 +210,7 @@ fn Layout.nudged(self, nudges: [(Int, F64, F64)]) -> Layout {
 test "a nudge may go up to the gap, on the sheet or across any of its edges" {
   (across, down) = (straight(80.0, 500.0, 5.0, 2, 1), straight(500.0, 80.0, 5.0, 1, 2))
   (place, way) = (each(0, 1), each(1.0, -1.0))
-  with_outlines(two_balls(0.0, 0.0), 1, shapes => {
+  with_outlines(one_ball(), 1, shapes => {
     // The middles are 40 mm apart, and need from 25.3 to 26.
     for distance in [0.0, 13.9, 14.8, 40.0, 65.2, 66.1, 80.0] {
       expected = if 14.0 < distance < 66.0 { some((0, 1)) } else { none }
@@ -227,7 +222,7 @@ test "a nudge may go up to the gap, on the sheet or across any of its edges" {
 
 test "nudges are judged together, so slices may swap, and two that fit alone may clash" {
   plan = straight(120.0, 500.0, 5.0, 3)
-  with_outlines(two_balls(0.0, 0.0), 1, shapes => {
+  with_outlines(one_ball(), 1, shapes => {
     expect crowded_places(plan.nudged([(1, 40.0, 0.0), (2, -40.0, 0.0)]), shapes, 100) is none
     expect crowded_places(plan.nudged([(1, 10.0, 0.0)]), shapes, 100) is none
     expect crowded_places(plan.nudged([(2, -10.0, 0.0)]), shapes, 100) is none
@@ -246,7 +241,7 @@ test "a slice may be nudged between another's pieces, though they would clash at
 
 test "a small slice can't be nudged into a large one's hollow" {
   plan = straight(80.0, 40.0, 0.0, 2).nudged([(0, 40.0, 0.0)])
-  with_outlines(two_balls(0.0, 0.0), 9, shapes => {
+  with_outlines(one_ball(), 9, shapes => {
     expect crowded_places(plan, [shapes[0], shapes[4]], 100) == (0, 1)
   })
 }

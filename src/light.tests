@@ -1,13 +1,12 @@
 import colors
 import ./cavity { Cavity }
 import ./recipe { Episode, Length }
-import ./samples { Angle, Sketch, Small, ball, flowing, quiet }
-import ./saw { Cuts, Degrees }
+import ./samples { Angle, Sketch, Small, ball, flowing, quiet, slices_of }
+import ./saw { Degrees }
 
 fn middle_slice(history: [Episode], turn: Degrees = 0.0, thickness: Length = 1.0) -> Photos {
   grown = stone.grow(Cavity(ball(history), 16))
-  cuts = Cuts { count: 1, turn, tilt: 0.0, spacing: none, thickness, size: 40 }
-  photograph(grown, saw.cut(grown, cuts)[0])
+  photograph(grown, slices_of(grown, turn: turn, thickness: thickness)[0])
 }
 
 // A pixel by its offset from the middle of the picture.
@@ -47,8 +46,8 @@ test "a floor's stripes run along the rows of an upright slice" {
 fn slice_two_floors(turn: Angle, tilt: Angle, thickness: Length) -> List<(Slice, Photos)> {
   red_floor = Episode { ..flowing(8.0), water: :quiet }
   grown = stone.grow(Cavity(ball([quiet(8.0), red_floor]), 16))
-  cuts = Cuts { count: 3, turn: F64(turn), tilt: F64(tilt), spacing: 6.0, thickness, size: 32 }
-  saw.cut(grown, cuts).map(slice => (slice, photograph(grown, slice)))
+  slices = slices_of(grown, 3, F64(turn), F64(tilt), spacing: 6.0, thickness: thickness, size: 32)
+  slices.map(slice => (slice, photograph(grown, slice)))
 }
 
 test "at any angle, two floors meet at one height in both lights" (
@@ -131,8 +130,8 @@ fn sketch_scene(sketch: Sketch, tilt: Angle, thickness: Length, check: fn(Scene)
   for edit episode in design.history { episode.thickness /= 8.0 }
   for index in [1, 3] { design.history[index].color = quiet(1.0).color }
   grown = stone.grow(Cavity(design, 24))
-  cuts = Cuts { count: 1, turn: 20.0, tilt: F64(tilt), spacing: none, thickness, size: 12 }
-  check(Scene { stone: grown, palette: Palette(grown.cavity), slice: saw.cut(grown, cuts)[0] })
+  slice = slices_of(grown, turn: 20.0, tilt: F64(tilt), thickness: thickness, size: 12)[0]
+  check(Scene { stone: grown, palette: Palette(grown.cavity), slice })
 }
 
 fn Scene.is_void_at(self, entry: Vector, depth: F64) -> Bool {

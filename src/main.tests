@@ -7,8 +7,7 @@ import ./cavity { Detail }
 import ./layout { Layout }
 import ./point { Point }
 import ./recipe { Episode, Inlet, Length, Lobe }
-import ./samples { flowing, quiet }
-import ./saw { Cuts }
+import ./samples { flowing, quiet, slices_of }
 
 const pebble = `
   {
@@ -64,11 +63,11 @@ test "the middle slice is the same in every series, and another seed changes it"
 test "at any angle, every picture of a series is of the recipe's one stone" with scenarios {
   (turn, tilt) = each((0.0, 0.0), (37.0, 25.0), (200.0, 90.0), (-75.0, -130.0))
   grown = stone.grow(Cavity(recipe.parse(pebble), 12))
-  cuts = Cuts { count: 4, turn, tilt, spacing: 2.5, thickness: 0.7, size: 16 }
+  slices = slices_of(grown, 4, turn, tilt, spacing: 2.5, thickness: 0.7, size: 16)
   with_tool(() => {
     options = "--slices 4 --turn {turn} --tilt {tilt} --spacing 2.5 --thickness 0.7"
     expect run_command("pebble.json out {options} {small}").exit_code == 0
-    for index, slice in saw.cut(grown, cuts) {
+    for index, slice in slices {
       photos = light.photograph(grown, slice)
       expect saved("out/slice-00{index + 1}-reflected.ppm") == photos.reflected.ppm()
       expect saved("out/slice-00{index + 1}-transmitted.ppm") == photos.transmitted.ppm()
@@ -328,15 +327,7 @@ test "a --scale that's too large is refused with the default one" with scenarios
 
 test "a sheet's run saves just the two sheets, as its options say" with scenarios {
   grown = stone.grow(Cavity(recipe.parse(pebble), 12))
-  slices = saw.cut(grown, Cuts {
-    count: 3,
-    turn: 30.0,
-    tilt: 0.0,
-    spacing: none,
-    thickness: 2.0,
-    size: 1200,
-  })
-
+  slices = slices_of(grown, 3, turn: 30.0, size: 1200)
   (nudging, nudges) = each(
     ("", Map<Int, Point>()),
     (

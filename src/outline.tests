@@ -1,7 +1,6 @@
 import ./cavity { Cavity }
 import ./recipe { Lobe, Recipe }
-import ./samples { Angle, Sketch, ball, blob, direction, flowing }
-import ./saw { Cuts }
+import ./samples { Angle, Sketch, ball, blob, direction, flowing, slices_of }
 
 fn cut_and_measure(
   grown: Stone,
@@ -9,8 +8,7 @@ fn cut_and_measure(
   turn: Angle = 0,
   tilt: Angle = 0,
 ) -> List<Outline?> {
-  cuts = Cuts { count, turn: F64(turn), tilt: F64(tilt), spacing: none, thickness: 2.0, size: 40 }
-  saw.cut(grown, cuts).map(slice => measure(grown, slice))
+  slices_of(grown, count, F64(turn), F64(tilt)).map(slice => measure(grown, slice))
 }
 
 fn ball_with(other: Lobe) -> Stone {

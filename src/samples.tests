@@ -1,7 +1,10 @@
 // Recipes and helpers for the other tests.
 import colors
+import ./layout { Count, Gap, Layout }
 import ./point { Point }
 import ./recipe { Episode, Inlet, Length, Lobe, Recipe, Vector, Water }
+import ./saw { Cuts, Degrees, Pixels, Slice, SliceCount }
+import ./stone { Stone }
 
 pub fn flowing(thickness: Length) -> Episode {
   Episode { thickness, color: colors.rgb(200, 40, 20) }
@@ -26,6 +29,31 @@ pub fn ball(history: [Episode]) -> Recipe {
 pub fn dumbbell(history: [Episode]) -> Recipe {
   first = ball(history)
   Recipe { ..first, lobes: first.lobes + [Lobe { center: [19.0, 0.0, 0.0], radius: 10.0 }] }
+}
+
+// By default, this is one small upright slice through the stone's middle.
+pub fn slices_of(
+  grown: Stone,
+  count: SliceCount = 1,
+  turn: Degrees = 0.0,
+  tilt: Degrees = 0.0,
+  spacing: Length? = none,
+  thickness: Length = 2.0,
+  size: Pixels = 40,
+) -> List<Slice> {
+  saw.cut(grown, Cuts { count, turn, tilt, spacing, thickness, size })
+}
+
+// A sheet with a straight repeat. By default it has one place, and no gap or spin.
+pub fn straight(
+  width: F64,
+  height: F64,
+  gap: Gap = 0.0,
+  columns: Count = 1,
+  rows: Count = 1,
+  spin: Degrees = 0.0,
+) -> Layout {
+  Layout { size: Point { x: width, y: height }, columns, rows, repeat: :straight, spin, gap }
 }
 
 pub type Angle = Int where -360 <= it <= 360

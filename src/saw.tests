@@ -1,9 +1,5 @@
 import ./cavity { Cavity }
-import ./samples { ball, dumbbell, flowing, quiet }
-
-const upright = Cuts { count: 1, turn: 0.0, tilt: 0.0, spacing: none, thickness: 2.0, size: 40 }
-
-type Angle = Int where -360 <= it <= 360
+import ./samples { Angle, ball, dumbbell, flowing, quiet, slices_of }
 
 test "an upright slice has z up, and a flat one is seen from above" {
   expect Axes(0.0, 0.0).to_stone(vec3(1.0, 2.0, 3.0)) == vec3(1.0, 3.0, -2.0)
@@ -33,7 +29,7 @@ test "slices share a frame that holds the whole stone, and are evenly spaced" (
   tilt: Angle,
 ) {
   grown = stone.grow(Cavity(dumbbell([flowing(0.5)]), 28))
-  slices = cut(grown, Cuts { ..upright, count: 3, turn: F64(turn), tilt: F64(tilt), spacing: 1.5 })
+  slices = slices_of(grown, 3, turn: F64(turn), tilt: F64(tilt), spacing: 1.5)
   expect slices.size == 3
   for index, slice in slices {
     expect Slice { ..slice, corner: slices[0].corner } == slices[0]
@@ -55,7 +51,7 @@ test "however a lumpy stone is cut, the higher of two points in its floors is th
   smooth = ball([flowing(1.0), quiet(3.0), quiet(0.2), quiet(4.0), flowing(1.0)])
   grown = stone.grow(Cavity(recipe.Recipe { ..smooth, seed, lumpiness: 0.8 }, 20))
   var found = List<(F64, Int, F64)>()
-  for slice in cut(grown, Cuts { ..upright, count: 3, turn: F64(turn), tilt: F64(tilt) }) {
+  for slice in slices_of(grown, 3, turn: F64(turn), tilt: F64(tilt)) {
     for pixel in 0..slice.width * slice.height {
       at = slice.point(F64(pixel % slice.width), F64(pixel / slice.width))
       if grown.matter_at(at) is :band(band) and band.episode is 1..=3 {

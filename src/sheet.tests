@@ -3,8 +3,7 @@ import ./cavity { Cavity }
 import ./minerals { Palette }
 import ./picture { Picture }
 import ./recipe { Length, Lobe, Recipe }
-import ./samples { Angle, Shift, Sketch, Small, ball, flowing, quiet }
-import ./saw { Cuts, Degrees }
+import ./samples { Angle, Shift, Sketch, Small, ball, flowing, quiet, slices_of, straight }
 
 // No stone in these tests has this color.
 const green = shading.rgb(0, 1, 0)
@@ -13,12 +12,9 @@ fn on_green(plan: Layout, width: Pixels, height: Pixels, scale: Percent? = none)
   Request { plan, width, height, paper: colors.rgb(0, 255, 0), scale }
 }
 
-fn straight(size: Point, columns: layout.Count = 1, spin: Degrees = 0.0) -> Layout {
-  Layout { size, columns, rows: 1, repeat: :straight, spin, gap: 0.0 }
-}
-
+// Slices that are a little off the upright, so that they don't line up with the cells.
 fn cut(grown: Stone, count: saw.SliceCount, thickness: Length = 2.0) -> List<Slice> {
-  saw.cut(grown, Cuts { count, turn: 10.0, tilt: 5.0, spacing: none, thickness, size: 40 })
+  slices_of(grown, count, turn: 10.0, tilt: 5.0, thickness: thickness)
 }
 
 // A hollow stone with a floor, and a lump at its upper right.
@@ -45,7 +41,7 @@ test "any paper's color is saved exactly" {
 
 test "at any scale a slice looks as in its own picture, with paper around it and in its holes" {
   (grown, scale, thickness) = (lopsided(), each(3, 100, 2500), each(2.0, 30.0))
-  plan = straight(vec2(0.32, 0.32) * F64(scale))
+  plan = straight(0.32 * F64(scale), 0.32 * F64(scale))
 
   // The slice's own picture is framed so that its pixels line up with the sheet's.
   shape = try outline.measure(grown, cut(grown, 1, thickness)[0])
@@ -79,14 +75,14 @@ test "the stone behind a small face leaves no smudge beside it" {
   expect own.transmitted.pixels.count(pixel => pixel != own.transmitted.pixels[0])
     > 2 * own.reflected.pixels.count(pixel => pixel != own.reflected.pixels[0])
 
-  photos = arrange(grown, [slice], on_green(straight(vec2(40.0, 40.0)), 40, 40, 100)).photograph()
+  photos = arrange(grown, [slice], on_green(straight(40.0, 40.0), 40, 40, 100)).photograph()
   expect photos.transmitted.pixels.map(pixel => pixel == green)
     == photos.reflected.pixels.map(pixel => pixel == green)
 }
 
 test "a slice that's turned and runs off the bottom is whole and unmirrored once sheets are tiled" {
   grown = lopsided()
-  plan = Layout { ..straight(vec2(60.0, 30.0), 2, 90.0), repeat: :half_drop }
+  plan = Layout { ..straight(60.0, 30.0, columns: 2, spin: 90.0), repeat: :half_drop }
   photos = arrange(grown, cut(grown, 1, 0.01), on_green(plan, 80, 40, 100)).photograph()
   for picture in [photos.reflected, photos.transmitted] {
     expect picture.pixels.count(pixel => pixel != green) > 800
@@ -103,12 +99,11 @@ test "a slice that's several sheets wide or tall is whole once they're tiled" {
   first = ball([flowing(3.0), quiet(4.0)])
   lobes = first.lobes + [Lobe { center: [60.0, 0.0, 60.0], radius: 8.0 }]
   grown = stone.grow(Cavity(Recipe { ..first, lobes }, 54))
-  slices =
-    saw.cut(grown, Cuts { count: 1, turn: 0.0, tilt: 0.0, spacing: none, thickness: 2.0, size: 40 })
+  slices = slices_of(grown)
   (width, height) = each((24, 90), (90, 26))
-  narrow = on_green(straight(vec2(F64(width), F64(height))), width, height, 100)
+  narrow = on_green(straight(F64(width), F64(height)), width, height, 100)
   tile = arrange(grown, slices, narrow).photograph().transmitted
-  roomy = on_green(straight(vec2(90.0, 90.0)), 90, 90, 100)
+  roomy = on_green(straight(90.0, 90.0), 90, 90, 100)
   whole = arrange(grown, slices, roomy).photograph().transmitted
   expect tile.pixels.count(pixel => pixel != green) == whole.pixels.count(pixel => pixel != green)
   expect whole.pixels.count(pixel => pixel != green) > 200
@@ -170,8 +165,7 @@ test "each pixel shows what the endless pattern has there, however large and obl
   grown = stone.grow(Cavity(sketch.recipe(), 20))
   size = vec2(F64(20 + 9 * sides.0), F64(20 + 9 * sides.1))
   plan = Layout {
-    ..straight(size, 2, F64(spin)),
-    rows: 2,
+    ..straight(size.x, size.y, columns: 2, rows: 2, spin: F64(spin)),
     repeat: if is_dropped { :half_drop } else { :straight },
   }
 
@@ -188,8 +182,7 @@ test "each pixel of a nudged sheet shows what the endless pattern has there" (
 ) {
   (grown, size) = (lopsided(), vec2(F64(70 + 9 * sides.0), F64(70 + 9 * sides.1)))
   plan = Layout {
-    ..straight(size, 2, F64(spin)),
-    rows: 2,
+    ..straight(size.x, size.y, columns: 2, rows: 2, spin: F64(spin)),
     repeat,
     nudges: samples.nudges(shifts, size),
   }
@@ -204,7 +197,7 @@ test "each pixel of a nudged sheet shows what the endless pattern has there" (
 test "a nudge carries one place's slice across the paper and its edges, and changes nothing else" {
   grown = lopsided()
   (right, down) = each((4, -3), (-7, 9), (14, 21), (18, 3), (-79, -38), (80, -40), (-80, 40))
-  plan = Layout { ..straight(vec2(40.0, 20.0), 2, 37.0), repeat: :half_drop }
+  plan = Layout { ..straight(40.0, 20.0, columns: 2, spin: 37.0), repeat: :half_drop }
   nudged = Layout { ..plan, nudges: Map.of_pairs([(1, vec2(F64(right), F64(down)) / 2.0)]) }
   before = arrange(grown, cut(grown, 1), on_green(plan, 80, 40, 45)).photograph()
   after = arrange(grown, cut(grown, 1), on_green(nudged, 80, 40, 45)).photograph()
@@ -226,7 +219,7 @@ test "a nudge carries one place's slice across the paper and its edges, and chan
 
 test "a nudge is refused if slices would overlap once sheets are tiled" {
   grown = lopsided()
-  plan = Layout { ..straight(vec2(40.0, 20.0), 2, 37.0), repeat: :half_drop }
+  plan = Layout { ..straight(40.0, 20.0, columns: 2, spin: 37.0), repeat: :half_drop }
   request = on_green(Layout { ..plan, nudges: Map.of_pairs([(1, vec2(9.0, 10.5))]) }, 80, 40, 45)
   expect arrange(grown, cut(grown, 1), request) fails :crowded((0, 1), 45)
 
