@@ -1,7 +1,7 @@
 import vectors { vec2 }
 import ./cavity { Cavity }
-import ./recipe { Inlet, Lobe, Recipe }
-import ./samples { Angle, Shift, Sketch, Small, ball, flowing, slices_of, straight }
+import ./recipe { Inlet, Recipe }
+import ./samples { Angle, Shift, Sketch, Small, ball, flowing, slices_of, straight, with_lobe }
 import ./saw
 import ./stone
 
@@ -18,8 +18,7 @@ fn one_ball() -> Recipe {
 
 // That ball, and another that's this far to the right and up.
 fn two_balls(x: recipe.Coordinate, z: recipe.Coordinate) -> Recipe {
-  first = one_ball()
-  Recipe { ..first, lobes: first.lobes + [Lobe { center: [x, 0.0, z], radius: 10.0 }] }
+  with_lobe(one_ball(), [x, 0.0, z], 10.0)
 }
 
 test "a slice keeps clear of its own repeats, across and down" {

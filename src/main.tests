@@ -7,7 +7,7 @@ import ./cavity { Detail }
 import ./layout { Layout }
 import ./point { Point }
 import ./recipe { Episode, Inlet, Length, Lobe }
-import ./samples { flowing, quiet, slices_of }
+import ./samples { flowing, quiet, slices_of, top_inlet, wide_ball, with_lobe }
 
 const pebble = `
   {
@@ -109,148 +109,146 @@ test "each failure has a message and an exit code" with scenarios {
   })
 }
 
-// The summary's rows for a smooth cavity, with one space between the columns.
-fn summary_rows(lobes: [Lobe], inlets: [Inlet], history: [Episode], cells: Detail) -> List<Text> {
-  design = Recipe { lobes: copy lobes, lumpiness: 0.0, inlets: copy inlets, history: copy history }
+// The summary's rows, with one space between the columns.
+fn summary_rows(design: Recipe, cells: Detail) -> List<Text> {
   grown = stone.grow(Cavity(design, cells))
-  printed = summary.describe(grown.cells.contents, history.size)
+  printed = summary.describe(grown.cells.contents, design.history.size)
   printed.lines()[1..].map(row => row.words().list().join(" "))
 }
 
-const wide_lobe = Lobe { center: [0.0, 0.0, 0.0], radius: 25.0 }
-const top_inlet = Inlet { from: [0.0, 0.0, 25.0], to: [0.0, 0.0, 0.0], radius: 2.0 }
-const side_inlet = Inlet { ..top_inlet, from: [-25.0, 0.0, 0.0] }
+const side_inlet = Inlet { from: [-25.0, 0.0, 0.0], to: [0.0, 0.0, 0.0], radius: 2.0 }
 
 test "a floor fills its share, however far the inlet runs into the lobe" {
   history = [flowing(6.0), quiet(5.0)]
-  expect summary_rows([wide_lobe], [top_inlet], history, 52)
+  expect summary_rows(wide_ball([top_inlet(0.0)], history), 52)
     == ["1 54.7% none", "2 2.2% none", "still open: 43.1%, never reached: none"]
-  expect summary_rows([wide_lobe], [Inlet { ..top_inlet, to: [0.0, 0.0, 12.0] }], history, 52)
+  expect summary_rows(wide_ball([top_inlet(12.0)], history), 52)
     == ["1 55.0% none", "2 2.1% none", "still open: 42.9%, never reached: none"]
 }
 
 test "floors fill their shares below a side inlet" {
-  expect summary_rows([wide_lobe], [side_inlet], [flowing(6.0), quiet(2.1), quiet(3.0)], 52)
+  expect summary_rows(wide_ball([side_inlet], [flowing(6.0), quiet(2.1), quiet(3.0)]), 52)
     == ["1 54.7% none", "2 0.4% none", "3 1.8% none", "still open: 43.1%, never reached: none"]
 }
 
 test "a floor fills its share below a wide inlet" {
-  inlet = Inlet { ..top_inlet, to: [0.0, 0.0, 8.0], radius: 5.0 }
-  expect summary_rows([wide_lobe], [inlet], [flowing(10.0), quiet(2.7)], 55)
+  expect summary_rows(wide_ball([top_inlet(8.0, 5.0)], [flowing(10.0), quiet(2.7)]), 55)
     == ["1 70.5% none", "2 0.5% none", "still open: 29.0%, never reached: none"]
 }
 
 test "a floor fills its share of two separate chambers" {
-  lobes = [wide_lobe, Lobe { center: [45.0, 0.0, 5.0], radius: 15.0 }]
-  inlets = [top_inlet, Inlet { from: [45.0, 0.0, 20.0], to: [45.0, 0.0, 14.0], radius: 2.0 }]
-  expect summary_rows(lobes, inlets, [flowing(5.0), quiet(4.1)], 85)
+  inlets = [top_inlet(0.0), Inlet { from: [45.0, 0.0, 20.0], to: [45.0, 0.0, 14.0], radius: 2.0 }]
+  design = with_lobe(wide_ball(inlets, [flowing(5.0), quiet(4.1)]), [45.0, 0.0, 5.0], 15.0)
+  expect summary_rows(design, 85)
     == ["1 51.2% none", "2 1.8% none", "still open: 47.0%, never reached: none"]
 }
 
 test "a floor ends where it buries the inlet" {
-  expect summary_rows([wide_lobe], [side_inlet], [flowing(6.0), quiet(22.0), flowing(2.0)], 52)
+  expect summary_rows(wide_ball([side_inlet], [flowing(6.0), quiet(22.0), flowing(2.0)]), 52)
     == ["1 54.7% none", "2 24.5% 20.8%", "3 none none", "still open: none, never reached: none"]
 }
-
-fn short_inlet(radius: Length) -> Inlet { Inlet { ..top_inlet, to: [0.0, 0.0, 12.0], radius } }
 
 const all_closed = "still open: none, never reached: none"
 
 test "an inlet stays open though no cell's center is near its axis" {
-  expect summary_rows([wide_lobe], [short_inlet(2.0)], [flowing(7.0), flowing(10.0)], 52)
+  expect summary_rows(wide_ball([top_inlet(12.0)], [flowing(7.0), flowing(10.0)]), 52)
     == ["1 61.4% none", "2 33.6% none", "still open: 5.0%, never reached: none"]
 }
 
 test "an inlet leaves the same hollow wherever the cells fall" {
   history = [flowing(12.35), flowing(0.3), flowing(3.1)]
-  expect summary_rows([wide_lobe], [short_inlet(1.0)], history, each(80, 81))
+  expect summary_rows(wide_ball([top_inlet(12.0, 1.0)], history), each(80, 81))
     == ["1 86.4% none", "2 0.9% 12.7%", "3 none none", all_closed]
 }
 
 test "a wider inlet seals later, and leaves a smaller hollow" {
-  expect summary_rows([wide_lobe], [short_inlet(1.1)], [flowing(20.0)], 75)
+  expect summary_rows(wide_ball([top_inlet(12.0, 1.1)], [flowing(20.0)]), 75)
     == ["1 90.5% 9.5%", all_closed]
   history = [flowing(12.35), flowing(0.3), flowing(3.1)]
-  expect summary_rows([wide_lobe], [short_inlet(1.2)], history, 80)
+  expect summary_rows(wide_ball([top_inlet(12.0, 1.2)], history), 80)
     == ["1 86.2% none", "2 0.9% none", "3 5.9% 7.0%", all_closed]
 }
 
 test "a slanting inlet seals when an upright one would" {
   inlet = Inlet { from: [-14.0, 9.0, 20.0], to: [-7.0, 4.0, 9.0], radius: 0.9 }
-  expect summary_rows([wide_lobe], [inlet], [flowing(11.0), flowing(0.4), flowing(2.0)], 70)
+  expect summary_rows(wide_ball([inlet], [flowing(11.0), flowing(0.4), flowing(2.0)]), 70)
     == ["1 81.9% none", "2 1.5% 16.6%", "3 none none", all_closed]
 }
 
 test "a chamber with two inlets is cut off when the wider one seals" {
   wider = Inlet { from: [-26.0, 0.0, 0.0], to: [-12.0, 0.0, 0.0], radius: 1.1 }
   history = [flowing(10.0), flowing(3.6), flowing(0.3), flowing(2.0)]
-  expect summary_rows([wide_lobe], [short_inlet(0.82), wider], history, 72)
+  expect summary_rows(wide_ball([top_inlet(12.0, 0.82), wider], history), 72)
     == ["1 77.5% none", "2 12.0% none", "3 0.7% 9.8%", "4 none none", all_closed]
 }
 
 test "a floor doesn't count toward sealing an inlet" {
   history = [flowing(6.0), quiet(5.0), flowing(6.4), flowing(0.2), flowing(2.0)]
-  expect summary_rows([wide_lobe], [short_inlet(1.0)], history, 67)
+  expect summary_rows(wide_ball([top_inlet(12.0, 1.0)], history), 67)
     == ["1 55.7% none", "2 1.8% none", "3 30.4% none", "4 0.5% 11.6%", "5 none none", all_closed]
 }
 
 test "a coat doesn't span an opening in a channel's side, with or without a lobe in the channel" {
-  beside = Lobe { center: [22.0, 0.0, 45.0], radius: 15.0 }
-  within = Lobe { center: [0.0, 0.0, 45.0], radius: 8.0 }
   inlet = Inlet { from: [0.0, 0.0, 65.0], to: [0.0, 0.0, 10.0], radius: 8.0 }
-  lobes = [wide_lobe, beside, within]
-  expect summary_rows(lobes[..each(2, 3)], [inlet], [flowing(3.0)], 75)
+  design = with_lobe(wide_ball([inlet], [flowing(3.0)]), [22.0, 0.0, 45.0], 15.0)
+  padded = with_lobe(design, [0.0, 0.0, 45.0], 8.0)
+  expect summary_rows(each(design, padded), 75)
     == ["1 27.9% none", "still open: 72.1%, never reached: none"]
 }
 
 test "an opening in a channel's side closes from its rim" {
-  lobes = [Lobe { ..wide_lobe, radius: 12.0 }, Lobe { center: [12.0, 0.0, 24.0], radius: 10.0 }]
-  inlet = Inlet { ..top_inlet, from: [0.0, 0.0, 32.0], radius: 3.0 }
-  expect summary_rows(lobes, [inlet], [flowing(2.6), flowing(4.0)], 70)
+  design = Recipe {
+    lobes: [
+      Lobe { center: [0.0, 0.0, 0.0], radius: 12.0 },
+      Lobe { center: [12.0, 0.0, 24.0], radius: 10.0 },
+    ],
+    lumpiness: 0.0,
+    inlets: [Inlet { from: [0.0, 0.0, 32.0], to: [0.0, 0.0, 0.0], radius: 3.0 }],
+    history: [flowing(2.6), flowing(4.0)],
+  }
+
+  expect summary_rows(design, 70)
     == ["1 47.1% none", "2 31.1% 6.4%", "still open: 15.4%, never reached: none"]
 }
 
 test "a floor that stops just below a channel's water cuts nothing off" {
-  inlet = Inlet { from: [-70.0, 0.0, -25.0], to: [0.0, 0.0, 15.0], radius: 2.0 }
-  history = [flowing(5.0), quiet(28.8), flowing(17.0)]
-  expect summary_rows([Lobe { ..wide_lobe, radius: 60.0 }], [inlet], history, 80)
+  design = Recipe {
+    lobes: [Lobe { center: [0.0, 0.0, 0.0], radius: 60.0 }],
+    lumpiness: 0.0,
+    inlets: [Inlet { from: [-70.0, 0.0, -25.0], to: [0.0, 0.0, 15.0], radius: 2.0 }],
+    history: [flowing(5.0), quiet(28.8), flowing(17.0)],
+  }
+
+  expect summary_rows(design, 80)
     == ["1 22.9% none", "2 13.6% none", "3 45.9% none", "still open: 17.6%, never reached: none"]
 }
 
 test "after a floor just below its channel's water, an inlet seals at 12.5 times its radius" {
   inlet = Inlet { from: [-29.0, 0.0, -10.0], to: [0.0, 0.0, 6.0], radius: 1.0 }
   history = [flowing(2.5), quiet(11.9), flowing(9.85), flowing(0.3), flowing(2.0)]
-  expect summary_rows([wide_lobe], [inlet], history, 72)
+  expect summary_rows(wide_ball([inlet], history), 72)
     == ["1 26.9% none", "2 13.2% none", "3 51.8% none", "4 0.9% 7.2%", "5 none none", all_closed]
 }
 
-// A smooth stone with a red coat and an ivory floor.
-fn write_stone(lobes: Str, inlets: Str) {
-  history =
-    `[{"thickness": 6, "color": "firebrick"}, {"water": "quiet", "thickness": 5, "color": "ivory"}]`
-  write_file(
-    "stone.json",
-    `{"lumpiness": 0, "lobes": [`
-      + lobes
-      + `], "inlets": [`
-      + inlets
-      + `], "history": `
-      + history
-      + "}",
-  )
+fn write_stone(design: Recipe) { write_file("stone.json", json.encode(design)) }
+
+// The wide ball, with a coat and a floor.
+fn round_stone(
+  inlets: [Inlet] = [Inlet { from: [0.0, 0.0, 23.0], to: [0.0, 0.0, 0.0], radius: 2.0 }],
+) -> Recipe {
+  wide_ball(inlets, [flowing(6.0), quiet(5.0)])
 }
 
-const round_lobe = `{"center": [0, 0, 0], "radius": 25}`
-const lopsided_lobes = round_lobe + `, {"center": [32, 0, 14], "radius": 16}`
-const round_lobe_inlet = `{"from": [0, 0, 23], "to": [0, 0, 0], "radius": 2}`
+fn lopsided_stone() -> Recipe { with_lobe(round_stone(), [32.0, 0.0, 14.0], 16.0) }
 
 // Its middle slice falls between the lobes.
-fn write_separate_lobes() {
-  write_stone(
-    `{"center": [0, -25, 0], "radius": 15}, {"center": [0, 25, 0], "radius": 15}`,
-    `{"from": [0, -25, 13], "to": [0, -25, 0], "radius": 2}, `
-      + `{"from": [0, 25, 13], "to": [0, 25, 0], "radius": 2}`,
-  )
+fn separate_lobes() -> Recipe {
+  sides = [-25.0, 25.0]
+  Recipe {
+    ..round_stone(),
+    lobes: sides.map(y => Lobe { center: [0.0, y, 0.0], radius: 15.0 }),
+    inlets: sides.map(y => Inlet { from: [0.0, y, 13.0], to: [0.0, y, 0.0], radius: 2.0 }),
+  }
 }
 
 // What a sheet's run prints, given the shares of the coat, the floor and what's still open.
@@ -277,7 +275,7 @@ test "round slices are as large as fits, or as --scale asks" with scenarios {
   )
 
   with_tool(() => {
-    write_stone(round_lobe, round_lobe_inlet)
+    write_stone(round_stone())
     expect run_sheet("--slices 3 {options}") == sheet_printed(["54.7%", "2.2%", "43.1%"], line)
   })
 }
@@ -300,14 +298,14 @@ test "lopsided slices nest in a half-drop, turn, and keep clear of their own rep
   )
 
   with_tool(() => {
-    write_stone(lopsided_lobes, round_lobe_inlet)
+    write_stone(lopsided_stone())
     expect run_sheet(options) == sheet_printed(["57.6%", "2.1%", "40.3%"], line)
   })
 }
 
 test "a slice with no outline is left out, and a sheet needs one that has" with scenarios {
   with_tool(() => {
-    write_separate_lobes()
+    write_stone(separate_lobes())
     expect run_sheet("--slices 1 --sheet 17x30")
       == refusal(2, "no slice has an outline: change --slices or --spacing")
     expect run_sheet("--slices 3 --sheet 17x30 --grid 2x1") == sheet_printed(
@@ -319,7 +317,7 @@ test "a slice with no outline is left out, and a sheet needs one that has" with 
 
 test "a --scale that's too large is refused with the default one" with scenarios {
   with_tool(() => {
-    write_stone(round_lobe, round_lobe_inlet)
+    write_stone(round_stone())
     expect run_sheet("--slices 3 --sheet 55x90 --scale 21")
       == refusal(2, "--scale can be 20% at most on this sheet")
   })
@@ -414,9 +412,9 @@ test "a bad sheet is refused by its option's name, with nothing printed or saved
 }
 
 test "a nudged sheet prints what it would without its nudges" with scenarios {
-  round = (round_lobe[..], ["54.7%", "2.2%", "43.1%"])
-  lopsided = (lopsided_lobes[..], ["57.6%", "2.1%", "40.3%"])
-  ((lobes, shares), options, nudges, line) = each(
+  round = (round_stone(), ["54.7%", "2.2%", "43.1%"])
+  lopsided = (lopsided_stone(), ["57.6%", "2.1%", "40.3%"])
+  ((design, shares), options, nudges, line) = each(
     (
       round,
       "--slices 3 --sheet 55x90 --grid 4x3",
@@ -444,7 +442,7 @@ test "a nudged sheet prints what it would without its nudges" with scenarios {
   )
 
   with_tool(() => {
-    write_stone(lobes, round_lobe_inlet)
+    write_stone(design)
     expect run_sheet("--dpi 50 {options} {nudges}") == sheet_printed(shares, line)
     expect run_sheet("--dpi 50 {options}") == sheet_printed(shares, line)
   })
@@ -466,7 +464,7 @@ test "a nudge that can't be used is refused with the reason, and nothing is save
   )
 
   with_tool(() => {
-    write_stone(round_lobe, round_lobe_inlet)
+    write_stone(round_stone())
     expect run_sheet("--slices 3 {options}") == refusal(2, message)
     expect saved("out/sheet-reflected.ppm").is_empty()
   })
@@ -494,7 +492,7 @@ test "nudges of zero change nothing, and nor does the order of others" with scen
 test "a smaller --scale or --gap makes room for a nudge, but no nudge allows a larger --scale"
     with scenarios {
   with_tool(() => {
-    write_stone(round_lobe, round_lobe_inlet)
+    write_stone(round_stone())
     options = "--slices 1 --sheet 27.5x60 --dpi 10 --grid 2x1"
     expect run_sheet("{options} --nudge 1:2,0 --scale 20").stderr.contains("--nudge brings")
     expect run_sheet("{options} --nudge 1:2,0 --scale 16").exit_code == 0
@@ -510,7 +508,7 @@ fn leftover_warning(name: Str) -> Text {
 
 test "a shorter series warns of the slices that are left from a longer one" with scenarios {
   with_tool(() => {
-    write_stone(round_lobe, `{"from": [0, 0, 25], "to": [0, 0, 0], "radius": 2}`)
+    write_stone(round_stone([top_inlet(0.0)]))
     expect run_command("pebble.json out --slices 5 {small}").stderr == ""
     options = "--cells 52 --slices 3 --size 16"
     expect run_command("stone.json out {options}") == CommandResult {
@@ -570,7 +568,7 @@ fn dead_end_refusal(index: Int) -> CommandResult {
 
 test "an inlet that misses every lobe is refused" with scenarios {
   with_tool(() => {
-    write_stone(round_lobe, `{"from": [0, 0, 45], "to": [0, 0, 32], "radius": 2}`)
+    write_stone(round_stone([Inlet { from: [0.0, 0.0, 45.0], to: [0.0, 0.0, 32.0], radius: 2.0 }]))
     expect run_command("stone.json out --cells 60 --slices 1 --size 100") == dead_end_refusal(0)
     expect saved("out/slice-001-reflected.ppm").is_empty()
   })
@@ -597,7 +595,7 @@ test "a recipe is refused just if an inlet leads to no lobe, by its end, its sid
 ) with scenarios {
   // The first lobe overlaps channels up to two steps away, and the second meets nothing.
   lobes: List<Lobe> = [
-    Lobe { ..wide_lobe, radius: 6.3 },
+    Lobe { center: [0.0, 0.0, 0.0], radius: 6.3 },
     Lobe { center: [9.0, 8.0, 9.0], radius: 4.0 },
   ]
   var joined = rods.filter(rod => rod.steps_squared_to(Rod { x: 0, from: 0, to: 0 }) <= 4)

@@ -1,6 +1,6 @@
 import ./cavity { Cavity }
-import ./recipe { Lobe, Recipe }
-import ./samples { Angle, Sketch, ball, blob, direction, flowing, slices_of }
+import ./recipe { Length, Position }
+import ./samples { Angle, Sketch, ball, blob, direction, flowing, slices_of, with_lobe }
 
 fn cut_and_measure(
   grown: Stone,
@@ -11,9 +11,8 @@ fn cut_and_measure(
   slices_of(grown, count, F64(turn), F64(tilt)).map(slice => measure(grown, slice))
 }
 
-fn ball_with(other: Lobe) -> Stone {
-  first = ball([flowing(3.0)])
-  stone.grow(Cavity(Recipe { ..first, lobes: first.lobes + [other] }, 40))
+fn ball_with(center: Position, radius: Length) -> Stone {
+  stone.grow(Cavity(with_lobe(ball([flowing(3.0)]), center, radius), 40))
 }
 
 test "a ball's outline is a disk with its rind, its hollow and its inlet" {
@@ -24,14 +23,14 @@ test "a ball's outline is a disk with its rind, its hollow and its inlet" {
 }
 
 test "a speck that holds no cell, and is beyond the picture's frame, is part of the outline" {
-  grown = ball_with(Lobe { center: [40.0, 0.0, 0.0], radius: 0.01 })
+  grown = ball_with([40.0, 0.0, 0.0], 0.01)
   shape = try cut_and_measure(grown, 1)[0]
   expect shape.slice.point(F64(shape.slice.width), 0.0).x < 20.0
   expect 40.16 <= shape.in_stone(shape.box.half_size).x <= 40.51
 }
 
 test "a slice between two lobes has no outline, even with stone just behind its face" {
-  grown = ball_with(Lobe { center: [0.0, 22.0, 0.0], radius: 10.0 })
+  grown = ball_with([0.0, 22.0, 0.0], 10.0)
   expect cut_and_measure(grown, 3).map(shape => shape is none) == [false, true, false]
 }
 

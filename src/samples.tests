@@ -2,7 +2,7 @@
 import colors
 import ./layout { Count, Gap, Layout }
 import ./point { Point }
-import ./recipe { Episode, Inlet, Length, Lobe, Recipe, Vector, Water }
+import ./recipe { Coordinate, Episode, Inlet, Length, Lobe, Position, Recipe, Vector, Water }
 import ./saw { Cuts, Degrees, Pixels, Slice, SliceCount }
 import ./stone { Stone }
 
@@ -25,10 +25,22 @@ pub fn ball(history: [Episode]) -> Recipe {
   }
 }
 
-// The same ball, and a second one that's only reached through a neck 3 mm in radius.
-pub fn dumbbell(history: [Episode]) -> Recipe {
-  first = ball(history)
-  Recipe { ..first, lobes: first.lobes + [Lobe { center: [19.0, 0.0, 0.0], radius: 10.0 }] }
+pub fn with_lobe(design: Recipe, center: Position, radius: Length) -> Recipe {
+  Recipe { ..design, lobes: design.lobes + [Lobe { center, radius }] }
+}
+
+// The ball, and a second one that's only reached through a neck 3 mm in radius.
+pub fn dumbbell(history: [Episode]) -> Recipe { with_lobe(ball(history), [19.0, 0.0, 0.0], 10.0) }
+
+// A smooth ball, 25 mm in radius.
+pub fn wide_ball(inlets: [Inlet], history: [Episode]) -> Recipe {
+  lobe = Lobe { center: [0.0, 0.0, 0.0], radius: 25.0 }
+  Recipe { ..ball(history), lobes: [lobe], inlets: copy inlets }
+}
+
+// An inlet that runs from the top of the wide ball down to a height.
+pub fn top_inlet(end: Coordinate, radius: Length = 2.0) -> Inlet {
+  Inlet { from: [0.0, 0.0, 25.0], to: [0.0, 0.0, end], radius }
 }
 
 // By default, this is one small upright slice through the stone's middle.
@@ -87,7 +99,7 @@ pub data Sketch {
   history: [(Water, Small); 5],
 }
 
-fn Blob.position(self) -> recipe.Position { [F64(2 * @x), F64(@y), F64(2 * @z)] }
+fn Blob.position(self) -> Position { [F64(2 * @x), F64(@y), F64(2 * @z)] }
 
 pub fn Sketch.recipe(self) -> Recipe {
   Recipe {
@@ -140,7 +152,7 @@ fn Inlet.beside(self, plan: Blob, radius: F64) -> Vector {
   @point(0.3) + outward * (@radius + radius - 0.05 - 0.15 * F64(plan.z))
 }
 
-pub fn position(at: Vector) -> recipe.Position { [at.x, at.y, at.z] }
+pub fn position(at: Vector) -> Position { [at.x, at.y, at.z] }
 
 // One of `count` directions that are spread evenly over a sphere, from the lowest to the highest.
 pub fn direction(index: Int, count: Int) -> Vector {

@@ -2,7 +2,7 @@
 import ./cavity { Cavity, Detail }
 import ./cells { Layer }
 import ./recipe { Inlet, Lobe, Position, Recipe, Vector, vector }
-import ./samples { Blob, Small, ball, direction, flowing, position, quiet }
+import ./samples { Blob, Small, ball, direction, flowing, position, quiet, top_inlet, wide_ball }
 import ./stone { Stone, grow }
 
 type Coarse = Int where 16 <= it <= 40
@@ -180,41 +180,33 @@ test "a slanting channel that's narrowest at its end closes there at any number 
   expect_to_close_after_the_same_coats(Recipe { ..smooth, seed: 0, lumpiness: 0.5 }, [20, 21])
 }
 
-fn grow_wide_ball(inlets: [Inlet], history: [recipe.Episode], detail: Detail) -> Stone {
-  lobe = Lobe { center: [0.0, 0.0, 0.0], radius: 25.0 }
-  grow(Cavity(Recipe { ..ball(history), lobes: [lobe], inlets: copy inlets }, detail))
-}
-
 const middle: Position = [0.0, 0.0, 0.0]
 
 test "a chamber is cut off past the end of an inlet that's still open" {
-  inlet = Inlet { from: [0.0, 0.0, 25.0], to: [0.0, 0.0, 23.0], radius: 2.0 }
+  inlet = top_inlet(23.0)
 
   // The neck closes 4 mm past `to`, after 9.01 mm of coats from the rim of the channel's opening.
-  grown = grow_wide_ball([inlet], [flowing(6.5), flowing(3.0), flowing(8.5)], each(52, 53))
+  grown = grow(Cavity(wide_ball([inlet], [flowing(6.5), flowing(3.0), flowing(8.5)]), each(52, 53)))
   expect last_layer_at(grown, middle) is some(Layer { episode: 1, .. })
   expect last_layer_at(grown, inlet.to) is none
 }
 
 test "an inlet goes on feeding its chamber after its far end is buried or coated" {
   (inlet, history) = each(
-    (
-      Inlet { from: [0.0, 0.0, 25.0], to: [0.0, 0.0, -20.0], radius: 2.0 },
-      [quiet(9.0), flowing(15.0)],
-    ),
+    (top_inlet(-20.0), [quiet(9.0), flowing(15.0)]),
     (
       Inlet { from: [0.0, 0.0, 5.0], to: [0.0, 0.0, 25.0], radius: 1.1 },
       [flowing(14.0), flowing(2.0)],
     ),
   )
-  grown = grow_wide_ball([inlet], history, each(52, 53))
+  grown = grow(Cavity(wide_ball([inlet], history), each(52, 53)))
   expect last_layer_at(grown, inlet.to) is some(Layer { episode: 0, .. })
   expect last_layer_at(grown, middle) is none
 }
 
 test "a floor in a channel leaves the coats less far to go" {
   inlet = Inlet { from: [-25.0, 0.0, 0.0], to: middle, radius: 3.0 }
-  grown = grow_wide_ball([inlet], [quiet(24.0), flowing(12.0), flowing(1.0)], each(52, 53))
+  grown = grow(Cavity(wide_ball([inlet], [quiet(24.0), flowing(12.0), flowing(1.0)]), each(52, 53)))
   expect last_layer_at(grown, inlet.from) is some(Layer { episode: 2, .. })
 }
 
@@ -224,14 +216,14 @@ test "a floor counts all along a channel once it's in the water anywhere, at any
   (end, depth, is_early) = each((20.0, 15.4, false), (20.0, 15.9, true), (0.0, 15.4, true))
   inlet = Inlet { from: [-29.0, 0.0, 0.0], to: [10.0, 0.0, end], radius: 3.0 }
   history = [flowing(8.0), quiet(depth), flowing(29.0), flowing(1.0)]
-  grown = grow_wide_ball([inlet], history, each(40, 41, 53))
+  grown = grow(Cavity(wide_ball([inlet], history), each(40, 41, 53)))
   expect has_floor_in(grown, inlet) == is_early
   expect last_layer_at(grown, inlet.from)?.episode == if is_early { 2 } else { 3 }
 }
 
 test "a coat on a floor that's just outside a channel grows into it, with its usual thickness" {
   inlet = Inlet { from: [-25.0, 0.0, 0.0], to: middle, radius: 3.0 }
-  grown = grow_wide_ball([inlet], [quiet(21.5), flowing(10.0)], 53)
+  grown = grow(Cavity(wide_ball([inlet], [quiet(21.5), flowing(10.0)]), 53))
   at = Vector { x: -5.0, y: 0.0, z: -2.5 }
   expect grown.matter_at(at) is :band(band)
     and band.episode == 1
@@ -305,13 +297,13 @@ test "a floor that lays nothing in a channel doesn't change when its inlet seals
 test "a narrow inlet that seals doesn't close a wider one that shares its mouth" {
   narrow = Inlet { from: [0.0, 0.0, 25.0], to: [6.0, 0.0, 12.0], radius: 1.1 }
   wide = Inlet { ..narrow, to: middle, radius: 1.5 }
-  grown = grow_wide_ball(each([narrow, wide], [wide, narrow]), [flowing(20.0)], 52)
+  grown = grow(Cavity(wide_ball(each([narrow, wide], [wide, narrow]), [flowing(20.0)]), 52))
   expect last_layer_at(grown, middle) == layer_that_reaches(grown.cavity, 12.5 * 1.5)
 }
 
 test "a floor starts in a channel from below, even one that's narrower than a cell by then" {
   inlet = Inlet { from: [0.0, 0.0, -25.0], to: middle, radius: 2.0 }
-  grown = grow_wide_ball([inlet], [flowing(15.0), quiet(2.0)], each(52, 53))
+  grown = grow(Cavity(wide_ball([inlet], [flowing(15.0), quiet(2.0)]), each(52, 53)))
   expect last_layer_at(grown, middle) is some(Layer { episode: 1, .. })
 
   // It buries the inlet at once, so it never gets a cell above `from`.

@@ -2,8 +2,10 @@ import shading { Rgb }
 import ./cavity { Cavity }
 import ./minerals { Palette }
 import ./picture { Picture }
-import ./recipe { Length, Lobe, Recipe }
-import ./samples { Angle, Shift, Sketch, Small, ball, flowing, quiet, slices_of, straight }
+import ./recipe { Length }
+import ./samples {
+  Angle, Shift, Sketch, Small, ball, flowing, quiet, slices_of, straight, with_lobe,
+}
 
 // No stone in these tests has this color.
 const green = shading.rgb(0, 1, 0)
@@ -19,9 +21,7 @@ fn cut(grown: Stone, count: saw.SliceCount, thickness: Length = 2.0) -> List<Sli
 
 // A hollow stone with a floor, and a lump at its upper right.
 fn lopsided() -> Stone {
-  first = ball([flowing(3.0), quiet(4.0)])
-  lump = Lobe { center: [10.0, 0.0, 6.0], radius: 5.0 }
-  stone.grow(Cavity(Recipe { ..first, lobes: first.lobes + [lump] }, 20))
+  stone.grow(Cavity(with_lobe(ball([flowing(3.0), quiet(4.0)]), [10.0, 0.0, 6.0], 5.0), 20))
 }
 
 // A pixel of the tiled picture.
@@ -96,9 +96,8 @@ test "a slice that's turned and runs off the bottom is whole and unmirrored once
 }
 
 test "a slice that's several sheets wide or tall is whole once they're tiled" {
-  first = ball([flowing(3.0), quiet(4.0)])
-  lobes = first.lobes + [Lobe { center: [60.0, 0.0, 60.0], radius: 8.0 }]
-  grown = stone.grow(Cavity(Recipe { ..first, lobes }, 54))
+  design = with_lobe(ball([flowing(3.0), quiet(4.0)]), [60.0, 0.0, 60.0], 8.0)
+  grown = stone.grow(Cavity(design, 54))
   slices = slices_of(grown)
   (width, height) = each((24, 90), (90, 26))
   narrow = on_green(straight(F64(width), F64(height)), width, height, 100)

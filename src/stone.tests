@@ -1,5 +1,6 @@
 import ./samples {
-  Blob, Graze, Sketch, Small, ball, blob, direction, dumbbell, flowing, position, quiet,
+  Blob, Graze, Sketch, Small, ball, blob, direction, dumbbell, flowing, position, quiet, top_inlet,
+  wide_ball, with_lobe,
 }
 
 // The center of each cell whose content passes the test.
@@ -52,9 +53,7 @@ test "a closed chamber is a hollow lined with crystals, which date from when it 
 }
 
 test "a lobe that no inlet reaches stays bare" {
-  fed = ball([flowing(30.0)])
-  apart = recipe.Lobe { center: [20.0, 0.0, 0.0], radius: 6.0 }
-  stone = grow(Cavity(recipe.Recipe { ..fed, lobes: fed.lobes + [apart] }, 30))
+  stone = grow(Cavity(with_lobe(ball([flowing(30.0)]), [20.0, 0.0, 0.0], 6.0), 30))
   expect stone.centers(content => content is :dry).size > 100
   expect stone.centers(content => content is not :dry | :rock).all(at => at.x < 10.0)
 }
@@ -345,28 +344,14 @@ fn Stone.expect_band_on_axis(self, episode: Int, bottom: F64, top: F64) {
   expect heights.last() is some(highest) and (highest - top).abs() <= @cavity.grid.cell_size / 3.0
 }
 
-// A smooth ball, 25 mm in radius, whose inlet runs from its top down to a height.
-fn grow_wide_ball(
-  inlet_end: recipe.Coordinate,
-  history: [recipe.Episode],
-  detail: cavity.Detail = 52,
-) -> Stone {
-  design = recipe.Recipe {
-    ..ball(history),
-    lobes: [recipe.Lobe { center: [0.0, 0.0, 0.0], radius: 25.0 }],
-    inlets: [recipe.Inlet { from: [0.0, 0.0, 25.0], to: [0.0, 0.0, inlet_end], radius: 2.0 }],
-  }
-
-  grow(Cavity(design, detail))
-}
-
 test "a floor is drawn on the coat at its full depth, wherever the inlet ends" {
-  stone = grow_wide_ball(each(0.0, 3.0, 12.0), [flowing(6.0), quiet(5.0)])
+  stone = grow(Cavity(wide_ball([top_inlet(each(0.0, 3.0, 12.0))], [flowing(6.0), quiet(5.0)]), 52))
   stone.expect_band_on_axis(1, -19.1, -14.1)
 }
 
 test "a floor is drawn at its full depth late in a history" {
-  stone = grow_wide_ball(12.0, [quiet(26.0), flowing(4.0), quiet(3.0)])
+  design = wide_ball([top_inlet(12.0)], [quiet(26.0), flowing(4.0), quiet(3.0)])
+  stone = grow(Cavity(design, 52))
   stone.expect_band_on_axis(2, 4.6, 7.6)
 }
 
@@ -527,14 +512,16 @@ fn points_above_floor_rim() -> List<Vector> {
 }
 
 test "the corner above a floor stays empty while its chamber is open" {
-  stone = grow_wide_ball(12.0, [quiet(26.0), flowing(4.0), quiet(3.0)], each(52, 100))
+  design = wide_ball([top_inlet(12.0)], [quiet(26.0), flowing(4.0), quiet(3.0)])
+  stone = grow(Cavity(design, each(52, 100)))
   for at in points_above_floor_rim() {
     if at.length() < 21.0 { expect stone.matter_at(at) is :void(_) }
   }
 }
 
 test "the corner above a floor is filled by the next coat" {
-  stone = grow_wide_ball(12.0, [quiet(26.0), flowing(4.0), quiet(3.0), flowing(2.0)])
+  design = wide_ball([top_inlet(12.0)], [quiet(26.0), flowing(4.0), quiet(3.0), flowing(2.0)])
+  stone = grow(Cavity(design, 52))
   for at in points_above_floor_rim() {
     if at.length() < 21.0 {
       expect stone.matter_at(at) is :band(band) and band.episode == 3
@@ -583,9 +570,8 @@ fn Stone.is_in_corner(self, at: Vector) -> Bool {
 
 test "the corners of a closed chamber get crystals, and none of the later bands" {
   // The floor buries the neck at about -2.2 mm, and leaves a low dome in the second ball.
-  first = ball([quiet(22.0), flowing(2.0)])
-  lower = recipe.Lobe { center: [16.0, 0.0, -10.0], radius: 10.0 }
-  stone = grow(Cavity(recipe.Recipe { ..first, lobes: first.lobes + [lower] }, each(30, 40, 50)))
+  design = with_lobe(ball([quiet(22.0), flowing(2.0)]), [16.0, 0.0, -10.0], 10.0)
+  stone = grow(Cavity(design, each(30, 40, 50)))
   dome = List.filled_by(40 * 40 * 30, index => Vector {
     x: 16.0 + F64(index % 40) / 5.0,
     y: F64(index / 40 % 40) / 5.0,
@@ -620,19 +606,9 @@ test "a gap above a floor that filled the last cells stays empty" {
 }
 
 test "a floor that buries the neck between two fed balls goes on at one level in both" {
-  first = ball([quiet(16.0), quiet(1.0)])
-  stone = grow(
-    Cavity(
-      recipe.Recipe {
-        ..first,
-        lobes: first.lobes + [recipe.Lobe { center: [16.5, 0.0, 2.0], radius: 7.5 }],
-        inlets: first.inlets
-          + [recipe.Inlet { from: [16.5, 0.0, 9.5], to: [16.5, 0.0, 5.0], radius: 1.5 }],
-      },
-      30,
-    )
-  )
-
+  balls = with_lobe(ball([quiet(16.0), quiet(1.0)]), [16.5, 0.0, 2.0], 7.5)
+  second = recipe.Inlet { from: [16.5, 0.0, 9.5], to: [16.5, 0.0, 5.0], radius: 1.5 }
+  stone = grow(Cavity(recipe.Recipe { ..balls, inlets: balls.inlets + [second] }, 30))
   expect stone.cells.mouths.map(mouth => stone.cells.feeders[mouth]) == [0, 1]
   levels = [0.0, 16.5].map(x => {
     heights = List.filled_by(900, step => F64(step) / 100.0)
@@ -743,9 +719,7 @@ test "in a lumpy stone, a coat on a floor has its thickness" (seed: u32, size: S
 }
 
 test "a coat has its thickness on the smooth wall of two lobes that mostly overlap" {
-  first = ball([flowing(0.5)])
-  second = recipe.Lobe { center: [each(0.0, 2.0), 0.0, 0.0], radius: 10.0 }
-  stone = grow(Cavity(recipe.Recipe { ..first, lobes: first.lobes + [second] }, 24))
+  stone = grow(Cavity(with_lobe(ball([flowing(0.5)]), [each(0.0, 2.0), 0.0, 0.0], 10.0), 24))
   for ray in 0..50 {
     way = direction(ray, 100)
     if way.x > 0.0 { continue }  // That wall is the second lobe's.
@@ -755,11 +729,8 @@ test "a coat has its thickness on the smooth wall of two lobes that mostly overl
 
 test "a narrow neck between large lobes stays open until the coat is as thick as its radius" {
   (thickness, is_closed) = each((1.6, false), (2.2, true))
-  design = recipe.Recipe {
-    ..ball([flowing(thickness)]),
-    lobes: [0.0, 49.84].map(x => recipe.Lobe { center: [x, 0.0, 0.0], radius: 25.0 }),
-    inlets: [recipe.Inlet { from: [0.0, 0.0, 23.0], to: [0.0, 0.0, 12.0], radius: 2.0 }],
-  }
+  inlet = recipe.Inlet { from: [0.0, 0.0, 23.0], to: [0.0, 0.0, 12.0], radius: 2.0 }
+  design = with_lobe(wide_ball([inlet], [flowing(thickness)]), [49.84, 0.0, 0.0], 25.0)
 
   // The neck's radius is 2 mm, and a row of cells runs along its middle.
   stone = grow(Cavity(design, 61))
@@ -791,17 +762,14 @@ test "a lobe that adds nothing to a smooth cavity changes no cell" (
 }
 
 test "a lobe behind a wall that's thinner than a cell stays bare" {
-  fed = ball([quiet(6.0), flowing(2.0)])
-  sealed = recipe.Lobe { center: [18.3, 0.0, 0.0], radius: 8.0 }
-  stone = grow(Cavity(recipe.Recipe { ..fed, lobes: fed.lobes + [sealed] }, 30))
+  stone = grow(Cavity(with_lobe(ball([quiet(6.0), flowing(2.0)]), [18.3, 0.0, 0.0], 8.0), 30))
   expect stone.centers(content => content is not :dry | :rock).count(at => at.x > 10.0) == 0
 }
 
 test "lobes that only touch aren't joined, even if a row of cells runs through that point" {
   inlet = recipe.Inlet { from: [0.0, 0.0, 8.0], to: [0.0, 0.0, 0.0], radius: 2.0 }
   fed = recipe.Recipe { ..ball([quiet(5.0)]), inlets: [inlet] }
-  sealed = recipe.Lobe { center: [18.0, 0.0, 0.0], radius: 8.0 }
-  stone = grow(Cavity(recipe.Recipe { ..fed, lobes: fed.lobes + [sealed] }, 30))
+  stone = grow(Cavity(with_lobe(fed, [18.0, 0.0, 0.0], 8.0), 30))
   expect stone.centers(content => content is not :dry | :rock).count(at => at.x > 10.0) == 0
 }
 
