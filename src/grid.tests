@@ -1,6 +1,6 @@
 import ./cavity { Cavity }
 import ./recipe { Inlet, Recipe }
-import ./samples { Blob, ball, flowing }
+import ./samples { Small, SmallPoint, ball, flowing }
 
 test "eight different cells surround a point, and the nearest is first" (x: i8, y: i8, z: i8) {
   cavity = Cavity(ball([flowing(1.0)]), 16)
@@ -13,7 +13,7 @@ test "eight different cells surround a point, and the nearest is first" (x: i8, 
 }
 
 test "the cells along a line lie on it, and lead by their faces from one end to the other" (
-  ends: [Blob; 2],
+  ends: [(SmallPoint, Small); 2],
   is_odd: Bool,
 ) {
   // The cells are 1 mm wide, so many lines run along their faces and through their corners.
@@ -25,7 +25,7 @@ test "the cells along a line lie on it, and lead by their faces from one end to 
 
   cavity = Cavity(Recipe { ..ball([flowing(1.0)]), inlets: [inlet] }, if is_odd { 21 } else { 20 })
   [from, to] = ends.map(
-    end => (vec3(F64(end.x), F64(end.y), F64(end.z)) - 4.0) * F64(end.size) / 5.0
+    ((end, spread)) => (vec3(F64(end.x), F64(end.y), F64(end.z)) - 4.0) * F64(spread) / 5.0
   ) else panic("a line has two ends")
   along = cavity.grid.cells_along(from, to) else panic("the grid covers the ball")
   expect along.first() == cavity.grid.cells_around(from).map(around => around[0])

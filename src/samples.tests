@@ -70,6 +70,9 @@ pub fn straight(
 
 pub type Angle = Int where -360 <= it <= 360
 pub type Small = Int where 0 <= it <= 9
+pub data SmallPoint { x: Small, y: Small, z: Small }
+
+// A ball for a test to generate: where its center is, and how large it is.
 pub data Blob { x: Small, y: Small, z: Small, size: Small }
 
 pub fn blob(x: Small, y: Small, z: Small, size: Small) -> Blob { Blob { x, y, z, size } }
@@ -119,37 +122,47 @@ pub fn Sketch.recipe(self) -> Recipe {
   }
 }
 
+// How something overlaps a channel's side: how large it is, how far around the channel, and by how
+// much.
+pub data Contact { size: Small, bearing: Small, overlap: Small }
+
 // The plan of a cavity in which a channel's side breaks into a lobe, and into a second channel.
-pub data Graze { sketch: Sketch, lobe: Blob, channel: Blob, lean: Small }
+pub data Graze {
+  sketch: Sketch,  // for the seed, the lumps and the history
+  size: Small,
+  lean: Small,
+  lobe: Contact,
+  second: Contact,
+  second_lean: Small,
+}
 
 pub fn Graze.recipe(self) -> Recipe {
-  design = @sketch.recipe()
   inlet = Inlet {
     from: [F64(@lean), 0.0, 24.0],
     to: [0.0, 0.0, 0.0],
-    radius: 2.5 + F64(@lobe.x) / 4.0,
+    radius: 2.5 + F64(@size) / 4.0,
   }
 
-  (lobe_radius, channel_radius) = (4.0 + F64(@lobe.size) / 2.0, 2.2 + F64(@channel.size) / 9.0)
-  contact = inlet.beside(@channel, channel_radius)
-  way = direction(10 * @channel.x + @lean, 100) * 5.0
+  (lobe_radius, second_radius) = (4.0 + F64(@lobe.size) / 2.0, 2.2 + F64(@second.size) / 9.0)
+  middle = inlet.beside(@second, second_radius)
+  way = direction(10 * @second_lean + @lean, 100) * 5.0
   Recipe {
-    ..design,
+    ..@sketch.recipe(),
     lobes: [
       Lobe { center: inlet.to, radius: 6.0 },
       Lobe { center: position(inlet.beside(@lobe, lobe_radius)), radius: lobe_radius },
     ],
     inlets: [
       inlet,
-      Inlet { from: position(contact + way), to: position(contact - way), radius: channel_radius },
+      Inlet { from: position(middle + way), to: position(middle - way), radius: second_radius },
     ],
   }
 }
 
 // The center of a ball that overlaps the channel's side by 0.05 to 1.4 mm.
-fn Inlet.beside(self, plan: Blob, radius: F64) -> Vector {
-  outward = direction(45 + plan.y, 100).cross(@span()).normalize_or_zero()
-  @point(0.3) + outward * (@radius + radius - 0.05 - 0.15 * F64(plan.z))
+fn Inlet.beside(self, contact: Contact, radius: F64) -> Vector {
+  outward = direction(45 + contact.bearing, 100).cross(@span()).normalize_or_zero()
+  @point(0.3) + outward * (@radius + radius - 0.05 - 0.15 * F64(contact.overlap))
 }
 
 pub fn position(at: Vector) -> Position { [at.x, at.y, at.z] }

@@ -1,11 +1,14 @@
 // When coats close an inlet's channel. These go by the recipe, and by what the cells record.
 import ./cavity { Cavity, Detail }
 import ./cells { Layer }
-import ./recipe { Inlet, Lobe, Position, Recipe, Vector, vector }
-import ./samples { Blob, Small, ball, direction, flowing, position, quiet, top_inlet, wide_ball }
+import ./recipe { Inlet, Position, Recipe, Vector, vector }
+import ./samples {
+  Small, SmallPoint, ball, direction, flowing, position, quiet, top_inlet, wide_ball, with_lobe,
+}
 import ./stone { Stone, grow }
 
 type Coarse = Int where 16 <= it <= 40
+type Bearing = Int where 0 <= it < 100
 
 const rounding = 1e-6
 
@@ -54,17 +57,19 @@ fn ran_along(grown: Stone, inlet: Inlet, layer: Layer) -> Bool {
 test "water runs along an inlet from the wall until the coats add up to 12.5 times its radius" (
   seed: u32,
   lumpiness: Small,
-  from: Blob,
-  to: Blob,
+  bearing: Bearing,
+  beyond_wall: Small,
+  to: SmallPoint,
+  size: Small,
   first_coat: Small,
   detail: Coarse,
 ) {
   // No lump reaches past `wall`, and the narrowest inlet is little more than a cell in radius.
   wall = 10.0 + F64(lumpiness) / 3.0
   inlet = Inlet {
-    from: position(direction(10 * from.x + from.y, 100) * (wall + F64(from.z) / 9.0)),
+    from: position(direction(bearing, 100) * (wall + F64(beyond_wall) / 9.0)),
     to: [F64(to.x) - 4.0, F64(to.y) - 4.0, F64(to.z) - 4.0],
-    radius: (2.0 * wall + 1.0) / F64(detail - 1) * (1.0 + F64(from.size) / 4.0),
+    radius: (2.0 * wall + 1.0) / F64(detail - 1) * (1.0 + F64(size) / 4.0),
   }
 
   history = [flowing(0.3 + F64(first_coat)), flowing(13.0 * inlet.radius)]
@@ -101,21 +106,22 @@ fn least_clearance(cavity: Cavity, inlet: Inlet) -> F64 {
   least
 }
 
-// An inlet that starts in one ball, and runs through any part of a neck into another.
-fn through_a_neck(from: Blob, to: Blob) -> Recipe {
-  first = ball([flowing(3.7), flowing(150.0)])
-  Recipe {
-    ..first,
-    lobes: first.lobes + [Lobe { center: [8.0 + F64(to.size), 0.0, 0.0], radius: 10.0 }],
-    inlets: [
-      Inlet {
-        from: [-0.7 * F64(from.x), 0.4 * F64(from.y), 0.3 * F64(from.z)],
-        to: [8.0 + F64(to.size) + 0.7 * F64(to.x), 0.4 * F64(to.y), -0.3 * F64(to.z)],
-        radius: 2.4 + F64(from.size) / 3.0,
-      },
-    ],
+// The plan of an inlet that starts in one ball, and runs through any part of a neck into another.
+data Neck { from: SmallPoint, to: SmallPoint, inlet_size: Small, spacing: Small }
+
+fn Neck.recipe(self) -> Recipe {
+  apart = 8.0 + F64(@spacing)
+  inlet = Inlet {
+    from: [-0.7 * F64(@from.x), 0.4 * F64(@from.y), 0.3 * F64(@from.z)],
+    to: [apart + 0.7 * F64(@to.x), 0.4 * F64(@to.y), -0.3 * F64(@to.z)],
+    radius: 2.4 + F64(@inlet_size) / 3.0,
   }
+
+  balls = with_lobe(ball([flowing(3.7), flowing(150.0)]), [apart, 0.0, 0.0], 10.0)
+  Recipe { ..balls, inlets: [inlet] }
 }
+
+const centered = SmallPoint { x: 0, y: 0, z: 0 }
 
 fn expect_to_close_where_narrowest(design: Recipe, detail: Detail) {
   (grown, inlet) = (grow(Cavity(design, detail)), design.inlets[0])
@@ -128,21 +134,21 @@ fn expect_to_close_where_narrowest(design: Recipe, detail: Detail) {
 }
 
 test "a channel that's clear of the wall closes when the coats first reach its axis" (
-  from: Blob,
-  to: Blob,
+  neck: Neck,
   detail: Coarse,
 ) {
-  expect_to_close_where_narrowest(through_a_neck(from, to), detail)
+  expect_to_close_where_narrowest(neck.recipe(), detail)
 }
 
 test "a channel stays open where a cell's center lies just on the edge of a lobe" {
-  centered = Blob { x: 0, y: 0, z: 0, size: 0 }
-  expect_to_close_where_narrowest(through_a_neck(centered, Blob { ..centered, size: 4 }), 36)
+  neck = Neck { from: centered, to: centered, inlet_size: 0, spacing: 4 }
+  expect_to_close_where_narrowest(neck.recipe(), 36)
 }
 
 test "a channel that's many cells wide closes when a coat reaches its axis from one side" {
-  side = Blob { x: 0, y: 4, z: 0, size: 9 }
-  expect_to_close_where_narrowest(through_a_neck(side, Blob { ..side, size: 6 }), each(60, 61))
+  side = SmallPoint { ..centered, y: 4 }
+  neck = Neck { from: side, to: side, inlet_size: 9, spacing: 6 }
+  expect_to_close_where_narrowest(neck.recipe(), each(60, 61))
 }
 
 fn expect_to_close_after_the_same_coats(design: Recipe, details: [Detail]) {
@@ -167,17 +173,18 @@ fn expect_to_close_after_the_same_coats(design: Recipe, details: [Detail]) {
 test "among lumps too, a channel closes after the same coats at any number of cells" (
   seed: u32,
   smoothness: Small,
-  from: Blob,
-  to: Blob,
+  neck: Neck,
   details: [Coarse; 2],
 ) {
-  design = Recipe { ..through_a_neck(from, to), seed, lumpiness: 1.0 - F64(smoothness) / 10.0 }
+  design = Recipe { ..neck.recipe(), seed, lumpiness: 1.0 - F64(smoothness) / 10.0 }
   expect_to_close_after_the_same_coats(design, details.map(detail => Detail(detail + 4)))
 }
 
 test "a slanting channel that's narrowest at its end closes there at any number of cells" {
-  smooth = through_a_neck(Blob { x: 0, y: 0, z: 0, size: 0 }, Blob { x: 6, y: 0, z: 9, size: 5 })
-  expect_to_close_after_the_same_coats(Recipe { ..smooth, seed: 0, lumpiness: 0.5 }, [20, 21])
+  neck = Neck { from: centered, to: SmallPoint { x: 6, y: 0, z: 9 }, inlet_size: 0, spacing: 5 }
+  expect_to_close_after_the_same_coats(Recipe { ..neck.recipe(), seed: 0, lumpiness: 0.5 }, [
+    20, 21,
+  ])
 }
 
 const middle: Position = [0.0, 0.0, 0.0]
@@ -271,18 +278,20 @@ fn floor_just_below(inlet: Inlet, coat: F64, detail: Detail) -> recipe.Episode? 
 }
 
 test "a floor that lays nothing in a channel doesn't change when its inlet seals" (
-  from: Blob,
-  to: Blob,
+  from: SmallPoint,
+  to: SmallPoint,
+  size: Small,
   first_coat: Small,
+  extra_cells: Small,
 ) {
   // The inlet starts on either side of the wall, and most of them rise.
   inlet = Inlet {
     from: [0.6 * F64(from.x) - 12.0, 0.0, -0.2 * F64(from.z)],
     to: [F64(to.x) - 4.0, 0.0, 7.0 - F64(to.z)],
-    radius: 1.7 + F64(from.size) / 9.0,
+    radius: 1.7 + F64(size) / 9.0,
   }
 
-  (coat, detail) = (6.0 - F64(first_coat) / 3.0, Detail(16 + to.size))
+  (coat, detail) = (6.0 - F64(first_coat) / 3.0, Detail(16 + extra_cells))
   history = [flowing(coat), floor_just_below(inlet, coat, detail) else return, flowing(60.0)]
   grown = grow(Cavity(Recipe { ..ball(history), inlets: [inlet] }, detail))
   needed = 12.5 * grown.cavity.clearance(vector(inlet.from))

@@ -1,6 +1,6 @@
 import ./samples {
-  Blob, Graze, Sketch, Small, ball, blob, direction, dumbbell, flowing, position, quiet, top_inlet,
-  wide_ball, with_lobe,
+  Blob, Graze, Sketch, Small, SmallPoint, ball, blob, direction, dumbbell, flowing, position, quiet,
+  top_inlet, wide_ball, with_lobe,
 }
 
 // The center of each cell whose content passes the test.
@@ -428,7 +428,7 @@ fn Stone.lowest_void(self) -> Vector {
 
 test "on a smooth, wide bottom, a floor is drawn at its level to a third of a cell" (
   from: Blob,
-  to: Blob,
+  to: SmallPoint,
   earlier: [(recipe.Water, Small); 3],
   size: Small,
 ) {
