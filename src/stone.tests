@@ -1,74 +1,62 @@
+import ./cavity { Detail }
+import ./recipe { Recipe, Water }
 import ./samples {
-  Blob, Graze, Sketch, Small, SmallPoint, ball, blob, direction, dumbbell, flowing, position, quiet,
-  top_inlet, wide_ball, with_lobe,
+  Blob, Sketch, Small, SmallPoint, ball, blob, dumbbell, flowing, quiet, top_inlet, wide_ball,
+  with_lobe,
 }
 
 // The center of each cell whose content passes the test.
-fn Stone.centers(self, is_wanted: fn(Cell) -> Bool) -> List<Vector> {
-  var centers = List<Vector>()
-  for cell, content in @cells.contents {
-    if is_wanted(content) { centers.push(@cavity.grid.center(cell)) }
-  }
-
-  centers
-}
-
-fn Stone.band(self, episode: u32) -> List<Vector> {
-  @centers(content => content is :band(origin) and origin.layer.episode == episode)
-}
-
-test "flowing water coats a ball in shells of the given thicknesses" {
-  stone = grow(Cavity(ball([flowing(2.0), flowing(3.0)]), 20))
+pub fn centers(stone: Stone, is_wanted: fn(Cell) -> Bool) -> List<Vector> {
+  var found = List<Vector>()
   for cell, content in stone.cells.contents {
-    at = stone.cavity.grid.center(cell)
-    if at.z > -3.0 { continue }  // The inlet thins the bands above here.
-    depth = 10.0 - at.length()
-    match content {
-      :band(origin) if origin.layer.episode == 0 => expect 0.0 < depth <= 2.0
-      :band(_) => expect 1.7 < depth <= 5.0
-      :water => expect depth > 4.6
-      else => expect content is :rock and depth <= 0.0
-    }
+    if is_wanted(content) { found.push(stone.cavity.grid.center(cell)) }
   }
+
+  found
+}
+
+pub fn band_centers(stone: Stone, episode: u32) -> List<Vector> {
+  centers(stone, content => content is :band(origin) and origin.layer.episode == episode)
 }
 
 test "a chamber gets no bands after its neck closes, while the one with the inlet does" {
   stone = grow(Cavity(dumbbell([flowing(2.0), flowing(3.0), flowing(2.0)]), 30))
-  expect stone.band(1).any(at => at.x > 20.0)
-  expect stone.band(2).size > 100 and stone.band(2).all(at => at.x < 9.0)
+  expect band_centers(stone, 1).any(at => at.x > 20.0)
+  expect band_centers(stone, 2).size > 100 and band_centers(stone, 2).all(at => at.x < 9.0)
 
   // The neck closes partway through an episode, when the coat is about 3 mm thick.
   far_center = Vector { x: 19.0, y: 0.0, z: 0.0 }
-  expect stone.band(1).all(at => (at - far_center).length() > 6.5)
+  expect band_centers(stone, 1).all(at => (at - far_center).length() > 6.5)
 }
 
 test "a closed chamber is a hollow lined with crystals, which date from when it closed" {
   stone = grow(Cavity(dumbbell([flowing(2.0), flowing(3.0), flowing(2.0)]), 30))
   far_center = Vector { x: 19.0, y: 0.0, z: 0.0 }
-  lining = stone.centers(content => content is :crystal(_))
+  lining = centers(stone, content => content is :crystal(_))
   expect lining.size > 100 and lining.all(at => at.x > 9.0 and (at - far_center).length() > 5.0)
   expect lining
-    == stone.centers(content => content is :crystal(origin) and origin.layer.episode == 1)
-  expect stone.centers(content => content is :hollow(_)).any(at => (at - far_center).length() < 2.0)
+    == centers(stone, content => content is :crystal(origin) and origin.layer.episode == 1)
+  expect centers(stone, content => content is :hollow(_))
+    .any(at => (at - far_center).length() < 2.0)
 }
 
 test "a lobe that no inlet reaches stays bare" {
   stone = grow(Cavity(with_lobe(ball([flowing(30.0)]), [20.0, 0.0, 0.0], 6.0), 30))
-  expect stone.centers(content => content is :dry).size > 100
-  expect stone.centers(content => content is not :dry | :rock).all(at => at.x < 10.0)
+  expect centers(stone, content => content is :dry).size > 100
+  expect centers(stone, content => content is not :dry | :rock).all(at => at.x < 10.0)
 }
 
 test "quiet water lays floors from the bottom up, each on top of the last" {
   stone = grow(Cavity(ball([quiet(3.0), quiet(4.0)]), 20))
-  expect stone.band(0).size > 100 and stone.band(0).all(at => at.z < -6.9)
-  expect stone.band(1).size > 100 and stone.band(1).all(at => -7.3 < at.z < -2.9)
-  expect stone.centers(content => content is :water).all(at => at.z > -3.3)
+  expect band_centers(stone, 0).size > 100 and band_centers(stone, 0).all(at => at.z < -6.9)
+  expect band_centers(stone, 1).size > 100 and band_centers(stone, 1).all(at => -7.3 < at.z < -2.9)
+  expect centers(stone, content => content is :water).all(at => at.z > -3.3)
 }
 
 test "floors that are thinner than a cell add up" {
   thin = grow(Cavity(ball(List.filled(25, quiet(0.2))), 16))
   thick = grow(Cavity(ball([quiet(5.0)]), 16))
-  expect thin.centers(content => content is :band(_)) == thick.band(0)
+  expect centers(thin, content => content is :band(_)) == band_centers(thick, 0)
 }
 
 // A slow model of the spec: the cells that water could get to just before a layer was laid. It
@@ -115,7 +103,7 @@ test "every band could be reached from an inlet when it was laid, and no hollow 
 
 test "later episodes change nothing but water" (sketch: Sketch) {
   whole = sketch.recipe()
-  young = grow(Cavity(recipe.Recipe { ..whole, history: copy whole.history[..2] }, 20))
+  young = grow(Cavity(Recipe { ..whole, history: copy whole.history[..2] }, 20))
   aged = grow(Cavity(whole, 20))
   for cell, content in young.cells.contents {
     expect content is :water or aged.cells.contents[cell] == content
@@ -281,59 +269,6 @@ test "a band that's much thinner than a cell is still found" {
   }
 }
 
-// Whether a cell has rock, or a band from an earlier layer, within two cells of it.
-fn has_support(cells: Cells, cell: Int, layer: Layer) -> Bool {
-  (x, y, z) = cells.grid.coordinates(cell)
-  for near in 0..125 {
-    other =
-      cells.contents[cells.grid.cell(x + near % 5 - 2, y + near / 5 % 5 - 2, z + near / 25 - 2)]
-    if other is :rock { return true }
-    if other is :band(origin)
-        and (origin.layer.episode, origin.layer.step) < (layer.episode, layer.step) {
-      return true
-    }
-  }
-
-  false
-}
-
-// Whether there's rock within half a cell, even if it's too thin to hold any cell's center.
-fn has_thin_rock(cavity: Cavity, cell: Int) -> Bool {
-  for near in 0..21 * 21 * 21 {
-    steps = Vector { x: F64(near % 21), y: F64(near / 21 % 21), z: F64(near / 21 / 21) } - 10.0
-    if cavity.clearance(cavity.grid.center(cell) + steps * (cavity.grid.cell_size / 20.0)) <= 0.0 {
-      return true
-    }
-  }
-
-  false
-}
-
-fn expect_bands_to_have_support(sketch: Sketch) {
-  stone = grow(Cavity(sketch.recipe(), 28))
-  for cell, content in stone.cells.contents {
-    if content is :band(origin) {
-      expect has_support(stone.cells, cell, origin.layer) or has_thin_rock(stone.cavity, cell)
-    }
-  }
-}
-
-test "no band starts in open water" (sketch: Sketch) { expect_bands_to_have_support(sketch) }
-
-test "a band may start on rock that's thinner than a cell" {
-  expect_bands_to_have_support(Sketch {
-    seed: 3,
-    lumpiness: 5,
-    lobes: [
-      Blob { x: 7, y: 7, z: 2, size: 9 },
-      Blob { x: 1, y: 4, z: 2, size: 0 },
-      Blob { x: 2, y: 3, z: 6, size: 8 },
-    ],
-    inlets: [Blob { x: 2, y: 0, z: 0, size: 9 }, Blob { x: 0, y: 0, z: 0, size: 0 }],
-    history: [(:flowing, 5), (:flowing, 0), (:flowing, 0), (:flowing, 0), (:flowing, 0)],
-  })
-}
-
 // Expects an episode's band to be drawn between two heights on the z axis, to a third of a cell.
 fn Stone.expect_band_on_axis(self, episode: Int, bottom: F64, top: F64) {
   heights = List.filled_by(5000, step => F64(step) / 100.0 - 25.0).filter(z => {
@@ -356,13 +291,13 @@ test "a floor is drawn at its full depth late in a history" {
 }
 
 // The cells as they were when an episode began.
-fn Stone.cells_before(self, episode: Int, detail: cavity.Detail) -> Cells {
+fn Stone.cells_before(self, episode: Int, detail: Detail) -> Cells {
   if episode == 0 {
     return Cells(@cells.grid, @cells.contents.map(content => content is not :rock), @cells.mouths)
   }
 
   history = copy @cavity.recipe.history[..episode]
-  grow(Cavity(recipe.Recipe { ..@cavity.recipe, history }, detail)).cells
+  grow(Cavity(Recipe { ..@cavity.recipe, history }, detail)).cells
 }
 
 fn expect_floors_to_rise_from_the_lowest_water(sketch: Sketch) {
@@ -429,28 +364,27 @@ fn Stone.lowest_void(self) -> Vector {
 test "on a smooth, wide bottom, a floor is drawn at its level to a third of a cell" (
   from: Blob,
   to: SmallPoint,
-  earlier: [(recipe.Water, Small); 3],
+  earlier: [(Water, Small); 3],
   size: Small,
 ) {
   // The inlet stays above the bottom, where it would leave a crevice, and so does its mouth.
-  inlet = recipe.Inlet {
+  inlet = Inlet {
     from: [F64(from.x), F64(from.y), 5.0 + F64(from.z) / 2.0],
     to: [F64(to.x - 4), F64(to.y - 4), F64(to.z) / 2.0],
     radius: 1.5 + F64(from.size) / 9.0,
   }
 
-  history = earlier.map(((water, depth)) => {
-    recipe.Episode { ..flowing(1.85 - F64(depth) / 5.0), water }
-  })
+  history =
+    earlier.map(((water, depth)) => { Episode { ..flowing(1.85 - F64(depth) / 5.0), water } })
 
   floor = quiet(0.05 + F64(size) / 2.0)
-  design = recipe.Recipe { ..ball(history), inlets: [inlet] }
+  design = Recipe { ..ball(history), inlets: [inlet] }
   before = grow(Cavity(design, 20))
-  stone = grow(Cavity(recipe.Recipe { ..design, history: history + [floor] }, 20))
+  stone = grow(Cavity(Recipe { ..design, history: history + [floor] }, 20))
   bottom = before.lowest_void()
 
   // If a coat has cut the ball off, its hollow gets no floor.
-  if not before.centers(content => content is :water).any(at => at.length() < 2.0) {
+  if not centers(before, content => content is :water).any(at => at.length() < 2.0) {
     expect stone.lowest_void() == bottom
     return
   }
@@ -463,9 +397,9 @@ test "on a smooth, wide bottom, a floor is drawn at its level to a third of a ce
 fn expect_thin_floors_to_add_up(sketch: Sketch) {
   design = sketch.recipe()
   earlier = copy design.history[..1]
-  thin = recipe.Recipe { ..design, history: earlier + List.filled(12, quiet(0.23)) }
+  thin = Recipe { ..design, history: earlier + List.filled(12, quiet(0.23)) }
   stone = grow(Cavity(thin, 20))
-  thick = grow(Cavity(recipe.Recipe { ..design, history: earlier + [quiet(12.0 * 0.23)] }, 20))
+  thick = grow(Cavity(Recipe { ..design, history: earlier + [quiet(12.0 * 0.23)] }, 20))
   for cell, content in thick.cells.contents {
     if content is not :band(Origin { layer: Layer { episode: 1, .. }, .. }) { continue }
     at = thick.cavity.grid.center(cell)
@@ -532,7 +466,7 @@ test "the corner above a floor is filled by the next coat" {
 // For each cell that isn't rock, a point that's about as far as can be from any cell's center.
 fn Stone.points_between_cells(self) -> List<Vector> {
   offset = Vector { x: 0.45, y: -0.48, z: 0.42 } * @cavity.grid.cell_size
-  @centers(content => content is not :rock).map(center => center + offset)
+  centers(self, content => content is not :rock).map(center => center + offset)
 }
 
 test "a crystal is only drawn if its episode cut a chamber off" (sketch: Sketch) {
@@ -547,9 +481,9 @@ test "a crystal is only drawn if its episode cut a chamber off" (sketch: Sketch)
 }
 
 test "a lumpy chamber that stays open has no crystals, and no gaps between its coats" (seed: u32) {
-  design = recipe.Recipe { ..ball([flowing(0.8), quiet(3.0), flowing(1.0)]), seed, lumpiness: 0.5 }
+  design = Recipe { ..ball([flowing(0.8), quiet(3.0), flowing(1.0)]), seed, lumpiness: 0.5 }
   stone = grow(Cavity(design, 24))
-  pockets = stone.centers(content => content is :hollow(_) | :crystal(_))
+  pockets = centers(stone, content => content is :hollow(_) | :crystal(_))
   for at in stone.points_between_cells() {
     if pockets.any(pocket => (pocket - at).length() < 3.0 * stone.cavity.grid.cell_size) {
       continue
@@ -578,7 +512,7 @@ test "the corners of a closed chamber get crystals, and none of the later bands"
     z: -F64(index / 40 / 40) / 10.0,
   })
 
-  lining = stone.centers(content => content is :crystal(_))[0]
+  lining = centers(stone, content => content is :crystal(_))[0]
   :crystal(last_band, _) =
     stone.matter_at(lining) else panic("a cell's center is drawn as the cell")
   corners = dome.filter(at => at.z > last_band.growth - 19.99 and stone.is_in_corner(at))
@@ -591,8 +525,8 @@ test "the corners of a closed chamber get crystals, and none of the later bands"
 test "a gap between the last cells to be coated is sealed by that coat" {
   // There's no gap on an inlet's axis, since its cell stays open until the coat gets there.
   (z, radius, is_gap) = each((0.0, 1.5, false), (0.4, 8.0, true))
-  inlet = recipe.Inlet { from: [0.0, 0.0, z], to: [0.0, 0.0, z], radius }
-  stone = grow(Cavity(recipe.Recipe { ..ball([flowing(200.0), quiet(9.0)]), inlets: [inlet] }, 20))
+  inlet = Inlet { from: [0.0, 0.0, z], to: [0.0, 0.0, z], radius }
+  stone = grow(Cavity(Recipe { ..ball([flowing(200.0), quiet(9.0)]), inlets: [inlet] }, 20))
   at = Vector { x: 0.0, y: 0.0, z: 0.0 }
   expect stone.is_in_corner(at) == is_gap
   expect stone.matter_at(at) is :band(band) and band.episode == 0
@@ -607,8 +541,8 @@ test "a gap above a floor that filled the last cells stays empty" {
 
 test "a floor that buries the neck between two fed balls goes on at one level in both" {
   balls = with_lobe(ball([quiet(16.0), quiet(1.0)]), [16.5, 0.0, 2.0], 7.5)
-  second = recipe.Inlet { from: [16.5, 0.0, 9.5], to: [16.5, 0.0, 5.0], radius: 1.5 }
-  stone = grow(Cavity(recipe.Recipe { ..balls, inlets: balls.inlets + [second] }, 30))
+  second = Inlet { from: [16.5, 0.0, 9.5], to: [16.5, 0.0, 5.0], radius: 1.5 }
+  stone = grow(Cavity(Recipe { ..balls, inlets: balls.inlets + [second] }, 30))
   expect stone.cells.mouths.map(mouth => stone.cells.feeders[mouth]) == [0, 1]
   levels = [0.0, 16.5].map(x => {
     heights = List.filled_by(900, step => F64(step) / 100.0)
@@ -616,189 +550,4 @@ test "a floor that buries the neck between two fed balls goes on at one level in
   })
 
   expect levels[0] == levels[1] and (levels[0] - 7.0).abs() <= stone.cavity.grid.cell_size / 3.0
-}
-
-// The first point that's drawn as this episode's band on a ray from the origin, to 0.01 mm.
-fn Stone.band_surface(self, episode: Int, way: Vector) -> Vector? {
-  for step in 0..2000 {
-    at = way * (F64(step) / 100.0)
-    if @matter_at(at) is :band(band) and band.episode == episode { return at }
-  }
-
-  none
-}
-
-// This goes by where rock is drawn, and not by the clearance that coats are grown from.
-fn Stone.has_rock_at(self, distance: F64, from: Vector) -> Bool {
-  for ray in 0..1000 {
-    if @matter_at(from + direction(ray, 1000) * distance) is :rock { return true }
-  }
-
-  false
-}
-
-// Coats grow by a rough distance from the wall, so among lumps they're thinner in places, and
-// rarely thicker (NOTES.md).
-fn expect_coats_to_have_their_thickness(design: recipe.Recipe) {
-  stone = grow(Cavity(design, 24))
-  pockets = stone.centers(content => content is :hollow(_) | :crystal(_))
-  var depth = 0.0
-  for index, episode in design.history {
-    depth += episode.thickness
-
-    // These rays point downward, away from the inlet, which thins the coats near it.
-    var surface = List<Vector>()
-    for ray in 0..50 {
-      way = direction(ray, 100)
-      if stone.band_surface(index, way) is some(at) {
-        surface.push(at)
-      } else {
-        // Only a pocket that was cut off goes without the coat.
-        expect pockets.any(
-          at => at.dot(way) > 0.0 and at.cross(way).length() < 2.0 * stone.cavity.grid.cell_size
-        )
-      }
-    }
-
-    expect surface.count(at => not stone.has_rock_at(1.1 * depth, at)) <= 2
-
-    // A coat is full on the knobs. Between them, it's divided by about 1 + lumpiness.
-    expect surface.count(at => not stone.has_rock_at(0.8 * depth, at)) >= 15
-    expect surface.count(at => not stone.has_rock_at(0.7 * depth / (1.0 + design.lumpiness), at))
-      >= 40
-  }
-}
-
-const second_lobe = recipe.Lobe { center: [9.0, 0.0, -2.0], radius: 8.0 }
-
-test "on lumpy walls, coats leave no gap, and keep close to their thickness" (
-  seed: u32,
-  smoothness: Small,
-  size: Small,
-  has_second_lobe: Bool,
-) {
-  smooth = ball([flowing(1.0), flowing(0.5 + F64(size) / 6.0)])
-  expect_coats_to_have_their_thickness(recipe.Recipe {
-    ..smooth,
-    seed,
-    lumpiness: 1.0 - F64(smoothness) / 9.0,
-    lobes: if has_second_lobe { smooth.lobes + [second_lobe] } else { smooth.lobes },
-  })
-}
-
-test "on the lumpiest walls, a coat that bulges does so only in a spot" {
-  smooth = ball([flowing(1.0), flowing(0.5)])
-  seed: u32 = each(551, 3156540405)
-  expect_coats_to_have_their_thickness(recipe.Recipe { ..smooth, seed, lumpiness: 1.0 })
-}
-
-test "coats keep close to their thickness around a closed pocket, and on a wall with few knobs" {
-  (seed, lumpiness) = each((u32(17), 1.0), (u32(32), 1.0 - 6.0 / 9.0))
-  smooth = ball([flowing(1.0), flowing(0.5)])
-  lobes = smooth.lobes + [second_lobe]
-  expect_coats_to_have_their_thickness(recipe.Recipe { ..smooth, lobes, seed, lumpiness })
-}
-
-test "in a lumpy stone, a coat on a floor has its thickness" (seed: u32, size: Small) {
-  thickness = 0.1 + F64(size) / 6.0
-
-  // The floor half fills the lobe, so the origin is well above it, and far from the inlet.
-  design = recipe.Recipe {
-    ..ball([quiet(14.0), flowing(thickness)]),
-    seed,
-    lumpiness: 0.6,
-    lobes: [recipe.Lobe { center: [0.0, 0.0, -5.0], radius: 16.0 }],
-    inlets: [recipe.Inlet { from: [0.0, 0.0, 12.0], to: [0.0, 0.0, 7.0], radius: 1.5 }],
-  }
-
-  stone = grow(Cavity(design, 28))
-  down = Vector { x: 0.0, y: 0.0, z: -1.0 }
-  expect stone.band_surface(0, down) is some(floor)
-    and stone.band_surface(1, down) is some(coat)
-    and 0.95 * thickness - 0.01 <= coat.z - floor.z <= thickness + 0.01
-}
-
-test "a coat has its thickness on the smooth wall of two lobes that mostly overlap" {
-  stone = grow(Cavity(with_lobe(ball([flowing(0.5)]), [each(0.0, 2.0), 0.0, 0.0], 10.0), 24))
-  for ray in 0..50 {
-    way = direction(ray, 100)
-    if way.x > 0.0 { continue }  // That wall is the second lobe's.
-    expect stone.band_surface(0, way) is some(at) and (at.length() - 9.5).abs() < 0.04
-  }
-}
-
-test "a narrow neck between large lobes stays open until the coat is as thick as its radius" {
-  (thickness, is_closed) = each((1.6, false), (2.2, true))
-  inlet = recipe.Inlet { from: [0.0, 0.0, 23.0], to: [0.0, 0.0, 12.0], radius: 2.0 }
-  design = with_lobe(wide_ball([inlet], [flowing(thickness)]), [49.84, 0.0, 0.0], 25.0)
-
-  // The neck's radius is 2 mm, and a row of cells runs along its middle.
-  stone = grow(Cavity(design, 61))
-  expect stone.cells.contents.any(content => content is :hollow(_)) == is_closed
-}
-
-test "the slot between two channels that overlap closes from its edges" {
-  // The slot is 1.53 mm wide, and coats grow there at 0.37 of their usual pace.
-  (thickness, is_closed) = each((0.5, false), (2.0, false), (2.1, true))
-  inlets =
-    [-2.9, 2.9].map(x => recipe.Inlet { from: [x, 0.0, 25.0], to: [x, 0.0, 5.0], radius: 3.0 })
-  stone = grow(Cavity(recipe.Recipe { ..ball([flowing(thickness)]), inlets }, 40))
-  expect (stone.matter_at(Vector { x: 0.0, y: 0.0, z: 18.0 }) is :band(_)) == is_closed
-}
-
-test "a lobe that adds nothing to a smooth cavity changes no cell" (
-  graze: Graze,
-  place: Small,
-  is_narrower: Bool,
-) {
-  design = recipe.Recipe { ..graze.recipe(), lumpiness: 0.0 }
-  within = design.inlets.map(inlet => recipe.Lobe {
-    center: position(inlet.point(0.3 + F64(place) / 13.0)),
-    radius: if is_narrower { 0.9 * inlet.radius } else { inlet.radius },
-  })
-
-  padded = recipe.Recipe { ..design, lobes: design.lobes + within }
-  expect grow(Cavity(padded, 20)).cells.contents == grow(Cavity(design, 20)).cells.contents
-}
-
-test "a lobe behind a wall that's thinner than a cell stays bare" {
-  stone = grow(Cavity(with_lobe(ball([quiet(6.0), flowing(2.0)]), [18.3, 0.0, 0.0], 8.0), 30))
-  expect stone.centers(content => content is not :dry | :rock).count(at => at.x > 10.0) == 0
-}
-
-test "lobes that only touch aren't joined, even if a row of cells runs through that point" {
-  inlet = recipe.Inlet { from: [0.0, 0.0, 8.0], to: [0.0, 0.0, 0.0], radius: 2.0 }
-  fed = recipe.Recipe { ..ball([quiet(5.0)]), inlets: [inlet] }
-  stone = grow(Cavity(with_lobe(fed, [18.0, 0.0, 0.0], 8.0), 30))
-  expect stone.centers(content => content is not :dry | :rock).count(at => at.x > 10.0) == 0
-}
-
-test "nothing passes or shows through a wall, however thin it is and whichever way it faces" (
-  sketch: Sketch,
-  facing: (Small, Small),
-  size: Small,
-  is_fed_part_an_inlet: Bool,
-) {
-  (way, wall) = (direction(10 * facing.0 + facing.1, 120), 0.003 * 2.0.powi(size))
-  center = way * (16.0 + wall)
-  sealed = recipe.Lobe { center: [center.x, center.y, center.z], radius: 6.0 }
-  var design = ball([flowing(0.3)] + sketch.recipe().history)
-  if is_fed_part_an_inlet {
-    design.lobes = [sealed]
-    design.inlets = [recipe.Inlet { from: [0.0, 0.0, 0.0], to: [0.0, 0.0, 0.0], radius: 10.0 }]
-  } else {
-    design.lobes = design.lobes + [sealed]
-  }
-
-  stone = grow(Cavity(design, 24))
-  for at in stone.centers(content => content is not :dry | :rock) {
-    expect (at - center).length() > 6.0
-  }
-
-  // In the pictures, the sealed side of the wall is bare, and the fed side has its first coat.
-  for ray in 0..500 {
-    near = (way + direction(ray, 500) * 0.25).normalize_or_zero()
-    expect stone.matter_at(center - near * 5.99) is :void(_) | :rock
-    expect stone.matter_at(near * 9.99) is :band(Band { episode: 0, .. }) | :rock
-  }
 }
