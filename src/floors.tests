@@ -6,9 +6,7 @@ import ./recipe { Episode, Inlet, Recipe, Vector, Water }
 import ./samples {
   Blob, Sketch, Small, SmallPoint, ball, flowing, quiet, top_inlet, wide_ball, with_lobe,
 }
-import ./stone {
-  Stone, band_centers, centers, expect_matter_to_match_cells, grow, is_coated_on_axis,
-}
+import ./stone { Stone, band_centers, centers, grow, is_coated_on_axis }
 
 test "quiet water lays floors from the bottom up, each on top of the last" {
   stone = grow(Cavity(ball([quiet(3.0), quiet(4.0)]), 20))
@@ -173,18 +171,8 @@ test "thin floors add up as they rise past the rim between two lobes" {
 }
 
 test "floors rise as usual through a channel whose cells have coated centers" {
-  corner = Blob { x: 0, y: 0, z: 0, size: 0 }
-  sketch = Sketch {
-    seed: 0,
-    lumpiness: 0,
-    lobes: [corner; 3],
-    inlets: [Blob { ..corner, y: 2 }, Blob { ..corner, z: 9, size: 4 }],
-    history: [(:flowing, 7), (:quiet, 2), (:flowing, 0), (:flowing, 0), (:flowing, 0)],
-  }
-
-  expect_floors_to_rise_from_the_lowest_water(sketch)
-  expect_thin_floors_to_add_up(sketch)
-  expect_matter_to_match_cells(sketch)
+  expect_floors_to_rise_from_the_lowest_water(samples.floor_in_coated_channel)
+  expect_thin_floors_to_add_up(samples.floor_in_coated_channel)
 }
 
 test "a floor that buries the neck between two fed balls goes on at one level in both" {

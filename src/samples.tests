@@ -122,6 +122,15 @@ pub fn Sketch.recipe(self) -> Recipe {
   }
 }
 
+// A floor rises through a channel whose cells count as open, though a coat covers their centers.
+pub const floor_in_coated_channel = Sketch {
+  seed: 0,
+  lumpiness: 0,
+  lobes: [blob(0, 0, 0, 0); 3],
+  inlets: [blob(0, 2, 0, 0), blob(0, 0, 9, 4)],
+  history: [(:flowing, 7), (:quiet, 2), (:flowing, 0), (:flowing, 0), (:flowing, 0)],
+}
+
 // How something overlaps a channel's side: how large it is, how far around the channel, and by how
 // much.
 pub data Contact { size: Small, bearing: Small, overlap: Small }
