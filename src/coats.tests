@@ -6,6 +6,7 @@ import ./samples {
   Blob, Graze, Sketch, Small, ball, direction, flowing, position, quiet, wide_ball, with_lobe,
 }
 import ./stone { Stone, centers, grow }
+import ./summary { summary_rows }
 
 test "flowing water coats a ball in shells of the given thicknesses" {
   stone = grow(Cavity(ball([flowing(2.0), flowing(3.0)]), 20))
@@ -200,6 +201,29 @@ test "the slot between two channels that overlap closes from its edges" {
   inlets = [-2.9, 2.9].map(x => Inlet { from: [x, 0.0, 25.0], to: [x, 0.0, 5.0], radius: 3.0 })
   stone = grow(Cavity(Recipe { ..ball([flowing(thickness)]), inlets }, 40))
   expect (stone.matter_at(Vector { x: 0.0, y: 0.0, z: 18.0 }) is :band(_)) == is_closed
+}
+
+test "a coat doesn't span an opening in a channel's side, with or without a lobe in the channel" {
+  inlet = Inlet { from: [0.0, 0.0, 65.0], to: [0.0, 0.0, 10.0], radius: 8.0 }
+  design = with_lobe(wide_ball([inlet], [flowing(3.0)]), [22.0, 0.0, 45.0], 15.0)
+  padded = with_lobe(design, [0.0, 0.0, 45.0], 8.0)
+  expect summary_rows(each(design, padded), 75)
+    == ["1 27.9% none", "still open: 72.1%, never reached: none"]
+}
+
+test "an opening in a channel's side closes from its rim" {
+  design = Recipe {
+    lobes: [
+      Lobe { center: [0.0, 0.0, 0.0], radius: 12.0 },
+      Lobe { center: [12.0, 0.0, 24.0], radius: 10.0 },
+    ],
+    lumpiness: 0.0,
+    inlets: [Inlet { from: [0.0, 0.0, 32.0], to: [0.0, 0.0, 0.0], radius: 3.0 }],
+    history: [flowing(2.6), flowing(4.0)],
+  }
+
+  expect summary_rows(design, 70)
+    == ["1 47.1% none", "2 31.1% 6.4%", "still open: 15.4%, never reached: none"]
 }
 
 test "a lobe that adds nothing to a smooth cavity changes no cell" (

@@ -7,6 +7,7 @@ import ./samples {
   Blob, Sketch, Small, SmallPoint, ball, flowing, quiet, top_inlet, wide_ball, with_lobe,
 }
 import ./stone { Stone, band_centers, centers, grow, is_coated_on_axis }
+import ./summary { summary_rows }
 
 test "quiet water lays floors from the bottom up, each on top of the last" {
   stone = grow(Cavity(ball([quiet(3.0), quiet(4.0)]), 20))
@@ -186,4 +187,36 @@ test "a floor that buries the neck between two fed balls goes on at one level in
   })
 
   expect levels[0] == levels[1] and (levels[0] - 7.0).abs() <= stone.cavity.grid.cell_size / 3.0
+}
+
+const side_inlet = Inlet { from: [-25.0, 0.0, 0.0], to: [0.0, 0.0, 0.0], radius: 2.0 }
+
+test "a floor fills its share, however far the inlet runs into the lobe" {
+  history = [flowing(6.0), quiet(5.0)]
+  expect summary_rows(wide_ball([top_inlet(0.0)], history), 52)
+    == ["1 54.7% none", "2 2.2% none", "still open: 43.1%, never reached: none"]
+  expect summary_rows(wide_ball([top_inlet(12.0)], history), 52)
+    == ["1 55.0% none", "2 2.1% none", "still open: 42.9%, never reached: none"]
+}
+
+test "floors fill their shares below a side inlet" {
+  expect summary_rows(wide_ball([side_inlet], [flowing(6.0), quiet(2.1), quiet(3.0)]), 52)
+    == ["1 54.7% none", "2 0.4% none", "3 1.8% none", "still open: 43.1%, never reached: none"]
+}
+
+test "a floor fills its share below a wide inlet" {
+  expect summary_rows(wide_ball([top_inlet(8.0, 5.0)], [flowing(10.0), quiet(2.7)]), 55)
+    == ["1 70.5% none", "2 0.5% none", "still open: 29.0%, never reached: none"]
+}
+
+test "a floor fills its share of two separate chambers" {
+  inlets = [top_inlet(0.0), Inlet { from: [45.0, 0.0, 20.0], to: [45.0, 0.0, 14.0], radius: 2.0 }]
+  design = with_lobe(wide_ball(inlets, [flowing(5.0), quiet(4.1)]), [45.0, 0.0, 5.0], 15.0)
+  expect summary_rows(design, 85)
+    == ["1 51.2% none", "2 1.8% none", "still open: 47.0%, never reached: none"]
+}
+
+test "a floor ends where it buries the inlet" {
+  expect summary_rows(wide_ball([side_inlet], [flowing(6.0), quiet(22.0), flowing(2.0)]), 52)
+    == ["1 54.7% none", "2 24.5% 20.8%", "3 none none", "still open: none, never reached: none"]
 }

@@ -3,10 +3,9 @@ import colors
 import json
 import vectors { vec2 }
 import server/scenarios { CommandResult, read_file_bytes, run_command, write_file }
-import ./cavity { Detail }
 import ./layout { Layout }
 import ./point { Point }
-import ./recipe { Episode, Inlet, Length, Lobe }
+import ./recipe { Inlet, Lobe }
 import ./samples { flowing, quiet, slices_of, top_inlet, wide_ball, with_lobe }
 
 const pebble = `
@@ -107,127 +106,6 @@ test "each failure has a message and an exit code" with scenarios {
     expect run_command("pebble.json out --tilt 400").exit_code == 2
     expect run_command("pebble.json bad.json {small}").exit_code == 3
   })
-}
-
-// The summary's rows, with one space between the columns.
-fn summary_rows(design: Recipe, cells: Detail) -> List<Text> {
-  grown = stone.grow(Cavity(design, cells))
-  printed = summary.describe(grown.cells.contents, design.history.size)
-  printed.lines()[1..].map(row => row.words().list().join(" "))
-}
-
-const side_inlet = Inlet { from: [-25.0, 0.0, 0.0], to: [0.0, 0.0, 0.0], radius: 2.0 }
-
-test "a floor fills its share, however far the inlet runs into the lobe" {
-  history = [flowing(6.0), quiet(5.0)]
-  expect summary_rows(wide_ball([top_inlet(0.0)], history), 52)
-    == ["1 54.7% none", "2 2.2% none", "still open: 43.1%, never reached: none"]
-  expect summary_rows(wide_ball([top_inlet(12.0)], history), 52)
-    == ["1 55.0% none", "2 2.1% none", "still open: 42.9%, never reached: none"]
-}
-
-test "floors fill their shares below a side inlet" {
-  expect summary_rows(wide_ball([side_inlet], [flowing(6.0), quiet(2.1), quiet(3.0)]), 52)
-    == ["1 54.7% none", "2 0.4% none", "3 1.8% none", "still open: 43.1%, never reached: none"]
-}
-
-test "a floor fills its share below a wide inlet" {
-  expect summary_rows(wide_ball([top_inlet(8.0, 5.0)], [flowing(10.0), quiet(2.7)]), 55)
-    == ["1 70.5% none", "2 0.5% none", "still open: 29.0%, never reached: none"]
-}
-
-test "a floor fills its share of two separate chambers" {
-  inlets = [top_inlet(0.0), Inlet { from: [45.0, 0.0, 20.0], to: [45.0, 0.0, 14.0], radius: 2.0 }]
-  design = with_lobe(wide_ball(inlets, [flowing(5.0), quiet(4.1)]), [45.0, 0.0, 5.0], 15.0)
-  expect summary_rows(design, 85)
-    == ["1 51.2% none", "2 1.8% none", "still open: 47.0%, never reached: none"]
-}
-
-test "a floor ends where it buries the inlet" {
-  expect summary_rows(wide_ball([side_inlet], [flowing(6.0), quiet(22.0), flowing(2.0)]), 52)
-    == ["1 54.7% none", "2 24.5% 20.8%", "3 none none", "still open: none, never reached: none"]
-}
-
-const all_closed = "still open: none, never reached: none"
-
-test "an inlet stays open though no cell's center is near its axis" {
-  expect summary_rows(wide_ball([top_inlet(12.0)], [flowing(7.0), flowing(10.0)]), 52)
-    == ["1 61.4% none", "2 33.6% none", "still open: 5.0%, never reached: none"]
-}
-
-test "an inlet leaves the same hollow wherever the cells fall" {
-  history = [flowing(12.35), flowing(0.3), flowing(3.1)]
-  expect summary_rows(wide_ball([top_inlet(12.0, 1.0)], history), each(80, 81))
-    == ["1 86.4% none", "2 0.9% 12.7%", "3 none none", all_closed]
-}
-
-test "a wider inlet seals later, and leaves a smaller hollow" {
-  expect summary_rows(wide_ball([top_inlet(12.0, 1.1)], [flowing(20.0)]), 75)
-    == ["1 90.5% 9.5%", all_closed]
-  history = [flowing(12.35), flowing(0.3), flowing(3.1)]
-  expect summary_rows(wide_ball([top_inlet(12.0, 1.2)], history), 80)
-    == ["1 86.2% none", "2 0.9% none", "3 5.9% 7.0%", all_closed]
-}
-
-test "a slanting inlet seals when an upright one would" {
-  inlet = Inlet { from: [-14.0, 9.0, 20.0], to: [-7.0, 4.0, 9.0], radius: 0.9 }
-  expect summary_rows(wide_ball([inlet], [flowing(11.0), flowing(0.4), flowing(2.0)]), 70)
-    == ["1 81.9% none", "2 1.5% 16.6%", "3 none none", all_closed]
-}
-
-test "a chamber with two inlets is cut off when the wider one seals" {
-  wider = Inlet { from: [-26.0, 0.0, 0.0], to: [-12.0, 0.0, 0.0], radius: 1.1 }
-  history = [flowing(10.0), flowing(3.6), flowing(0.3), flowing(2.0)]
-  expect summary_rows(wide_ball([top_inlet(12.0, 0.82), wider], history), 72)
-    == ["1 77.5% none", "2 12.0% none", "3 0.7% 9.8%", "4 none none", all_closed]
-}
-
-test "a floor doesn't count toward sealing an inlet" {
-  history = [flowing(6.0), quiet(5.0), flowing(6.4), flowing(0.2), flowing(2.0)]
-  expect summary_rows(wide_ball([top_inlet(12.0, 1.0)], history), 67)
-    == ["1 55.7% none", "2 1.8% none", "3 30.4% none", "4 0.5% 11.6%", "5 none none", all_closed]
-}
-
-test "a coat doesn't span an opening in a channel's side, with or without a lobe in the channel" {
-  inlet = Inlet { from: [0.0, 0.0, 65.0], to: [0.0, 0.0, 10.0], radius: 8.0 }
-  design = with_lobe(wide_ball([inlet], [flowing(3.0)]), [22.0, 0.0, 45.0], 15.0)
-  padded = with_lobe(design, [0.0, 0.0, 45.0], 8.0)
-  expect summary_rows(each(design, padded), 75)
-    == ["1 27.9% none", "still open: 72.1%, never reached: none"]
-}
-
-test "an opening in a channel's side closes from its rim" {
-  design = Recipe {
-    lobes: [
-      Lobe { center: [0.0, 0.0, 0.0], radius: 12.0 },
-      Lobe { center: [12.0, 0.0, 24.0], radius: 10.0 },
-    ],
-    lumpiness: 0.0,
-    inlets: [Inlet { from: [0.0, 0.0, 32.0], to: [0.0, 0.0, 0.0], radius: 3.0 }],
-    history: [flowing(2.6), flowing(4.0)],
-  }
-
-  expect summary_rows(design, 70)
-    == ["1 47.1% none", "2 31.1% 6.4%", "still open: 15.4%, never reached: none"]
-}
-
-test "a floor that stops just below a channel's water cuts nothing off" {
-  design = Recipe {
-    lobes: [Lobe { center: [0.0, 0.0, 0.0], radius: 60.0 }],
-    lumpiness: 0.0,
-    inlets: [Inlet { from: [-70.0, 0.0, -25.0], to: [0.0, 0.0, 15.0], radius: 2.0 }],
-    history: [flowing(5.0), quiet(28.8), flowing(17.0)],
-  }
-
-  expect summary_rows(design, 80)
-    == ["1 22.9% none", "2 13.6% none", "3 45.9% none", "still open: 17.6%, never reached: none"]
-}
-
-test "after a floor just below its channel's water, an inlet seals at 12.5 times its radius" {
-  inlet = Inlet { from: [-29.0, 0.0, -10.0], to: [0.0, 0.0, 6.0], radius: 1.0 }
-  history = [flowing(2.5), quiet(11.9), flowing(9.85), flowing(0.3), flowing(2.0)]
-  expect summary_rows(wide_ball([inlet], history), 72)
-    == ["1 26.9% none", "2 13.2% none", "3 51.8% none", "4 0.9% 7.2%", "5 none none", all_closed]
 }
 
 fn write_stone(design: Recipe) { write_file("stone.json", json.encode(design)) }

@@ -1,16 +1,22 @@
-// When coats close an inlet's channel. These go by the recipe, and by what the cells record.
+// When coats close an inlet's channel: at the wall, at a throat, and after a floor. These go by the
+// recipe, and by what the cells record.
 import ./cavity { Cavity, Detail }
 import ./cells { Layer }
-import ./recipe { Inlet, Position, Recipe, Vector, vector }
+import ./recipe { Episode, Inlet, Lobe, Position, Recipe, Vector, vector }
 import ./samples {
   Small, SmallPoint, ball, direction, flowing, position, quiet, top_inlet, wide_ball, with_lobe,
 }
 import ./stone { Stone, grow }
+import ./summary { summary_rows }
 
 type Coarse = Int where 16 <= it <= 40
 type Bearing = Int where 0 <= it < 100
 
 const rounding = 1e-6
+const middle: Position = [0.0, 0.0, 0.0]
+
+// The last row of the summary, once no water is left.
+const all_closed = "still open: none, never reached: none"
 
 // Each layer of each coat, and what the coats add up to once it's laid.
 fn coat_layers(cavity: Cavity) -> List<(Layer, F64)> {
@@ -93,6 +99,45 @@ test "coats of just 12.5 times the radius seal an inlet, however they're split, 
     grown = grow(Cavity(Recipe { ..ball(history), inlets: [inlet] }, detail))
     expect grown.cells.contents.all(content => content is not :water) == is_sealed
   }
+}
+
+test "an inlet stays open though no cell's center is near its axis" {
+  expect summary_rows(wide_ball([top_inlet(12.0)], [flowing(7.0), flowing(10.0)]), 52)
+    == ["1 61.4% none", "2 33.6% none", "still open: 5.0%, never reached: none"]
+}
+
+test "an inlet leaves the same hollow wherever the cells fall" {
+  history = [flowing(12.35), flowing(0.3), flowing(3.1)]
+  expect summary_rows(wide_ball([top_inlet(12.0, 1.0)], history), each(80, 81))
+    == ["1 86.4% none", "2 0.9% 12.7%", "3 none none", all_closed]
+}
+
+test "a wider inlet seals later, and leaves a smaller hollow" {
+  expect summary_rows(wide_ball([top_inlet(12.0, 1.1)], [flowing(20.0)]), 75)
+    == ["1 90.5% 9.5%", all_closed]
+  history = [flowing(12.35), flowing(0.3), flowing(3.1)]
+  expect summary_rows(wide_ball([top_inlet(12.0, 1.2)], history), 80)
+    == ["1 86.2% none", "2 0.9% none", "3 5.9% 7.0%", all_closed]
+}
+
+test "a slanting inlet seals when an upright one would" {
+  inlet = Inlet { from: [-14.0, 9.0, 20.0], to: [-7.0, 4.0, 9.0], radius: 0.9 }
+  expect summary_rows(wide_ball([inlet], [flowing(11.0), flowing(0.4), flowing(2.0)]), 70)
+    == ["1 81.9% none", "2 1.5% 16.6%", "3 none none", all_closed]
+}
+
+test "a chamber with two inlets is cut off when the wider one seals" {
+  wider = Inlet { from: [-26.0, 0.0, 0.0], to: [-12.0, 0.0, 0.0], radius: 1.1 }
+  history = [flowing(10.0), flowing(3.6), flowing(0.3), flowing(2.0)]
+  expect summary_rows(wide_ball([top_inlet(12.0, 0.82), wider], history), 72)
+    == ["1 77.5% none", "2 12.0% none", "3 0.7% 9.8%", "4 none none", all_closed]
+}
+
+test "a narrow inlet that seals doesn't close a wider one that shares its mouth" {
+  narrow = Inlet { from: [0.0, 0.0, 25.0], to: [6.0, 0.0, 12.0], radius: 1.1 }
+  wide = Inlet { ..narrow, to: middle, radius: 1.5 }
+  grown = grow(Cavity(wide_ball(each([narrow, wide], [wide, narrow]), [flowing(20.0)]), 52))
+  expect last_layer_at(grown, middle) == layer_that_reaches(grown.cavity, 12.5 * 1.5)
 }
 
 // A slow model of the least room that an axis has, among smooth lobes.
@@ -187,8 +232,6 @@ test "a slanting channel that's narrowest at its end closes there at any number 
   ])
 }
 
-const middle: Position = [0.0, 0.0, 0.0]
-
 test "a chamber is cut off past the end of an inlet that's still open" {
   inlet = top_inlet(23.0)
 
@@ -209,6 +252,12 @@ test "an inlet goes on feeding its chamber after its far end is buried or coated
   grown = grow(Cavity(wide_ball([inlet], history), each(52, 53)))
   expect last_layer_at(grown, inlet.to) is some(Layer { episode: 0, .. })
   expect last_layer_at(grown, middle) is none
+}
+
+test "a floor doesn't count toward sealing an inlet" {
+  history = [flowing(6.0), quiet(5.0), flowing(6.4), flowing(0.2), flowing(2.0)]
+  expect summary_rows(wide_ball([top_inlet(12.0, 1.0)], history), 67)
+    == ["1 55.7% none", "2 1.8% none", "3 30.4% none", "4 0.5% 11.6%", "5 none none", all_closed]
 }
 
 test "a floor in a channel leaves the coats less far to go" {
@@ -262,7 +311,7 @@ fn has_floor_in(grown: Stone, inlet: Inlet) -> Bool {
 }
 
 // The deepest floor after a coat that stops 0.1 to 0.3 mm short of a channel, and of burying it.
-fn floor_just_below(inlet: Inlet, coat: F64, detail: Detail) -> recipe.Episode? {
+fn floor_just_below(inlet: Inlet, coat: F64, detail: Detail) -> Episode? {
   // The coat is at least 0.8 of its thickness at the bottom, so this comes within 0.5 mm of `from`.
   var depth = inlet.from[2] + 9.5 - 0.8 * coat
   while depth > 0.2 {
@@ -303,11 +352,23 @@ test "a floor that lays nothing in a channel doesn't change when its inlet seals
   expect unsealed.matter_at(vector(inlet.from)) is :void(gap) and 0.0 < gap < rounding
 }
 
-test "a narrow inlet that seals doesn't close a wider one that shares its mouth" {
-  narrow = Inlet { from: [0.0, 0.0, 25.0], to: [6.0, 0.0, 12.0], radius: 1.1 }
-  wide = Inlet { ..narrow, to: middle, radius: 1.5 }
-  grown = grow(Cavity(wide_ball(each([narrow, wide], [wide, narrow]), [flowing(20.0)]), 52))
-  expect last_layer_at(grown, middle) == layer_that_reaches(grown.cavity, 12.5 * 1.5)
+test "a floor that stops just below a channel's water cuts nothing off" {
+  design = Recipe {
+    lobes: [Lobe { center: [0.0, 0.0, 0.0], radius: 60.0 }],
+    lumpiness: 0.0,
+    inlets: [Inlet { from: [-70.0, 0.0, -25.0], to: [0.0, 0.0, 15.0], radius: 2.0 }],
+    history: [flowing(5.0), quiet(28.8), flowing(17.0)],
+  }
+
+  expect summary_rows(design, 80)
+    == ["1 22.9% none", "2 13.6% none", "3 45.9% none", "still open: 17.6%, never reached: none"]
+}
+
+test "after a floor just below its channel's water, an inlet seals at 12.5 times its radius" {
+  inlet = Inlet { from: [-29.0, 0.0, -10.0], to: [0.0, 0.0, 6.0], radius: 1.0 }
+  history = [flowing(2.5), quiet(11.9), flowing(9.85), flowing(0.3), flowing(2.0)]
+  expect summary_rows(wide_ball([inlet], history), 72)
+    == ["1 26.9% none", "2 13.2% none", "3 51.8% none", "4 0.9% 7.2%", "5 none none", all_closed]
 }
 
 test "a floor starts in a channel from below, even one that's narrower than a cell by then" {

@@ -1,4 +1,14 @@
+import ./cavity { Cavity, Detail }
 import ./cells { Layer, Origin }
+import ./recipe { Recipe }
+import ./stone
+
+// The summary's rows, with one space between the columns.
+pub fn summary_rows(design: Recipe, cells: Detail) -> List<Text> {
+  grown = stone.grow(Cavity(design, cells))
+  printed = describe(grown.cells.contents, design.history.size)
+  printed.lines()[1..].map(row => row.words().list().join(" "))
+}
 
 test percent {
   0, 5000 => "none"
