@@ -51,6 +51,27 @@ fn Stone.lowest_void(self) -> Vector {
   lowest
 }
 
+fn is_cut_off_at_center(stone: Stone) -> Bool {
+  not centers(stone, content => content is :water).any(at => at.length() < 2.0)
+}
+
+// Adds a floor to the history of a smooth ball.
+fn expect_floor_at_its_level(design: Recipe, floor: Episode) {
+  before = grow(Cavity(design, 20))
+  stone = grow(Cavity(Recipe { ..design, history: design.history + [floor] }, 20))
+  bottom = before.lowest_void()
+
+  // If a coat has cut the ball off, its hollow gets no floor.
+  if is_cut_off_at_center(before) {
+    expect stone.lowest_void() == bottom
+    return
+  }
+
+  expect stone.matter_at(bottom) is :band(band) and band.episode == design.history.size
+  expect (stone.lowest_void().z - bottom.z - floor.thickness).abs()
+    <= stone.cavity.grid.cell_size / 3.0
+}
+
 test "on a smooth, wide bottom, a floor is drawn at its level to a third of a cell" (
   from: Blob,
   to: SmallPoint,
@@ -67,21 +88,20 @@ test "on a smooth, wide bottom, a floor is drawn at its level to a third of a ce
   history =
     earlier.map(((water, depth)) => { Episode { ..flowing(1.85 - F64(depth) / 5.0), water } })
 
-  floor = quiet(0.05 + F64(size) / 2.0)
-  design = Recipe { ..ball(history), inlets: [inlet] }
-  before = grow(Cavity(design, 20))
-  stone = grow(Cavity(Recipe { ..design, history: history + [floor] }, 20))
-  bottom = before.lowest_void()
+  expect_floor_at_its_level(
+    Recipe { ..ball(history), inlets: [inlet] },
+    quiet(0.05 + F64(size) / 2.0),
+  )
+}
 
-  // If a coat has cut the ball off, its hollow gets no floor.
-  if not centers(before, content => content is :water).any(at => at.length() < 2.0) {
-    expect stone.lowest_void() == bottom
-    return
-  }
-
-  expect stone.matter_at(bottom) is :band(band) and band.episode == history.size
-  expect (stone.lowest_void().z - bottom.z - floor.thickness).abs()
-    <= stone.cavity.grid.cell_size / 3.0
+test "a ball that a coat has cut off gets no floor, though its inlet still runs" {
+  // The channel barely breaks into the ball, so the opening closes long before the inlet seals.
+  inlet = Inlet { from: [0.0, 0.0, 13.0], to: [0.0, 0.0, 10.5], radius: 1.5 }
+  design = Recipe { ..ball([flowing(5.0)]), inlets: [inlet] }
+  coated = grow(Cavity(design, 20))
+  expect is_cut_off_at_center(coated) and coated.cells.contents.has(:water)
+  expect centers(coated, content => content is :hollow(_)).any(at => at.length() < 2.0)
+  expect_floor_at_its_level(design, quiet(1.0))
 }
 
 // The cells as they were when an episode began.
