@@ -266,6 +266,14 @@ test "a floor in a channel leaves the coats less far to go" {
   expect last_layer_at(grown, inlet.from) is some(Layer { episode: 2, .. })
 }
 
+test "at a throat, water passes over the coats that grow from a floor" {
+  // The floor rises to -1 mm, and its coats cross the axis well before the gap above them closes.
+  inlet = Inlet { from: [0.0, 0.0, 2.0], to: [12.0, 0.0, 1.0], radius: 3.0 }
+  balls = with_lobe(ball([quiet(9.0)] + List.filled(12, flowing(3.0))), [12.0, 0.0, 0.0], 10.0)
+  grown = grow(Cavity(Recipe { ..balls, inlets: [inlet] }, 40))
+  expect grown.cells.contents.all(content => content is not :hollow(_) | :crystal(_))
+}
+
 test "a floor counts all along a channel once it's in the water anywhere, at any number of cells" {
   // After the coat, the water at `from` is 1.52 mm deep below the axis, and the ball's bottom is
   // near -17.3. A level channel lets the lower floor in within the ball, and a rising one doesn't.
