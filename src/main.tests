@@ -3,7 +3,7 @@
 import json
 import server/scenarios { CommandResult, read_file_bytes, run_command, write_file }
 import ./recipe { Inlet, Lobe }
-import ./samples { flowing, quiet, slices_of, wide_ball }
+import ./samples { flowing, quiet, slices_of, top_inlet, wide_ball, with_lobe }
 
 pub const pebble = `
   {
@@ -97,6 +97,82 @@ test "two series show the same pictures wherever their slices coincide" with sce
   })
 }
 
+// What a series prints, given the lines of its table and how many slices it saves.
+fn printed_series(rows: [Str], slice_count: Size) -> Text {
+  var printed = "episode   bands  cut off\n{rows.join("\n")}\n"
+  for number in 1..=slice_count {
+    printed.add("slice-00{number}-reflected.ppm\nslice-00{number}-transmitted.ppm\n")
+  }
+
+  printed
+}
+
+test "the table shows what was cut off, and what water never reached" with scenarios {
+  unreached = with_lobe(round_stone([top_inlet(0.0)]), [40.3, 0.0, 0.0], 15.0)
+  necked = Recipe {
+    lobes: [
+      Lobe { center: [0.0, 0.0, 0.0], radius: 20.0 },
+      Lobe { center: [33.0, 0.0, 0.0], radius: 15.0 },
+    ],
+    lumpiness: 0.0,
+    inlets: [Inlet { from: [0.0, 0.0, 20.0], to: [0.0, 0.0, 0.0], radius: 2.0 }],
+    history: [flowing(4.0), flowing(4.0), quiet(4.2)],
+  }
+
+  with_tool(() => {
+    write_stone(unreached)
+    options = "--slices 2 --spacing 8 --turn 20 --tilt 30 --thickness 0.5"
+    expect run_command("stone.json out --cells 64 --size 16 {options}") == CommandResult {
+      stdout: printed_series(
+        [
+          "      1   44.9%     none",
+          "      2    1.3%     none",
+          "still open: 36.0%, never reached: 17.8%",
+        ],
+        2,
+      ),
+    }
+
+    write_stone(necked)
+    expect run_command("stone.json necked --cells 60 --size 16 --slices 1") == CommandResult {
+      stdout: printed_series(
+        [
+          "      1   50.6%     none",
+          "      2   25.3%     6.5%",
+          "      3    1.0%     none",
+          "still open: 16.5%, never reached: none",
+        ],
+        1,
+      ),
+    }
+  })
+}
+
+test "too few cells and too wide a spacing are refused, and a file can't be the folder"
+    with scenarios {
+  with_tool(() => {
+    write_stone(round_stone([top_inlet(0.0)]))
+    expect run_command("stone.json out --cells 25") == refusal(
+      2,
+      "inlets[0] has a radius of less than one cell (2.08 mm): widen it, or raise --cells",
+    )
+    expect run_command("stone.json out --cells 52 --slices 3 --spacing 26")
+      == refusal(2, "the stone is only 50.0 mm deep: lower --slices or --spacing")
+
+    // The table is printed before anything is saved.
+    unsaved = run_command("stone.json stone.json --cells 52 --slices 1 --size 16")
+    expect unsaved.exit_code == 3 and unsaved.stderr.contains("stone.json")
+    expect unsaved.stdout == printed_series(
+      [
+        "      1   54.7%     none",
+        "      2    2.2%     none",
+        "still open: 43.1%, never reached: none",
+      ],
+      0,
+    )
+  })
+}
+
 test "each failure has a message and an exit code" with scenarios {
   with_tool(() => {
     write_file("bad.json", pebble.replace("red", "rde"))
@@ -118,11 +194,28 @@ fn dead_end_refusal(index: Int) -> CommandResult {
   refusal(2, "water from inlets[{index}] reaches no lobe: run it farther into one")
 }
 
-test "an inlet that misses every lobe is refused" with scenarios {
+test "an inlet that misses every lobe is refused, even beside one that doesn't" with scenarios {
+  missing = Inlet { from: [0.0, 0.0, 45.0], to: [0.0, 0.0, 32.0], radius: 2.0 }
+  inlets = [top_inlet(0.0), missing].last_items(each(1, 2))
   with_tool(() => {
-    write_stone(round_stone([Inlet { from: [0.0, 0.0, 45.0], to: [0.0, 0.0, 32.0], radius: 2.0 }]))
-    expect run_command("stone.json out --cells 60 --slices 1 --size 100") == dead_end_refusal(0)
+    write_stone(round_stone(inlets))
+    expect run_command("stone.json out --cells 60 --slices 1 --size 100")
+      == dead_end_refusal(inlets.size - 1)
     expect saved("out/slice-001-reflected.ppm").is_empty()
+  })
+}
+
+test "an inlet may reach its lobe through another's channel" with scenarios {
+  branch = Inlet { from: [18.0, 0.0, 33.0], to: [0.0, 0.0, 33.0], radius: 3.0 }
+  trunk = Inlet { from: [0.0, 0.0, 36.0], to: [0.0, 0.0, 10.0], radius: 3.0 }
+  with_tool(() => {
+    write_stone(wide_ball([branch, trunk], [flowing(5.0)]))
+    expect run_command("stone.json out --cells 50 --slices 1 --size 16") == CommandResult {
+      stdout: printed_series(
+        ["      1   46.9%     none", "still open: 53.1%, never reached: none"],
+        1,
+      ),
+    }
   })
 }
 
