@@ -19,7 +19,7 @@
    floor in the channel, that's when the coats add up to 12.5 times its radius.
 9. No two outlines on a sheet overlap or come closer than the gap, even when sheets are tiled. A
    slice's own repeats count too.
-10. Tiled sheets have no seam, and every slice on them is whole, unmirrored and at the printed scale.
+10. Tiled sheets have no seam, and each slice is whole, unmirrored and at the printed scale.
 11. A nudge moves its own slice exactly as far as was asked, and changes nothing else: no other
     slice, and not the scale. So nudges of zero give the same pictures as none.
 
@@ -33,9 +33,8 @@
 - A coat has its exact thickness on smooth walls, knobs and floors. Among lumps it's approximate,
   which gives the scallops: between knobs it's divided by about 1 + `lumpiness`. On the lumpiest
   walls it falls to a quarter in places, and a rare spot is up to about 40% too thick.
-- A lobe that water never reached stays bare. A small closed chamber may fill with crystals
-  completely. A pocket of a cell or two counts as one, once no face joins it to water, and can show
-  as a square-edged speck in a large picture.
+- A small closed chamber may fill with crystals completely. A pocket of a cell or two is such a
+  chamber, once no face joins it to water, and can show as a square-edged speck in a large picture.
 
 ### Floors
 - A floor that follows a floor starts at exactly that one's level, so thin floors add up.
@@ -82,14 +81,11 @@
 - Nudges are judged all together, by where the slices end up, and only at the sheet's own scale. So
   two slices may swap places.
 
-### Refusals, files and the table
+### Refusals and files
 - An inlet whose radius is less than one cell is refused, and so is a spacing that would put a slice
   outside the stone, and a color with transparency.
 - An inlet reaches a lobe if its water gets to a cell whose center is in one. So one that barely
   grazes a lobe may be refused at some `--cells`, and accepted at others.
 - An unknown name in a recipe is refused, and named with its line. A very long one is cut short.
-- A run replaces pictures of the same name.
 - Only a file or a link with a name that a run could write, from `slice-001` to `slice-999`, counts
   as left from an earlier run. If the folder can't be listed, a line says so, with exit code 0.
-- The table counts cells, so a band that's much thinner than a cell may be listed as "none" and
-  still be drawn.

@@ -1,94 +1,61 @@
 # Slices of Agate
 
-Grows an agate in three dimensions, from a lumpy cavity, its inlets and a history of waters. Flowing
-water coats the walls that it can reach, quiet water lays level floors, and a chamber that gets cut
-off is lined with crystals. The stone is then sliced, and each slice is saved twice as a PPM
-picture: polished on dark cloth, and backlit on a light table.
+This command makes pictures of agate slices that look as though they came from one stone, for use on
+decorative papers. You describe a lumpy cavity, its inlets and a history of waters, and it grows the
+stone in three dimensions. Flowing water coats the walls that it can reach, quiet water lays level
+floors, and a chamber that gets cut off is lined with crystals. It then saves a series of slices, or
+a sheet of them that's ready to print and to tile.
+
+## A first stone
+
+Run these from the project's folder. The first builds the program, and the second takes about ten
+seconds on four cores.
 
     stet build -o tmp/agate
-    tmp/agate recipes/carnelian.json tmp/carnelian
-    tmp/agate recipes/blue-lace.json tmp/blue --slices 4 --spacing 3 --turn 20 --tilt 30
+    tmp/agate recipes/simple.json tmp/simple --slices 3
 
-The first run takes under half a minute, and writes `slice-001-reflected.ppm`,
-`slice-001-transmitted.ppm` and so on, all in one frame and at one scale. It also prints how much of
-the cavity each episode filled and cut off. If the folder also holds slices that are left from an
-earlier run, a line on standard error names the first of them. Nothing is deleted.
+The second prints this:
 
-| Option | Default | Meaning |
-|-|-|-|
-| `--slices N` | 5 | How many slices, up to 999 |
-| `--spacing MM` | through the whole stone | From one slice to the next, around the stone's middle |
-| `--turn DEGREES` | 0 | Turns the saw about the vertical. At 0 you look along y |
-| `--tilt DEGREES` | 0 | 0 cuts upright slices, and 90 flat ones |
-| `--thickness MM` | 2 | A thicker slice is darker when backlit. One of over ten cells takes longer |
-| `--size PIXELS` | 1200 | A picture's longer side, up to 10000 (five minutes a slice, and 3 GB) |
-| `--cells N` | 160 | Cells along the cavity's longest side, from 8 to 400 (a minute or two, and 2 GB or more) |
+    episode   bands  cut off
+          1   42.9%     none
+          2    5.4%     none
+          3   44.7%     7.0%
+    still open: none, never reached: none
+    slice-001-reflected.ppm
+    slice-001-transmitted.ppm
+    slice-002-reflected.ppm
+    slice-002-transmitted.ppm
+    slice-003-reflected.ppm
+    slice-003-transmitted.ppm
 
-An inlet seals after the same coats at any `--cells`, to within a layer (half a cell), so a run with
-few cells is a fair trial of its radius. The cells decide when any other passage has closed, so keep
-`--cells` the same for slices of one stone.
+The table has a row for each episode of the stone's history. Its numbers are shares of the whole
+cavity, so together they make 100%, apart from rounding.
 
-A slice through many channels that overlap can take several times as long to draw.
+- `bands` is what the episode filled. Here a red coat filled 42.9%, an ivory floor 5.4%, and a blue
+  coat 44.7%.
+- `cut off` is what lost its connection to an inlet in that episode. Those chambers get crystals,
+  and no more bands. Here the blue coat closed 7.0% of the cavity.
+- `still open` had water when the history ended, so it has no crystals.
+- `never reached` had no connection to an inlet from the start, and stays bare.
 
-Bands stay sharp at any `--size`. The exit code is 2 for a bad recipe or option, and 3 if a picture
-can't be saved. A closed pipe, as with `| head`, ends the run with 141 before the series is done.
+The table counts the small cubes, or cells, in which the stone is grown. So a band that's much
+thinner than a cell may be listed as `none` and still be drawn.
 
-## A seamless sheet
+The names that follow are the pictures in tmp/simple, in the PPM format. Each slice is saved twice:
+`reflected` shows it polished on dark cloth, and `transmitted` shows it backlit on a light table.
+All the slices share one frame and one scale.
 
-With `--sheet`, the slices are laid out on a sheet that's ready to print and to tile, and the run
-saves just `sheet-reflected.ppm` and `sheet-transmitted.ppm`. This one is A4, with red slices on
-navy and every second column upside down. It takes about 45 seconds on four cores.
+## Writing a recipe
 
-    tmp/agate recipes/carnelian.json tmp/paper --sheet 210x297 --spacing 5 \
-      --grid 4x8 --repeat half-drop --spin 180 --paper '#14213d'
-
-After the table it prints `pixels: 2480x3508, places: 32, slices: 5, scale: 50%`.
-
-| Option | Default | Meaning |
-|-|-|-|
-| `--sheet WxH` | | Its sides in millimeters. Each may have 1 to 10000 pixels (four minutes or more, and 5 GB) |
-| `--dpi N` | 300 | From 10 to 2400. It doesn't affect the scale, so a low one gives a quick trial |
-| `--grid CxR` | 4x6 | Columns and rows of places, each from 1 to 20. Every slice needs a place |
-| `--repeat NAME` | `straight` | `half-drop` lowers columns 2, 4 and so on by half a row, and needs an even number |
-| `--spin DEGREES` | 0 | Turns each place this much farther clockwise than the one before, from -360 to 360 |
-| `--gap MM` | 3 | The least paper between two outlines, from 0 to 100 |
-| `--paper COLOR` | `white` | As in a recipe. It shows around the slices and through their holes, in both lights |
-| `--scale PERCENT` | see below | A whole percent, where 100 is life size. It can't be more than the default |
-| `--nudge PLACE:RIGHT,DOWN` | | Moves one place's slice by so many millimeters. Give it once for each place to move |
-
-These need `--sheet`, and `--size` can't be used with it.
-
-A slice's outline is the rock, bands, crystals and hollows of its polished face, and a slice with
-none is left out. The others fill the places in reading order, and start over after the last. Each
-is centered by the box around its outline. What runs off one edge comes back at the opposite one.
-
-The default scale rises from 1%, to 10000% at most, until the next percent would bring two outlines
-within the gap, on one sheet or across tiled ones. It goes by their real shapes, so they can nest.
-
-### Nudging a slice
-
-Small slices leave bare patches, which can line up in stripes. This moves the slice in place 0 by
-9 mm to the left and 1.5 mm up, and the one in place 6 by 12 mm to the right:
-
-    tmp/agate recipes/carnelian.json tmp/nudged --sheet 150x100 --slices 7 \
-      --grid 3x3 --nudge 0:-9,-1.5 --nudge 6:12,0
-
-Places are numbered from 0 in reading order. The distances are on the paper, whatever the scale and
-the spin, and count from where the slice would have been, after any half-drop. They may be as much
-as the sheet's width and height, either way. The scale stays as it is without nudges, here 47%.
-
-**The gap still holds.** If the nudges would leave two outlines within it, on one sheet or across
-tiled ones, the run is refused, and the message names the two places. Move them apart, or lower
-`--scale`. To let them come closer, lower `--gap`, and give `--scale` so that the slices don't grow.
-
-## A recipe
+A recipe is a JSON file that describes a stone. This is recipes/simple.json, which made the stone
+above. recipes/carnelian.json and recipes/blue-lace.json have longer histories.
 
     {
       "lobes": [
         { "center": [0, 0, 0], "radius": 25 },
         { "center": [32, 0, 8], "radius": 16 }
       ],
-      "inlets": [{ "from": [0, 0, 25], "to": [0, 0, 12], "radius": 2 }],
+      "inlets": [{ "from": [0, 0, 30], "to": [0, 0, 0], "radius": 1 }],
       "history": [
         { "thickness": 4, "color": "#b33a17" },
         { "water": "quiet", "thickness": 9, "color": "ivory", "cloudiness": 0.8 },
@@ -120,7 +87,8 @@ That's when the coats reach the inlet's axis, the line from `from` to `to`, prov
 at or beyond the wall and no floor has come into the channel.
 
 - Where the axis is farther from the wall than its radius, the coats need 12.5 times that distance.
-  Lumps can move a wall outward by 0.3 × `lumpiness` of the lobe's radius, so put `from` beyond that.
+  Lumps can move a wall outward by 0.3 × `lumpiness` of the lobe's radius, so put `from` beyond
+  that. The wall of the 25 mm lobe above may be at 29.5 mm, which is why `from` is at 30.
 - Past `to` there's no channel, and the passage closes as any neck does. So a short inlet's chamber
   may be cut off while the inlet is still open. To avoid that, run `to` into the hollow.
 - A floor buries an inlet once it covers `from`, even if the channel's upper half still looks open.
@@ -130,6 +98,108 @@ at or beyond the wall and no floor has come into the channel.
   runs as far as `to`, so a floor that enters it only inside a lobe has come into it.
 - Coats stay thinner along a channel that's buried or sealed. So bands still funnel toward it, and
   a neck that it runs through stays open for longer.
+
+## Cutting slices
+
+Options say how the stone is cut. This cuts four slices of blue lace, 3 mm apart and at a slant:
+
+    tmp/agate recipes/blue-lace.json tmp/blue --slices 4 --spacing 3 --turn 20 --tilt 30
+
+| Option | Default | Meaning |
+|-|-|-|
+| `--slices N` | 5 | How many slices to cut, up to 999 |
+| `--spacing MM` | through the whole stone | The distance from one slice to the next, around the stone's middle |
+| `--turn DEGREES` | 0 | Turns the saw about the vertical. At 0 you look along y |
+| `--tilt DEGREES` | 0 | 0 cuts upright slices, and 90 flat ones |
+| `--thickness MM` | 2 | A thicker slice is darker when backlit |
+| `--size PIXELS` | 1200 | A picture's longer side, up to 10000. Bands stay sharp at any size |
+| `--cells N` | 160 | How many cells span the cavity's longest side, from 8 to 400 |
+
+An inlet seals after the same coats at any `--cells`, to within a layer (half a cell), so a run with
+few cells is a fair trial of its radius. The cells decide when any other passage has closed, so keep
+`--cells` the same for slices of one stone.
+
+A run replaces pictures of the same name, and deletes nothing. If the folder also holds slices that
+are left from an earlier run, a line on standard error names the first of them.
+
+The exit code is 2 for a bad recipe or option, and 3 if a picture can't be saved. A closed pipe, as
+with `| head`, ends the run with 141 before the series is done.
+
+## Making a seamless sheet
+
+With `--sheet`, the slices are laid out on a sheet that's ready to print and to tile, and the run
+saves just `sheet-reflected.ppm` and `sheet-transmitted.ppm`. This one is A4, with red slices on
+navy and every second column upside down.
+
+    tmp/agate recipes/carnelian.json tmp/paper --sheet 210x297 --spacing 5 \
+      --grid 4x8 --repeat half-drop --spin 180 --paper '#14213d'
+
+After the table it prints `pixels: 2480x3508, places: 32, slices: 5, scale: 50%`.
+
+| Option | Default | Meaning |
+|-|-|-|
+| `--sheet WxH` | | Its sides in millimeters. Each may have 1 to 10000 pixels |
+| `--dpi N` | 300 | From 10 to 2400. It doesn't affect the scale, so a low one gives a quick trial |
+| `--grid CxR` | 4x6 | Columns and rows of places, each from 1 to 20. Every slice needs a place |
+| `--repeat NAME` | `straight` | `half-drop` lowers columns 2, 4 and so on by half a row, and needs an even number |
+| `--spin DEGREES` | 0 | Turns each place this much farther clockwise than the one before, from -360 to 360 |
+| `--gap MM` | 3 | The least paper between two outlines, from 0 to 100 |
+| `--paper COLOR` | `white` | As in a recipe. It shows around the slices and through their holes, in both lights |
+| `--scale PERCENT` | see below | A whole percent, where 100 is life size. It can't be more than the default |
+| `--nudge PLACE:RIGHT,DOWN` | | Moves one place's slice by so many millimeters. Give it once for each place to move |
+
+These options need `--sheet`, and `--size` can't be used with it.
+
+A slice's outline is the rock, bands, crystals and hollows of its polished face, and a slice with
+none is left out. The others fill the places in reading order, and start over after the last. Each
+is centered by the box around its outline. What runs off one edge comes back at the opposite one.
+
+The default scale rises from 1%, to 10000% at most, until the next percent would bring two outlines
+within the gap, on one sheet or across tiled ones. It goes by their real shapes, so they can nest.
+
+### Nudging a slice
+
+Small slices leave bare patches, which can line up in stripes. This moves the slice in place 0 by
+9 mm to the left and 1.5 mm up, and the one in place 6 by 12 mm to the right:
+
+    tmp/agate recipes/carnelian.json tmp/nudged --sheet 150x100 --slices 7 \
+      --grid 3x3 --nudge 0:-9,-1.5 --nudge 6:12,0
+
+Places are numbered from 0 in reading order. The distances are on the paper, whatever the scale and
+the spin, and count from where the slice would have been, after any half-drop. They may be as much
+as the sheet's width and height, either way. The scale stays as it is without nudges, here 47%.
+
+**The gap still holds.** If the nudges would leave two outlines within it, on one sheet or across
+tiled ones, the run is refused, and the message names the two places. Move them apart, or lower
+`--scale`. To let them come closer, lower `--gap`, and give `--scale` so that the slices don't grow.
+
+## How long it takes
+
+These were measured on four cores of an AMD EPYC that had nothing else to do. The stone is
+recipes/carnelian.json, unless the row names another.
+
+| Run | Seconds | Memory |
+|-|-|-|
+| The first stone above | 11 | 0.2 GB |
+| Five slices, with every option at its default | 14 | 0.1 GB |
+| The same on one core | 51 | 0.1 GB |
+| The A4 sheet above | 21 | 0.5 GB |
+| `--cells 400`, with 999 tiny slices | 37 | 1.7 GB |
+| `--cells 400` for one smooth 25 mm lobe, with one tiny slice | 79 | 3.6 GB |
+| The largest picture: one slice at `--size 10000` | 201 | 3.3 GB |
+| The largest sheet: 10000x10000 pixels, with 400 slices | 108 | 4.9 GB |
+
+Your times may be much longer. The largest picture has taken over eight minutes on another machine
+with four cores. They depend on these things:
+
+- **The machine.** Drawing uses every core, so it goes by how many are free and how fast they are.
+- **The pixels.** Twice the `--size` or the `--dpi` takes about four times as long to draw, and each
+  slice of a series is drawn in turn.
+- **The cells.** Twice the `--cells` makes eight times as many, and a round cavity has more of them
+  than a long one. They decide how long the stone takes to grow.
+- **The stone and the cut.** A slice that's over ten cells thick takes longer, and one through many
+  channels that overlap can take several times as long. A picture of one smooth lobe took twice as
+  long as one of carnelian.
 
 ## What's proved, and what's tested
 

@@ -39,6 +39,17 @@ for recipe in "$recipes"/*.json; do
   diff -r first second
 done
 
+# The first example in README.md prints this table.
+expect_exit 0 "$PROGRAM" "$recipes/simple.json" simple --slices 3 --size 20
+head -n 5 out > table
+diff - table <<'END'
+episode   bands  cut off
+      1   42.9%     none
+      2    5.4%     none
+      3   44.7%     7.0%
+still open: none, never reached: none
+END
+
 # An inlet of 1 mm leaves about 13% of a 25 mm lobe, whether or not cells are centered on its axis.
 cat > lobe.json <<'END'
 {
