@@ -203,26 +203,53 @@ with four cores. They depend on these things:
 
 ## What's proved, and what's tested
 
-The stone is grown on a grid of cells. Proved of those (src/stone.stet and src/cells.stet):
+A rule that's *proved* holds for every recipe and option, as `stet prove` checks. One that's *only
+tested* has been tried on chosen and random inputs by `stet test`. The proofs don't rule out a
+crash.
 
-- A cell gets a band only while it has an open path to an inlet, so a chamber that has been cut off
-  never gets another. Nothing is cut off while water still touches it.
-- Each filled cell records one episode of the history, and is never overwritten.
-- A floor is level. Whenever it filled a cell, it had filled all the water that's no higher in that
-  chamber, even if the chamber split as the floor rose.
+The maker asks for three rules. Each is proved of the cells in which the stone is grown
+(src/stone.stet and src/cells.stet). Pictures are finer than cells, and have their own section.
+
+1. **"A chamber receives no new bands once it loses its connection to an inlet."** A cell gets a
+   band only while it has an open path to an inlet, and nothing is cut off while water still touches
+   it. Water passes only between cells that share a face, and never leaves the grid or crosses a
+   thin wall that was found between two cells. Finding those walls is only tested.
+2. **"Each filled cell records exactly one episode and is never overwritten."** That episode is one
+   of the recipe's history.
+3. **"Level bands lie square to gravity, whichever way the stone is sliced."** Whenever a floor
+   filled a cell, it had filled all the water that's no higher in that chamber, even if the chamber
+   split as the floor rose. The way of slicing can't change the stone. That floors also look level
+   in the lit pictures, at any angle, is only tested.
+
+### The rest of the stone
+
+These are proved too:
+
 - Crystals grow only in chambers that were cut off, and record the episode that closed them.
-- Water passes only between cells that share a face. It never leaves the grid, or crosses a thin
-  wall that was found between two cells.
 - The stone's list of episodes has the recipe's order, kinds and thicknesses, and ends early only if
   no water is left. That each one then lays its coat or its floor is only tested.
 - A coat doesn't fill a cell on an inlet's axis until it's thick enough to reach the axis there
   (src/channel.stet). Finding those cells and that thickness is only tested, so when an inlet seals
   isn't proved.
 
-Pictures are finer than the cells, so each point is judged by its neighbors: the eight cells around
-it, less any that are across a wall. In a narrow corner, where those are all rock or bands, a cell
-that their water drew back into counts too, up to eight cells away. Proved of each point
-(src/matter.stet):
+These are only tested:
+
+- The cavity has the shape that the recipe gives, and fits inside the grid. Each cell lies where it
+  should, and the right ones are found around a point and nearest to it.
+- The distance to the nearest rock is right wherever lobes and channels meet, and a lobe that adds
+  nothing to a smooth cavity changes no cell.
+- A floor starts from the right height and reaches the right one, and a coat or a lining of crystals
+  has its thickness. Among lumps, a coat's thickness is only approximate (see NOTES.md).
+- A channel closes in the layer in which the coats reach its axis, at any `--cells`, which gives the
+  rule of 12.5. A floor outside the channel doesn't change this.
+
+### The pictures
+
+Each point of a picture is judged by its neighbors. Those are the eight cells around it, less any
+that are across a wall. In a narrow corner, where they're all rock or bands, a cell that their water
+drew back into counts too, up to eight cells away.
+
+These are proved of each point (src/matter.stet):
 
 - It's rock exactly when it's outside the cavity, or all its neighbors are rock.
 - It's a band only if a neighbor still had water in that band's episode, and a crystal only if a
@@ -231,14 +258,31 @@ that their water drew back into counts too, up to eight cells away. Proved of ea
 - In a floor, its stripe goes by its height above one of that episode's starting levels. That height
   is never more than the floor's thickness.
 
-Proved of a run (src/main.stet):
+These are only tested:
+
+- Each cell's center is drawn as what the cell records, or where a channel closes as NOTES.md says.
+- Coats leave no holes, and a floor is drawn from its own chamber's level.
+- The slices lie where the options put them, are lit as described, and repeat from run to run and
+  from series to series.
+
+### A run
+
+These are proved (src/main.stet):
 
 - It grows one stone, from the recipe and `--cells` alone, and every picture and sheet is of that
   stone.
 - If it's refused (exit code 2) once its options are read, it saves nothing, and prints nothing on
   standard output.
 
-Proved of a sheet's layout (src/sheet.stet, src/layout.stet, src/nudge.stet and src/fit.stet):
+The ranges of a recipe and of the options are checked as they're read. These are only tested:
+
+- An inlet is refused for missing the lobes just if its water reaches none, and an unknown name in a
+  recipe is named.
+- The table and the files are right, and so is the warning of slices from an earlier run.
+
+### A sheet
+
+These are proved of its layout (src/sheet.stet, src/layout.stet, src/nudge.stet and src/fit.stet):
 
 - It has at least as many places as slices.
 - Its scale is the one that `--scale` asks for, or else the default, and is never above the default.
@@ -251,28 +295,10 @@ Proved of a sheet's layout (src/sheet.stet, src/layout.stet, src/nudge.stet and 
 
 The work around that layout is only tested: reading the options' numbers, keeping every slice that
 has an outline, finding the default scale and the places' centers, measuring the gap, and drawing
-each slice at its position and scale.
+each slice at its position and scale. So these are only tested too:
 
-The proofs don't rule out a crash.
-
-Only tested:
-
-- Where each cell lies, which ones surround a point and which is nearest, the cavity's shape, and
-  that it fits inside the grid. Finding the thin walls, and the distance to the nearest rock, wherever
-  lobes and channels meet. That a lobe which adds nothing to a smooth cavity changes no cell.
-- How much each episode lays: which heights a floor starts from and reaches, and how thick a coat
-  or a lining is. Among lumps, a coat's thickness is only approximate (see NOTES.md).
-- That a channel closes in the layer in which the coats reach its axis, at any `--cells`, and so the
-  rule of 12.5. That a floor outside the channel doesn't change this (src/sealing.tests).
-- That just the inlets which reach no lobe are refused, that an unknown name in a recipe is named,
-  and the warning of slices from an earlier run.
-- That each cell's center is drawn as what the cell records, or in the last of a channel as NOTES.md
-  says, that coats leave no holes, and that a floor is drawn from its own chamber's level.
-- Where the slices lie, that floors are level in the lit pictures at any angle, that slices repeat
-  from run to run and from series to series, the lighting, the summary, and the files.
-- That a sheet's outlines keep their gap, nudged or not, that nudges which clear it are accepted, and
-  that measuring outlines costs under a fiftieth of the scale (src/fit.tests). That it has no seam,
-  and that its slices are whole, unmirrored and to scale, and look as in their own pictures
-  (src/sheet.tests). That nudges of zero leave the pictures as they are.
-
-The ranges of a recipe and of the options are checked as they're read.
+- The outlines keep their gap, nudged or not, and nudges that clear it are accepted. Measuring the
+  outlines costs under a fiftieth of the scale.
+- The sheet has no seam. Its slices are whole, unmirrored and to scale, and look as they do in their
+  own pictures.
+- Nudges of zero leave the pictures as they are.
